@@ -1,0 +1,48 @@
+// Handles one client's connection. Only this task writes to the client's socket, so a slow client
+// delays nobody else.
+import net
+import shared_state
+import tasks
+import server/listener
+import ./bridge { Shared }
+import ./client { ClientId }
+import ./command
+
+const max_line_size = 16 << 10  // There's room for a position and over 3,000 moves.
+
+pub const options: listener.Options = listener.Options {
+  // A composer may think for hours, and so may the engine. TCP keepalive drops a dead client.
+  idle_timeout: forever,
+  read_timeout: 60s,
+  shutdown_timeout: 4s,
+  files_per_connection: 0,
+}
+
+// However the connection ends, even in a panic, this is dropped and the client leaves.
+unique type Visit { id: ClientId } cleanup leave(id)
+
+fn leave(id: ClientId) { shared_state.change(Shared, (bridge, _) => bridge.leave(id)) }
+
+pub fn handle_connection(edit connection: listener.Connection) {
+  visit = Visit { id: shared_state.change(Shared, (bridge, _) => bridge.join()) }
+  id = visit.id
+  loop {
+    connection.send(shared_state.change(Shared, (bridge, _) => bridge.take_output(id)))
+    connection.mark_idle()
+    next = command.parse(connection.read_line(max_line_size).utf8_lossy())
+    if next is :quit { return }
+    shared_state.change(Shared, (bridge, _) => bridge.obey(id, next))
+  }
+}
+
+pub fn send_goodbye(socket: net.Conn, reason: listener.EndReason) {
+  why: Str = match reason {
+    :full => "the bridge has too many clients"
+    :draining => "the bridge is shutting down"
+    :idle => "the line took too long to arrive"
+    :too_long => "the line is too long"
+    :stopped(_) | :closed | :aborted => return
+  }
+
+  _ = Net.write(socket, "info string error: {why}\n")
+}
