@@ -1,0 +1,47 @@
+const board = "kbK5/pp6/1P6/8/8/8/8/R7"  // Morphy's mate in two
+
+fn reread(text: Str) -> Text? { parse(text.words().list()).map(position => position.text()) }
+
+test "a position is passed on as it was given" {
+  text = each(
+    "startpos",
+    "startpos moves e2e4 0000 a7a8q h2h1n",
+    "fen {board} w - - 0 1",
+    "fen {board} b KQkq e3 12 340 moves a1a6",
+  )
+  expect reread(text) == text
+}
+
+expect reread("fen {board} w - - moves a1a6") == "fen {board} w - - 0 1 moves a1a6"
+expect reread("  startpos\t moves ") == "startpos"
+
+test "a position that an engine could misread is refused" {
+  text = each(
+    "",
+    "moves e2e4",
+    "startpos e2e4",
+    "startpos moves e2e9",
+    "startpos moves e7e8k",
+    "startpos moves e2e4q",
+    "startpos moves Nf3",
+    "startpos moves e2e4 moves e7e5",
+    "startpos\rgo",
+    "fen",
+    "fen {board}",
+    "fen {board} w -",
+    "fen {board} white - -",
+    "fen {board} w KK -",
+    "fen {board} w K- -",
+    "fen {board} w - e4",
+    "fen {board} w - - 0",
+    "fen {board} w - - -1 1",
+    "fen {board} w - - 0 99999999999",
+    "fen {board} w - - 0 1 go",
+    "fen {board}/8 w - -",
+    "fen kbK5/pp6/1P6/8/8/8/R7 w - -",
+    "fen kbK5/pp6/1P6/8/8/8/8/R6 w - -",
+    "fen kbK5/pp6/1P6/8/8/8/8/R8 w - -",
+    "fen kbK5/pp6/1P6/8/8/8/8/S7 w - -",  // Problemists write S for a knight, and FEN doesn't.
+  )
+  expect reread(text) is none
+}
