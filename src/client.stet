@@ -2,7 +2,10 @@
 
 pub type ClientId = distinct Int
 
-pub type Client { outbox: Text = "" }
+// The commands that can't be answered until it's known whether the engine is there.
+pub type Question = uci | isready
+
+pub type Client { outbox: Text = "", pub readonly question: Question? = none }
 
 pub fn Client.new() -> Client { Client {} }
 
@@ -10,4 +13,18 @@ pub fn Client.has_output(self) -> Bool { not @outbox.is_empty() }
 
 pub fn Client.take_output(edit self) -> Text { replace(edit @outbox, "") }
 
-pub fn Client.tell(edit self, line: Str) { @outbox.add("{line}\n") }
+pub fn Client.warn(edit self, message: Str) { @outbox.add("info string error: {message}\n") }
+
+pub fn Client.ask(edit self, question: Question) { @question = question }
+
+// `identity` is the engine's `id` lines.
+pub fn Client.answer_question(edit self, identity: [Text]) {
+  question = @question.take() else return
+  match question {
+    :uci => {
+      for line in identity { @outbox.add("{line}\n") }
+      @outbox.add("uciok\n")
+    }
+    :isready => @outbox.add("readyok\n")
+  }
+}

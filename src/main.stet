@@ -1,19 +1,28 @@
 // A TCP proxy that lets several clients share one UCI chess engine.
 import cli
 import net
+import settings
 import tasks
 import server/listener
 import ./bridge { Shared }
+import ./engine { Timeouts }
+import ./link
 import ./talk
+
+type Timeout = Duration where it > 0s, "has to be more than 0s"
 
 // Lets chess problem composers share one UCI engine.
 data Options is cli.Cli {
-  listen: net.Address,  // where clients connect
+  listen: net.Address,           // where clients connect
+  engine: settings.Peer,         // where the engine is
+  reply_timeout: Timeout = 10s,  // how long the engine has to connect, shake hands or get ready
 }
 
 // The exit code is 2 for a bad option, and 1 for any other failure.
 fn main() {
-  Options { listen: address } = cli.read<Options>("bridge")
+  options = cli.read<Options>("bridge")
+  address = options.listen
+  timeouts = Timeouts { reply: options.reply_timeout }
   with Shared = bridge.new() {
     has_listened = listener.serve(
       address.host,
@@ -22,6 +31,7 @@ fn main() {
       port => Console.line("listening on {address.line_with_port(port)}"),
       connection => talk.handle_connection(edit connection),
       talk.send_goodbye,
+      background: () => link.keep_connected(options.engine, timeouts),
     )
     if not has_listened { tasks.quit(1) }
   }

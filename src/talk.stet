@@ -4,7 +4,7 @@ import net
 import shared_state
 import tasks
 import server/listener
-import ./bridge { Shared }
+import ./bridge { Shared, news_for }
 import ./client { ClientId }
 import ./command
 
@@ -29,10 +29,21 @@ pub fn handle_connection(edit connection: listener.Connection) {
   loop {
     connection.send(shared_state.change(Shared, (bridge, _) => bridge.take_output(id)))
     connection.mark_idle()
+    if shared_state.read(Shared, bridge => bridge.client(id).question is not none) {
+      // The next command isn't read yet, so that replies keep the order of the commands.
+      connection.flush()
+      _ = connection.wait_for(news_for(id), forever, () => has_output(id))
+      continue
+    }
+
     next = command.parse(connection.read_line(max_line_size).utf8_lossy())
     if next is :quit { return }
     shared_state.change(Shared, (bridge, _) => bridge.obey(id, next))
   }
+}
+
+fn has_output(id: ClientId) -> Bool {
+  shared_state.read(Shared, bridge => bridge.client(id).has_output())
 }
 
 pub fn send_goodbye(socket: net.Conn, reason: listener.EndReason) {

@@ -1,0 +1,20 @@
+// What an engine may send. The bridge has no use for its options, its banner or anything else.
+
+pub type Reply = name(line: Text) | author(line: Text) | uciok | readyok
+
+// A line's words are joined by single spaces, so that a stray CR can't make two lines of it.
+pub fn parse(text: Str) -> Reply? {
+  words = text.words().list()
+  line = words.join(" ")
+  match words {
+    ["id", "name", ..] => :name(line)
+    ["id", "author", ..] => :author(line)
+    ["uciok", ..] => :uciok
+    ["readyok", ..] => :readyok
+    else => none
+  }
+}
+
+expect parse("id  name Fish\r1 \r") == :name("id name Fish 1")
+expect parse(" readyok\r") == :readyok
+expect parse("option name Hash type spin default 16 min 1 max 1024") is none
