@@ -1,11 +1,12 @@
 // The state that all connections share. Nothing here waits or touches a socket.
-import shared_state { SharedState, Table, Tx, Visitor }
+import shared_state { KeyQueue, SharedState, Table, Tx, Visitor }
 import tasks
-import ./client { Client, ClientId }
+import ./client { Client }
 import ./command { Command }
 import ./engine { Engine, Order, Timeouts }
-import ./failure { Fault }
+import ./failure { Failure }
 import ./reply { Reply }
+import ./search { ClientId, Ticket }
 
 pub const news_for_link = tasks.Notify.new()
 const news_for_clients = tasks.Notify.new()
@@ -17,11 +18,15 @@ pub shared port Shared = SharedState<Bridge>
 pub type Bridge {
   clients: Table<ClientId, Client> = Table(),
   joined_count: Int = 0,
+  queue: KeyQueue<ClientId> = KeyQueue(),  // the clients whose search has yet to get the engine
   engine: Engine = Engine.new(),
   pub readonly has_news: Bool = false,  // whether a client has acted since the last `advance`
 }
 
-fn Bridge.visit_tables(edit self, edit visitor: Visitor) { @clients.visit(edit visitor) }
+fn Bridge.visit_tables(edit self, edit visitor: Visitor) {
+  @clients.visit(edit visitor)
+  @queue.visit(edit visitor)
+}
 
 pub fn new() -> SharedState<Bridge> { shared_state.new(Bridge {}, Bridge.visit_tables) }
 
@@ -34,32 +39,53 @@ pub fn Bridge.is_engine_up(self) -> Bool { @engine.has_shaken_hands() }
 pub fn Bridge.join(edit self) -> ClientId {
   @joined_count += 1
   id = ClientId(@joined_count)
-  @clients.put(id, Client.new())
+  @clients.put(id, Client.new(id))
   id
 }
 
-pub fn Bridge.leave(edit self, id: ClientId) { @clients.remove(id) }
+pub fn Bridge.leave(edit self, edit tx: Tx, id: ClientId) {
+  @clients.remove(id)
+  @queue.remove(id)
+  @wake_link(edit tx)
+}
 
 pub fn Bridge.take_output(edit self, id: ClientId) -> Text { @clients.at_to_edit(id).take_output() }
 
-pub fn Bridge.obey(edit self, id: ClientId, command: Command) {
+pub fn Bridge.obey(edit self, edit tx: Tx, id: ClientId, command: Command) {
   edit client = @clients.at_to_edit(id)
   match command {
     :uci => client.ask(:uci)
     :isready => client.ask(:isready)
+    :ucinewgame => client.fail_search(:abandoned)
+    :position(position) => client.set_position(position)
+    :go(limits) => client.go(limits)
     :unsupported(name) => client.warn("{name} isn't supported")
-    :unknown => client.warn("unknown command")
+    :unknown => client.refuse_unknown_command()
     :blank | :quit => {}
   }
 
   if @engine.has_shaken_hands() { client.answer_question(@engine.identity()) }
+  if client.search is none { @queue.remove(id) } else if command is :go(_) { @queue.push_back(id) }
+
+  @wake_link(edit tx)
+}
+
+fn Bridge.wake_link(edit self, edit tx: Tx) {
+  @has_news = true
+  tx.wake_all(news_for_link)
 }
 
 // What the engine does
 
 pub fn Bridge.hear(edit self, edit tx: Tx, replies: [Reply]) {
   was_up = @is_engine_up()
-  for reply in replies { @engine.hear(reply) }
+  for reply in replies {
+    ticket = @engine.hear(reply) else continue
+    edit client = @clients.get_to_edit(ticket.client) else continue
+    client.relay(ticket, reply)
+    tx.wake_all(news_for(ticket.client))
+  }
+
   if @is_engine_up() and not was_up {
     for id in @clients.keys_where((_, client) => client.question is not none) {
       @clients.at_to_edit(id).answer_question(@engine.identity())
@@ -68,12 +94,23 @@ pub fn Bridge.hear(edit self, edit tx: Tx, replies: [Reply]) {
   }
 }
 
-// Call this when a connection to the engine has ended, or couldn't be made.
-pub fn Bridge.lose_engine(edit self, edit tx: Tx, fault: Fault) {
+// Call this when a connection to the engine has ended, or couldn't be made. A search that had the
+// engine isn't tried again, since it may be what broke it. The others get one try at reconnecting.
+pub fn Bridge.lose_engine(edit self, edit tx: Tx, why: Failure) {
+  was_up = @is_engine_up()
   @engine = Engine.new()
-  for id in @clients.keys_where((_, client) => client.question is not none) {
+  for id in @clients.keys_where(
+    (_, client) => client.search is not none or client.question is not none
+  ) {
     edit client = @clients.at_to_edit(id)
-    client.warn(fault.message)
+    if was_up and @queue.has(id) {
+      client.warn("{why.message}, so this search is waiting for the bridge to reconnect")
+    } else {
+      client.fail_search(why)
+      @queue.remove(id)
+    }
+
+    if client.question is not none { client.warn(why.message) }
     client.answer_question([])
     tx.wake_all(news_for(id))
   }
@@ -85,7 +122,17 @@ pub data Step { orders: List<Order>, wake_at: MonotonicTime? }
 // Fails if the engine has kept the bridge waiting too long.
 pub fn Bridge.advance(edit self, edit _tx: Tx, now: MonotonicTime, timeouts: Timeouts) -> Step {
   @has_news = false
-  if @engine.deadline(timeouts) is some(deadline) and now >= deadline.at { fail deadline.fault }
-  orders = @engine.advance(now)
-  Step { orders, wake_at: @engine.deadline(timeouts)?.at }
+  if @engine.deadline(timeouts) is some(deadline) and now >= deadline.at { fail deadline.why }
+
+  @engine.advance(@engine.holder() is some(ticket) and @is_awaited(ticket), now)
+  if @engine.is_idle() and @queue.pop_front() is some(id) {
+    search = @clients.at(id).search else panic("a client in the queue has a search")
+    @engine.prepare(search, now)
+  }
+
+  Step { orders: @engine.take_orders(), wake_at: @engine.deadline(timeouts)?.at }
+}
+
+fn Bridge.is_awaited(self, ticket: Ticket) -> Bool {
+  @clients.get(ticket.client) is some(client) and client.awaits(ticket)
 }

@@ -1,19 +1,30 @@
 // One client's side of the bridge. To the client, it looks like an engine of its own.
-
-pub type ClientId = distinct Int
+import ./failure { Failure }
+import ./limits { Limits }
+import ./outbox { Outbox }
+import ./position { Position }
+import ./reply { Reply }
+import ./search { ClientId, Search, Ticket }
 
 // The commands that can't be answered until it's known whether the engine is there.
 pub type Question = uci | isready
 
-pub type Client { outbox: Text = "", pub readonly question: Question? = none }
+pub type Client {
+  id: ClientId,
+  outbox: Outbox = Outbox.new(),
+  position: Position? = none,
+  go_count: Int = 0,
+  pub readonly search: Search? = none,  // the one that's still owed a bestmove
+  pub readonly question: Question? = none,
+}
 
-pub fn Client.new() -> Client { Client {} }
+pub fn Client.new(id: ClientId) -> Client { Client { id } }
 
-pub fn Client.has_output(self) -> Bool { not @outbox.is_empty() }
+pub fn Client.has_output(self) -> Bool { @outbox.size() > 0 }
 
-pub fn Client.take_output(edit self) -> Text { replace(edit @outbox, "") }
+pub fn Client.take_output(edit self) -> Text { @outbox.take_text() }
 
-pub fn Client.warn(edit self, message: Str) { @outbox.add("info string error: {message}\n") }
+pub fn Client.warn(edit self, message: Str) { @outbox.add(:warning(message)) }
 
 pub fn Client.ask(edit self, question: Question) { @question = question }
 
@@ -22,9 +33,59 @@ pub fn Client.answer_question(edit self, identity: [Text]) {
   question = @question.take() else return
   match question {
     :uci => {
-      for line in identity { @outbox.add("{line}\n") }
-      @outbox.add("uciok\n")
+      for line in identity { @outbox.add(:id(line)) }
+      @outbox.add(:uciok)
     }
-    :isready => @outbox.add("readyok\n")
+    :isready => @outbox.add(:readyok)
+  }
+}
+
+pub fn Client.awaits(self, ticket: Ticket) -> Bool { @search?.ticket == ticket }
+
+// `position` is none if the client sent one that couldn't be read. The old one goes all the same.
+pub fn Client.set_position(edit self, take position: Position?) {
+  @fail_search(:abandoned)
+  @position = position
+  if @position is none { @warn("the position can't be read") }
+}
+
+// The line may have been a mistyped `position`, so the next `go` mustn't search the old one.
+pub fn Client.refuse_unknown_command(edit self) {
+  @position = none
+  @warn("unknown command, so set the position again")
+}
+
+// `limits` is none if they couldn't be read. Such a `go` is still owed a bestmove.
+pub fn Client.go(edit self, limits: Limits?) {
+  @fail_search(:abandoned)
+  @go_count += 1
+  ticket = Ticket { client: @id, number: @go_count }
+  match (@position, limits) {
+    (none, _) => @outbox.add(:failure(ticket, :no_position))
+    (_, none) => @outbox.add(:failure(ticket, :bad_limits))
+    (some(position), some(read_limits)) => @search = Search {
+      ticket,
+      position,
+      limits: read_limits,
+    }
+  }
+}
+
+// Ends the search that the client is waiting for, if there is one.
+pub fn Client.fail_search(edit self, why: Failure) {
+  search = @search.take() else return
+  @outbox.add(:failure(search.ticket, why))
+}
+
+// Passes on a line from the search with this ticket, unless the client has stopped waiting for it.
+pub fn Client.relay(edit self, ticket: Ticket, reply: Reply) {
+  if not @awaits(ticket) { return }
+  match reply {
+    :info(line) => @outbox.add(:info(ticket, line))
+    :bestmove(line) => {
+      @outbox.add(:bestmove(ticket, line))
+      @search = none
+    }
+    :name(_) | :author(_) | :uciok | :readyok => {}
   }
 }

@@ -1,8 +1,13 @@
 // What a client may send.
+import ./limits { Limits }
+import ./position { Position }
 
 pub type Command =
   | uci
   | isready
+  | ucinewgame
+  | position(Position?)  // none if it can't be read
+  | go(Limits?)          // none if they can't be read
   | quit
   | blank
   | unsupported(name: Text)  // part of UCI, but left out here
@@ -14,6 +19,9 @@ pub fn parse(line: Str) -> Command {
   match name {
     "uci" => :uci
     "isready" => :isready
+    "ucinewgame" => :ucinewgame
+    "position" => :position(position.parse(words[1..]))
+    "go" => :go(limits.parse(words[1..]))
     "quit" => :quit
     "setoption" | "debug" | "register" | "ponderhit" => :unsupported(name)
     else => :unknown

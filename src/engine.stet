@@ -1,15 +1,25 @@
-// The bridge's side of one connection to the engine: what to send next, and what to wait for.
-import ./failure { Fault }
+// The bridge's side of one connection to the engine: what to send next, and which search each line
+// belongs to.
+//
+// The engine has one search at a time, which owns the lines from its `go` to the next `bestmove`.
+// Before each `go` comes an `isready`, and whatever arrives ahead of the `readyok` is nobody's.
+// That alone wouldn't do, since an engine also answers `isready` in the middle of a search.
+import ./failure { Failure }
+import ./position { Position }
 import ./reply { Reply }
+import ./search { Search, Ticket }
 
 pub data Timeouts { reply: Duration }
 
-pub type Order = uci | isready
+pub type Order = uci | isready | ucinewgame | position(Position) | go(Search)
 
 pub fn Order.line(self) -> Text {
   match self {
     :uci => "uci"
     :isready => "isready"
+    :ucinewgame => "ucinewgame"
+    :position(position) => "position {position.text()}"
+    :go(search) => search.limits.command()
   }
 }
 
@@ -19,57 +29,102 @@ type Phase =
   | greeted
   | checking  // waiting for readyok
   | idle
+  | preparing(Search)  // waiting for readyok
+  | prepared(Search)
+  | searching(Ticket)  // waiting for bestmove
 
-// Only `advance` gives orders, and `hear` never does. So a line that had arrived before an order
-// went out isn't taken for the reply to it.
+// `hear` never gives an order. So a line that had arrived before an order went out isn't taken for
+// the reply to it.
 pub type Engine {
   phase: Phase = :new,
   since: MonotonicTime = MonotonicTime.distant_past(),  // when the current wait began
   name: Text = "id name unknown",
   author: Text = "id author unknown",
+  orders: List<Order> = [],
 }
 
 pub fn Engine.new() -> Engine { Engine {} }
 
-pub fn Engine.has_shaken_hands(self) -> Bool { @phase is :idle }
+pub fn Engine.has_shaken_hands(self) -> Bool {
+  @phase is not :new | :greeting | :greeted | :checking
+}
+
+pub fn Engine.is_idle(self) -> Bool { @phase is :idle }
 
 pub fn Engine.identity(self) -> List<Text> { [@name, @author] }
 
-pub fn Engine.hear(edit self, reply: Reply) {
-  match (@phase, reply) {
-    (:greeting, :name(line)) => @name = line
-    (:greeting, :author(line)) => @author = line
-    (:greeting, :uciok) => @phase = :greeted
-    (:checking, :readyok) => @phase = :idle
+pub fn Engine.take_orders(edit self) -> List<Order> { replace(edit @orders, []) }
+
+// Returns the search that has the engine, even if it's only being set up.
+pub fn Engine.holder(self) -> Ticket? {
+  match @phase {
+    :preparing(search) | :prepared(search) => search.ticket
+    :searching(ticket) => ticket
+    :new | :greeting | :greeted | :checking | :idle => none
+  }
+}
+
+// Returns the search that the line belongs to, if any.
+pub fn Engine.hear(edit self, reply: Reply) -> Ticket? {
+  match @phase {
+    :greeting => match reply {
+      :name(line) => @name = line
+      :author(line) => @author = line
+      :uciok => @phase = :greeted
+      else => {}
+    }
+    :checking if reply is :readyok => @phase = :idle
+    :preparing(search) if reply is :readyok => @phase = :prepared(search)
+    :searching(ticket) => {
+      if reply is :bestmove(_) { @phase = :idle }
+      return ticket
+    }
     else => {}
   }
+
+  none
 }
 
-// Returns the orders that are due.
-pub fn Engine.advance(edit self, now: MonotonicTime) -> List<Order> {
+// Gives the orders that are due. `is_wanted` says whether anyone still waits for the holder.
+pub fn Engine.advance(edit self, is_wanted: Bool, now: MonotonicTime) {
   match @phase {
     :new => {
+      @orders.push(:uci)
       @phase = :greeting
       @since = now
-      [:uci]
     }
     :greeted => {
+      @orders.push(:isready)
       @phase = :checking
-      [:isready]
     }
-    :greeting | :checking | :idle => []
+    :prepared(search) if is_wanted => {
+      @orders.push(:go(search))
+      @phase = :searching(search.ticket)
+      @since = now
+    }
+    :prepared(_) => @phase = :idle
+    :greeting | :checking | :idle | :preparing(_) | :searching(_) => {}
   }
 }
 
-// When the bridge's patience runs out, and the fault that the engine then has.
-pub data Deadline { at: MonotonicTime, fault: Fault }
+// Each search is a new game, so that its result doesn't depend on what the engine saw before.
+pub fn Engine.prepare(edit self, search: Search, now: MonotonicTime) {
+  require @is_idle()
+
+  @orders.push(:ucinewgame)
+  @orders.push(:position(search.position))
+  @orders.push(:isready)
+  @phase = :preparing(search)
+  @since = now
+}
+
+// When the bridge gives up on the connection, and why.
+pub data Deadline { at: MonotonicTime, why: Failure }
 
 pub fn Engine.deadline(self, timeouts: Timeouts) -> Deadline? {
   match @phase {
-    :greeting | :greeted | :checking => Deadline {
-      at: @since + timeouts.reply,
-      fault: :no_handshake,
-    }
-    :new | :idle => none
+    :greeting | :greeted | :checking => Deadline { at: @since + timeouts.reply, why: :no_handshake }
+    :preparing(_) | :prepared(_) => Deadline { at: @since + timeouts.reply, why: :not_ready }
+    :new | :idle | :searching(_) => none
   }
 }

@@ -1,9 +1,14 @@
-// What can go wrong, in the words that a client is told.
+// Why a search ends with no answer, in the words that a client is told.
 
-// Why a connection to the engine was given up.
-pub table Fault | message: Literal {
-  unreachable   | "the engine can't be reached"
-  disconnected  | "the connection to the engine was lost"
-  line_too_long | "the engine sent a line that's too long"
-  no_handshake  | "the engine didn't finish its handshake"
+pub table Failure | message: Literal {
+  no_position     | "no position is set"
+  bad_limits      | "the search's limits can't be read"
+  abandoned       | "the search was abandoned"
+
+  // These also end the connection to the engine.
+  unreachable     | "the engine can't be reached"
+  disconnected    | "the connection to the engine was lost"
+  line_too_long   | "the engine sent a line that's too long"
+  no_handshake    | "the engine didn't finish its handshake"
+  not_ready       | "the engine didn't get ready for the search"
 }

@@ -7,7 +7,7 @@ import tasks
 import server/listener
 import ./bridge { Shared, news_for_link }
 import ./engine { Timeouts }
-import ./failure { Fault }
+import ./failure { Failure }
 import ./reply { Reply }
 
 const max_line_size = 64 << 10
@@ -15,16 +15,16 @@ const max_retry_delay = 2s
 
 pub fn keep_connected(address: settings.Peer, timeouts: Timeouts) {
   var retries = backoff.Backoff.new(max_attempts: Int.max_value(), max_delay: max_retry_delay)
-  var last_fault: Fault? = none
+  var last_failure: Failure? = none
   loop {
     started = Clock.monotonic()
-    fault = connect_and_relay(address, timeouts) catch e { e }
+    why = connect_and_relay(address, timeouts) catch e { e }
     if tasks.is_canceled() { return }
 
     had_shaken_hands = shared_state.read(Shared, bridge => bridge.is_engine_up())
-    shared_state.change(Shared, (bridge, tx) => bridge.lose_engine(edit tx, fault))
-    if had_shaken_hands or last_fault != fault { Log.line("{fault.message}, so reconnecting") }
-    last_fault = fault
+    shared_state.change(Shared, (bridge, tx) => bridge.lose_engine(edit tx, why))
+    if had_shaken_hands or last_failure != why { Log.line("{why.message}, so reconnecting") }
+    last_failure = why
     if Clock.monotonic() - started > max_retry_delay { retries.reset() }
     if not retries.wait() { return }
   }
@@ -33,12 +33,12 @@ pub fn keep_connected(address: settings.Peer, timeouts: Timeouts) {
 // The socket is closed as this fails, so nothing that's still on its way there is ever read.
 fn connect_and_relay(address: settings.Peer, timeouts: Timeouts) -> never {
   socket = net.connect_within(address.host, address.port, timeouts.reply) catch _ {
-    fail Fault.unreachable
+    fail Failure.unreachable
   }
 
   var connection = listener.wrap_outgoing(socket.id(), forever)
   connection.write_timeout = timeouts.reply
-  relay(edit connection, timeouts) catch listener.EndReason(_) { fail Fault.disconnected }
+  relay(edit connection, timeouts) catch listener.EndReason(_) { fail Failure.disconnected }
 }
 
 fn relay(edit connection: listener.Connection, timeouts: Timeouts) -> never {
@@ -65,7 +65,7 @@ fn take_replies(edit connection: listener.Connection) -> List<Reply> {
   var replies = List<Reply>()
   loop {
     (line, rest) = connection.buffered().cut('\n')
-    if line.size > max_line_size { fail Fault.line_too_long }
+    if line.size > max_line_size { fail Failure.line_too_long }
     if rest is none { return replies }
     if reply.parse(line.utf8_lossy()) is some(parsed) { replies.push(parsed) }
     connection.skip(line.size + 1)

@@ -31,10 +31,15 @@ fn accept_bridge() {
   expect write_bytes("engine", "", 3s).bytes() == "uci\n"
 }
 
-fn shake_hands() {
+// Plays the handshake, apart from its last line.
+fn greet_bridge() {
   greeting = "Fish 1\nid name Fish 1\nid author A. Angler\noption name Ponder type check\nuciok\n"
   expect send("engine", greeting) == "isready\n"
-  _ = send("engine", "readyok\n")
+}
+
+fn shake_hands() {
+  greet_bridge()
+  expect send("engine", "readyok\n") == ""
 }
 
 fn start_engine() {
@@ -43,6 +48,34 @@ fn start_engine() {
 }
 
 fn error(message: Str) -> Text { "info string error: {message}\n" }
+
+fn failure(message: Str) -> Text { error(message) + "bestmove 0000\n" }
+
+fn reconnecting(message: Str) -> Text {
+  error("{message}, so this search is waiting for the bridge to reconnect")
+}
+
+const morphy = "position fen kbK5/pp6/1P6/8/8/8/8/R7 w - - 0 1\n"
+const fools_mate = "position startpos moves f2f3 e7e5 g2g4\n"
+
+// The engine says `last_words`, and is then expected to be given this search.
+fn expect_search(last_words: Str, position: Str, go: Str) {
+  expect send("engine", last_words) == "ucinewgame\n{position}isready\n"
+  expect send("engine", "readyok\n") == go
+}
+
+// Drops the engine's connection if it's open, and expects this search on the next one.
+fn start_engine_for(position: Str, go: Str) {
+  accept_bridge()
+  greet_bridge()
+  expect_search("readyok\n", position, go)
+}
+
+// Has the client start a search on an idle engine.
+fn start_search(client: Str, position: Str, go: Str) {
+  expect send(client, "{position}{go}") == ""
+  expect_search("", position, go)
+}
 
 test "a client learns the engine's name, and quits" {
   with_bridge(() => {
@@ -91,7 +124,8 @@ test "an engine that never ends its line is dropped" {
 test "a command that's left out or unknown gets an error, and the client carries on" {
   with_bridge(() => {
     expect send("ann", "debug on\n") == "info string error: debug isn't supported\n"
-    expect send("ann", "xboard\nisready\n") == "info string error: unknown command\nreadyok\n"
+    expect send("ann", "xboard\nisready\n")
+      == error("unknown command, so set the position again") + "readyok\n"
   })
 }
 
@@ -111,5 +145,81 @@ test "a shutdown doesn't wait for an idle client" {
     expect since.exit_codes() == [0]
     expect checkpoint().at - since.at < 1000
     expect receive("ann") == "info string error: the bridge is shutting down\n"
+  })
+}
+
+test "a search's lines reach its client as they come, and nobody else" {
+  with_bridge(() => {
+    expect send("bo", fools_mate) == ""
+    start_search("ann", morphy, "go mate 2\n")
+    _ = send("engine", "info depth 1\r\ninfo depth 3 score mate 2 p")
+    expect send("ann", "isready\n") == "info depth 1\nreadyok\n"
+    _ = send("engine", "v a1a6\nreadyok\nbestmove a1a6 ponder b7a6\n")
+    expect receive("ann") == "info depth 3 score mate 2 pv a1a6\nbestmove a1a6 ponder b7a6\n"
+    expect receive("bo") == ""
+  })
+}
+
+test "clients take turns in order, each with the position that it set" {
+  with_bridge(() => {
+    start_search("ann", morphy, "go mate 2\n")
+    expect send("bo", "{fools_mate}go mate 1\n") == ""
+    expect send("cy", "position startpos\ngo depth 1\n") == ""
+    expect receive("engine") == ""
+
+    expect_search("bestmove a1a6\n", fools_mate, "go mate 1\n")
+    expect send("ann", "go depth 9\n") == "bestmove a1a6\n"
+    expect_search("bestmove d8h4\n", "position startpos\n", "go depth 1\n")
+    expect_search("bestmove e2e4\n", morphy, "go depth 9\n")
+    expect receive("bo") == "bestmove d8h4\n"
+    expect receive("cy") == "bestmove e2e4\n"
+  })
+}
+
+test "what trails a bestmove isn't credited to the next search" {
+  with_bridge(() => {
+    start_search("ann", morphy, "go mate 2\n")
+    expect send("bo", "{fools_mate}go mate 1\n") == ""
+    expect send("engine", "bestmove a1a6\ninfo nodes 9\n") == "ucinewgame\n{fools_mate}isready\n"
+    expect send("engine", "info nodes 10\nbestmove a1a6\n") == ""
+    expect send("engine", "readyok\nbestmove a1a6\n") == "go mate 1\n"
+    _ = send("engine", "bestmove d8h4\n")
+    expect receive("ann") == "bestmove a1a6\n"
+    expect receive("bo") == "bestmove d8h4\n"
+  })
+}
+
+test "a go after a line that can't be read doesn't search the old position" {
+  with_bridge(() => {
+    expect send("ann", "go mate 1\n") == failure("no position is set")
+    expect send("ann", "{morphy}go ponder\n") == failure("the search's limits can't be read")
+    expect send("ann", "position fen 8/8 w - -\ngo mate 1\n")
+      == error("the position can't be read") + failure("no position is set")
+    expect send("ann", "{morphy}postion startpos\ngo mate 1\n")
+      == error("unknown command, so set the position again") + failure("no position is set")
+    expect receive("engine") == ""
+  })
+}
+
+test "a lost engine fails its search, and the next one runs after a reconnect" {
+  with_bridge(() => {
+    start_search("ann", morphy, "go mate 2\n")
+    expect send("bo", "{fools_mate}go mate 1\n") == ""
+    _ = send("engine", "bestmove a1a")
+    start_engine_for(fools_mate, "go mate 1\n")
+    _ = send("engine", "bestmove d8h4\n")
+
+    lost = "the connection to the engine was lost"
+    expect receive("ann") == failure(lost)
+    expect receive("bo") == reconnecting(lost) + "bestmove d8h4\n"
+  })
+}
+
+test "an engine that doesn't get ready fails the search" {
+  with_bridge(() => {
+    expect send("ann", "{morphy}go mate 2\n") == ""
+    wait(10s)
+    expect receive("ann") == failure("the engine didn't get ready for the search")
+    expect is_closed("engine")
   })
 }

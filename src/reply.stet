@@ -1,6 +1,12 @@
 // What an engine may send. The bridge has no use for its options, its banner or anything else.
 
-pub type Reply = name(line: Text) | author(line: Text) | uciok | readyok
+pub type Reply =
+  | name(line: Text)
+  | author(line: Text)
+  | uciok
+  | readyok
+  | info(line: Text)
+  | bestmove(line: Text)
 
 // A line's words are joined by single spaces, so that a stray CR can't make two lines of it.
 pub fn parse(text: Str) -> Reply? {
@@ -11,6 +17,8 @@ pub fn parse(text: Str) -> Reply? {
     ["id", "author", ..] => :author(line)
     ["uciok", ..] => :uciok
     ["readyok", ..] => :readyok
+    ["info", ..] => :info(line)
+    ["bestmove", ..] => :bestmove(line)
     else => none
   }
 }
@@ -18,3 +26,5 @@ pub fn parse(text: Str) -> Reply? {
 expect parse("id  name Fish\r1 \r") == :name("id name Fish 1")
 expect parse(" readyok\r") == :readyok
 expect parse("option name Hash type spin default 16 min 1 max 1024") is none
+expect parse("info string bestmove e2e4") == :info("info string bestmove e2e4")
+expect parse("bestmove (none)") == :bestmove("bestmove (none)")

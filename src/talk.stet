@@ -5,8 +5,9 @@ import shared_state
 import tasks
 import server/listener
 import ./bridge { Shared, news_for }
-import ./client { ClientId }
 import ./command
+import ./outbox { error_line }
+import ./search { ClientId }
 
 const max_line_size = 16 << 10  // There's room for a position and over 3,000 moves.
 
@@ -21,7 +22,9 @@ pub const options: listener.Options = listener.Options {
 // However the connection ends, even in a panic, this is dropped and the client leaves.
 unique type Visit { id: ClientId } cleanup leave(id)
 
-fn leave(id: ClientId) { shared_state.change(Shared, (bridge, _) => bridge.leave(id)) }
+fn leave(id: ClientId) {
+  shared_state.change(Shared, (bridge, tx) => bridge.leave(edit tx, id))
+}
 
 pub fn handle_connection(edit connection: listener.Connection) {
   visit = Visit { id: shared_state.change(Shared, (bridge, _) => bridge.join()) }
@@ -36,9 +39,10 @@ pub fn handle_connection(edit connection: listener.Connection) {
       continue
     }
 
-    next = command.parse(connection.read_line(max_line_size).utf8_lossy())
+    line = connection.read_line_or(max_line_size, news_for(id), () => has_output(id)) else continue
+    next = command.parse(line.utf8_lossy())
     if next is :quit { return }
-    shared_state.change(Shared, (bridge, _) => bridge.obey(id, next))
+    shared_state.change(Shared, (bridge, tx) => bridge.obey(edit tx, id, next))
   }
 }
 
@@ -55,5 +59,5 @@ pub fn send_goodbye(socket: net.Conn, reason: listener.EndReason) {
     :stopped(_) | :closed | :aborted => return
   }
 
-  _ = Net.write(socket, "info string error: {why}\n")
+  _ = Net.write(socket, error_line(why))
 }
