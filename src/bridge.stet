@@ -59,14 +59,15 @@ pub fn Bridge.obey(edit self, edit tx: Tx, id: ClientId, command: Command) {
     :ucinewgame => client.fail_search(:abandoned)
     :position(position) => client.set_position(position)
     :go(limits) => client.go(limits)
+    :stop => client.stop(@engine.running())
     :unsupported(name) => client.warn("{name} isn't supported")
     :unknown => client.refuse_unknown_command()
     :blank | :quit => {}
   }
 
   if @engine.has_shaken_hands() { client.answer_question(@engine.identity()) }
-  if client.search is none { @queue.remove(id) } else if command is :go(_) { @queue.push_back(id) }
-
+  if command is :go(_) or client.search is none { @queue.remove(id) }
+  if command is :go(_) and client.search is not none { @queue.push_back(id) }
   @wake_link(edit tx)
 }
 
@@ -124,7 +125,7 @@ pub fn Bridge.advance(edit self, edit _tx: Tx, now: MonotonicTime, timeouts: Tim
   @has_news = false
   if @engine.deadline(timeouts) is some(deadline) and now >= deadline.at { fail deadline.why }
 
-  @engine.advance(@engine.holder() is some(ticket) and @is_awaited(ticket), now)
+  @engine.advance(@engine.holder() is some(ticket) and @is_wanted(ticket), now)
   if @engine.is_idle() and @queue.pop_front() is some(id) {
     search = @clients.at(id).search else panic("a client in the queue has a search")
     @engine.prepare(search, now)
@@ -133,6 +134,6 @@ pub fn Bridge.advance(edit self, edit _tx: Tx, now: MonotonicTime, timeouts: Tim
   Step { orders: @engine.take_orders(), wake_at: @engine.deadline(timeouts)?.at }
 }
 
-fn Bridge.is_awaited(self, ticket: Ticket) -> Bool {
-  @clients.get(ticket.client) is some(client) and client.awaits(ticket)
+fn Bridge.is_wanted(self, ticket: Ticket) -> Bool {
+  @clients.get(ticket.client) is some(client) and client.wants_more_of(ticket)
 }

@@ -15,6 +15,7 @@ pub type Client {
   position: Position? = none,
   go_count: Int = 0,
   pub readonly search: Search? = none,  // the one that's still owed a bestmove
+  stopped_number: Int? = none,          // of the latest search that it asked to stop
   pub readonly question: Question? = none,
 }
 
@@ -42,6 +43,10 @@ pub fn Client.answer_question(edit self, identity: [Text]) {
 
 pub fn Client.awaits(self, ticket: Ticket) -> Bool { @search?.ticket == ticket }
 
+pub fn Client.wants_more_of(self, ticket: Ticket) -> Bool {
+  @awaits(ticket) and @stopped_number != ticket.number
+}
+
 // `position` is none if the client sent one that couldn't be read. The old one goes all the same.
 pub fn Client.set_position(edit self, take position: Position?) {
   @fail_search(:abandoned)
@@ -68,6 +73,16 @@ pub fn Client.go(edit self, limits: Limits?) {
       position,
       limits: read_limits,
     }
+  }
+}
+
+// `running` is the search that the engine is in the middle of. If that's the client's, it still
+// gets the engine's bestmove.
+pub fn Client.stop(edit self, running: Ticket?) {
+  if running is some(ticket) and @awaits(ticket) {
+    @stopped_number = ticket.number
+  } else {
+    @fail_search(:stopped_early)
   }
 }
 

@@ -8,6 +8,7 @@ pub type Command =
   | ucinewgame
   | position(Position?)  // none if it can't be read
   | go(Limits?)          // none if they can't be read
+  | stop
   | quit
   | blank
   | unsupported(name: Text)  // part of UCI, but left out here
@@ -22,6 +23,7 @@ pub fn parse(line: Str) -> Command {
     "ucinewgame" => :ucinewgame
     "position" => :position(position.parse(words[1..]))
     "go" => :go(limits.parse(words[1..]))
+    "stop" => :stop
     "quit" => :quit
     "setoption" | "debug" | "register" | "ponderhit" => :unsupported(name)
     else => :unknown

@@ -9,9 +9,9 @@ import ./position { Position }
 import ./reply { Reply }
 import ./search { Search, Ticket }
 
-pub data Timeouts { reply: Duration }
+pub data Timeouts { reply: Duration, stop: Duration }
 
-pub type Order = uci | isready | ucinewgame | position(Position) | go(Search)
+pub type Order = uci | isready | ucinewgame | position(Position) | go(Search) | stop
 
 pub fn Order.line(self) -> Text {
   match self {
@@ -20,6 +20,7 @@ pub fn Order.line(self) -> Text {
     :ucinewgame => "ucinewgame"
     :position(position) => "position {position.text()}"
     :go(search) => search.limits.command()
+    :stop => "stop"
   }
 }
 
@@ -32,6 +33,7 @@ type Phase =
   | preparing(Search)  // waiting for readyok
   | prepared(Search)
   | searching(Ticket)  // waiting for bestmove
+  | stopping(Ticket)   // the same, but not for long
 
 // `hear` never gives an order. So a line that had arrived before an order went out isn't taken for
 // the reply to it.
@@ -59,9 +61,14 @@ pub fn Engine.take_orders(edit self) -> List<Order> { replace(edit @orders, []) 
 pub fn Engine.holder(self) -> Ticket? {
   match @phase {
     :preparing(search) | :prepared(search) => search.ticket
-    :searching(ticket) => ticket
+    :searching(ticket) | :stopping(ticket) => ticket
     :new | :greeting | :greeted | :checking | :idle => none
   }
+}
+
+// Returns the search that has had its `go`, and not its `bestmove`.
+pub fn Engine.running(self) -> Ticket? {
+  if @phase is :searching(ticket) | :stopping(ticket) { ticket } else { none }
 }
 
 // Returns the search that the line belongs to, if any.
@@ -75,7 +82,7 @@ pub fn Engine.hear(edit self, reply: Reply) -> Ticket? {
     }
     :checking if reply is :readyok => @phase = :idle
     :preparing(search) if reply is :readyok => @phase = :prepared(search)
-    :searching(ticket) => {
+    :searching(ticket) | :stopping(ticket) => {
       if reply is :bestmove(_) { @phase = :idle }
       return ticket
     }
@@ -85,7 +92,7 @@ pub fn Engine.hear(edit self, reply: Reply) -> Ticket? {
   none
 }
 
-// Gives the orders that are due. `is_wanted` says whether anyone still waits for the holder.
+// Gives the orders that are due. `is_wanted` says whether the holder should go on.
 pub fn Engine.advance(edit self, is_wanted: Bool, now: MonotonicTime) {
   match @phase {
     :new => {
@@ -103,7 +110,12 @@ pub fn Engine.advance(edit self, is_wanted: Bool, now: MonotonicTime) {
       @since = now
     }
     :prepared(_) => @phase = :idle
-    :greeting | :checking | :idle | :preparing(_) | :searching(_) => {}
+    :searching(ticket) if not is_wanted => {
+      @orders.push(:stop)
+      @phase = :stopping(ticket)
+      @since = now
+    }
+    :greeting | :checking | :idle | :preparing(_) | :searching(_) | :stopping(_) => {}
   }
 }
 
@@ -125,6 +137,7 @@ pub fn Engine.deadline(self, timeouts: Timeouts) -> Deadline? {
   match @phase {
     :greeting | :greeted | :checking => Deadline { at: @since + timeouts.reply, why: :no_handshake }
     :preparing(_) | :prepared(_) => Deadline { at: @since + timeouts.reply, why: :not_ready }
+    :stopping(_) => Deadline { at: @since + timeouts.stop, why: :never_stopped }
     :new | :idle | :searching(_) => none
   }
 }

@@ -223,3 +223,117 @@ test "an engine that doesn't get ready fails the search" {
     expect is_closed("engine")
   })
 }
+
+test "a stopped search still gets its last lines and its bestmove" {
+  with_bridge(() => {
+    start_search("ann", morphy, "go infinite\n")
+    expect send("bo", "stop\n") == ""
+    expect receive("engine") == ""
+
+    expect send("ann", "stop\nstop\n") == ""
+    expect send("engine", "") == "stop\n"
+    expect send("engine", "info nodes 9\nbestmove a1a6\n") == ""
+    expect send("ann", "stop\n") == "info nodes 9\nbestmove a1a6\n"
+
+    // None of those stops carries over to the next search.
+    start_search("ann", morphy, "go infinite\n")
+    expect receive("engine") == ""
+  })
+}
+
+test "a late answer isn't passed off as the one for the client's next position" {
+  with_bridge(() => {
+    start_search("ann", morphy, "go infinite\n")
+    first = each("stop\n", "ucinewgame\n", "")
+    expect send("ann", "{first}{fools_mate}go mate 1\n") == failure("the search was abandoned")
+    expect receive("engine") == "stop\n"
+
+    // A readyok doesn't show that the search is over.
+    expect send("engine", "readyok\ninfo score mate 2 pv a1a6\n") == ""
+    expect_search("bestmove a1a6\n", fools_mate, "go mate 1\n")
+    _ = send("engine", "info score mate 1 pv d8h4\nbestmove d8h4\n")
+    expect receive("ann") == "info score mate 1 pv d8h4\nbestmove d8h4\n"
+  })
+}
+
+test "a second go abandons the first, and goes to the back of the queue" {
+  with_bridge(() => {
+    start_search("ann", morphy, "go depth 1\n")
+    expect send("bo", "{morphy}go depth 2\n") == ""
+    expect send("cy", "{morphy}go depth 3\n") == ""
+    expect send("bo", "go depth 4\n") == failure("the search was abandoned")
+    expect_search("bestmove a1a2\n", morphy, "go depth 3\n")
+    expect_search("bestmove a1a3\n", morphy, "go depth 4\n")
+  })
+}
+
+test "a late answer isn't passed off to a client that has taken over" {
+  with_bridge(() => {
+    start_search("ann", morphy, "go infinite\n")
+    close("ann")
+    expect receive("engine") == "stop\n"
+
+    // It makes no difference if the same person comes back.
+    next = each("ann", "bo")
+    expect send(next, "{fools_mate}go mate 1\n") == ""
+    expect_search("info score mate 2 pv a1a6\nbestmove a1a6\n", fools_mate, "go mate 1\n")
+    _ = send("engine", "bestmove d8h4\n")
+    expect receive(next) == "bestmove d8h4\n"
+  })
+}
+
+test "a search that's stopped before its go never runs" {
+  with_bridge(() => {
+    expect send("ann", "{morphy}go infinite\n") == ""
+    expect send("bo", "{fools_mate}go infinite\n") == ""
+    for client in ["bo", "ann"] {
+      expect send(client, "stop\n") == failure("the search was stopped before it began")
+    }
+
+    expect receive("engine") == "ucinewgame\n{morphy}isready\n"
+    expect send("engine", "readyok\n") == ""
+  })
+}
+
+// Ann stops a search that never ends, while Bo waits.
+fn leave_search_unfinished() {
+  start_search("ann", morphy, "go infinite\n")
+  expect send("bo", "{fools_mate}go mate 1\n") == ""
+  expect send("ann", "stop\n") == ""
+  wait(4s)
+  expect send("engine", "info nodes 9\n") == "stop\n"  // This doesn't buy it more time.
+  wait(1s)
+  expect is_closed("engine")
+  expect receive("ann") == "info nodes 9\n" + failure("the engine didn't finish a stopped search")
+}
+
+test "if a stopped search never ends, the bridge reconnects before the next" {
+  with_bridge(() => {
+    leave_search_unfinished()
+    expect receive("bo") == reconnecting("the engine didn't finish a stopped search")
+    start_engine_for(fools_mate, "go mate 1\n")
+    _ = send("engine", "bestmove d8h4\n")
+    expect receive("bo") == "bestmove d8h4\n"
+    expect receive("ann") == ""
+  })
+}
+
+test "if that reconnect fails, the waiting client is told" {
+  with_bridge(() => {
+    leave_search_unfinished()
+    wait(10s)
+    expect receive("bo")
+      == reconnecting("the engine didn't finish a stopped search")
+        + failure("the engine didn't finish its handshake")
+  })
+}
+
+test "a search fails while the engine is down, and works once it's back" {
+  with_bridge_alone(() => {
+    expect write_bytes("ann", "{morphy}go mate 2\n", 3s).bytes()
+      == failure("the engine can't be reached")
+    start_engine()
+    expect send("ann", "go mate 2\n") == ""
+    expect_search("", morphy, "go mate 2\n")
+  })
+}
