@@ -3,7 +3,7 @@ import shared_state { KeyQueue, SharedState, Table, Tx, Visitor }
 import tasks
 import ./client { Client }
 import ./command { Command }
-import ./engine { Engine, Order, Timeouts }
+import ./engine { Deadline, Engine, Order, Timeouts }
 import ./failure { Failure }
 import ./reply { Reply }
 import ./search { ClientId, Ticket }
@@ -47,6 +47,15 @@ pub fn Bridge.leave(edit self, edit tx: Tx, id: ClientId) {
   @clients.remove(id)
   @queue.remove(id)
   @wake_link(edit tx)
+}
+
+// Returns a client's last output at a shutdown, which ends its search if it has one.
+pub fn Bridge.dismiss(edit self, id: ClientId) -> Text {
+  edit client = @clients.at_to_edit(id)
+  if client.search is none { client.warn(Failure.shutting_down.message) }
+  client.fail_search(:shutting_down)
+  @queue.remove(id)
+  client.take_output()
 }
 
 pub fn Bridge.take_output(edit self, id: ClientId) -> Text { @clients.at_to_edit(id).take_output() }
@@ -121,9 +130,12 @@ pub fn Bridge.lose_engine(edit self, edit tx: Tx, why: Failure) {
 pub data Step { orders: List<Order>, wake_at: MonotonicTime? }
 
 // Fails if the engine has kept the bridge waiting too long.
-pub fn Bridge.advance(edit self, edit _tx: Tx, now: MonotonicTime, timeouts: Timeouts) -> Step {
+pub fn Bridge.advance(edit self, edit tx: Tx, now: MonotonicTime, timeouts: Timeouts) -> Step {
   @has_news = false
   if @engine.deadline(timeouts) is some(deadline) and now >= deadline.at { fail deadline.why }
+  if @search_deadline(timeouts) is some(deadline) and now >= deadline.at {
+    @cut_short(edit tx, deadline.why)
+  }
 
   @engine.advance(@engine.holder() is some(ticket) and @is_wanted(ticket), now)
   if @engine.is_idle() and @queue.pop_front() is some(id) {
@@ -131,7 +143,21 @@ pub fn Bridge.advance(edit self, edit _tx: Tx, now: MonotonicTime, timeouts: Tim
     @engine.prepare(search, now)
   }
 
-  Step { orders: @engine.take_orders(), wake_at: @engine.deadline(timeouts)?.at }
+  next_deadline = @engine.deadline(timeouts) else @search_deadline(timeouts)
+  Step { orders: @engine.take_orders(), wake_at: next_deadline?.at }
+}
+
+fn Bridge.search_deadline(self, timeouts: Timeouts) -> Deadline? {
+  @engine.search_deadline(timeouts, not @queue.is_empty())
+}
+
+// The engine's move isn't passed on, since it would look like the result of the whole search. But a
+// client that has asked for a stop itself still gets it.
+fn Bridge.cut_short(edit self, edit tx: Tx, why: Failure) {
+  if @engine.running() is some(ticket) and @is_wanted(ticket) {
+    @clients.at_to_edit(ticket.client).fail_search(why)
+    tx.wake_all(news_for(ticket.client))
+  }
 }
 
 fn Bridge.is_wanted(self, ticket: Ticket) -> Bool {

@@ -6,6 +6,8 @@ import ./position { Position }
 import ./reply { Reply }
 import ./search { ClientId, Search, Ticket }
 
+pub const max_outbox_size = 1 << 20  // A client that falls further behind loses its search.
+
 // The commands that can't be answered until it's known whether the engine is there.
 pub type Question = uci | isready
 
@@ -96,6 +98,7 @@ pub fn Client.fail_search(edit self, why: Failure) {
 pub fn Client.relay(edit self, ticket: Ticket, reply: Reply) {
   if not @awaits(ticket) { return }
   match reply {
+    :info(_) if @outbox.size() > max_outbox_size => @fail_search(:fell_behind)
     :info(line) => @outbox.add(:info(ticket, line))
     :bestmove(line) => {
       @outbox.add(:bestmove(ticket, line))

@@ -9,7 +9,12 @@ import ./position { Position }
 import ./reply { Reply }
 import ./search { Search, Ticket }
 
-pub data Timeouts { reply: Duration, stop: Duration }
+pub data Timeouts {
+  reply: Duration,
+  stop: Duration,
+  turn: Duration,    // for a search that others are waiting behind
+  search: Duration,  // for any search
+}
 
 pub type Order = uci | isready | ucinewgame | position(Position) | go(Search) | stop
 
@@ -35,6 +40,9 @@ type Phase =
   | searching(Ticket)  // waiting for bestmove
   | stopping(Ticket)   // the same, but not for long
 
+// An engine that outlives its connections may still be on a search from the last one.
+type Leftover = unseen | running | ended
+
 // `hear` never gives an order. So a line that had arrived before an order went out isn't taken for
 // the reply to it.
 pub type Engine {
@@ -42,6 +50,7 @@ pub type Engine {
   since: MonotonicTime = MonotonicTime.distant_past(),  // when the current wait began
   name: Text = "id name unknown",
   author: Text = "id author unknown",
+  leftover: Leftover = :unseen,
   orders: List<Order> = [],
 }
 
@@ -73,6 +82,9 @@ pub fn Engine.running(self) -> Ticket? {
 
 // Returns the search that the line belongs to, if any.
 pub fn Engine.hear(edit self, reply: Reply) -> Ticket? {
+  if @leftover is :unseen and reply.shows_progress() { @leftover = :running }
+  if reply is :bestmove(_) { @leftover = :ended }
+
   match @phase {
     :greeting => match reply {
       :name(line) => @name = line
@@ -101,11 +113,14 @@ pub fn Engine.advance(edit self, is_wanted: Bool, now: MonotonicTime) {
       @since = now
     }
     :greeted => {
+      @orders.push(:stop)  // This ends a leftover search, and an idle engine ignores it.
       @orders.push(:isready)
       @phase = :checking
     }
+    :prepared(_) if @leftover is :running => {}
     :prepared(search) if is_wanted => {
       @orders.push(:go(search))
+      @leftover = :ended
       @phase = :searching(search.ticket)
       @since = now
     }
@@ -130,14 +145,28 @@ pub fn Engine.prepare(edit self, search: Search, now: MonotonicTime) {
   @since = now
 }
 
-// When the bridge gives up on the connection, and why.
 pub data Deadline { at: MonotonicTime, why: Failure }
 
+// Returns when the bridge gives up on the connection.
 pub fn Engine.deadline(self, timeouts: Timeouts) -> Deadline? {
   match @phase {
     :greeting | :greeted | :checking => Deadline { at: @since + timeouts.reply, why: :no_handshake }
-    :preparing(_) | :prepared(_) => Deadline { at: @since + timeouts.reply, why: :not_ready }
+    :preparing(_) => Deadline { at: @since + timeouts.reply, why: :not_ready }
+    :prepared(_) if @leftover is :running => Deadline {
+      at: @since + timeouts.reply,
+      why: :never_stopped,
+    }
     :stopping(_) => Deadline { at: @since + timeouts.stop, why: :never_stopped }
-    :new | :idle | :searching(_) => none
+    :new | :idle | :prepared(_) | :searching(_) => none
+  }
+}
+
+// Returns when the bridge cuts the running search short.
+pub fn Engine.search_deadline(self, timeouts: Timeouts, has_queue: Bool) -> Deadline? {
+  if @phase is not :searching(_) { return none }
+  if has_queue and timeouts.turn < timeouts.search {
+    Deadline { at: @since + timeouts.turn, why: :turn_over }
+  } else {
+    Deadline { at: @since + timeouts.search, why: :took_too_long }
   }
 }

@@ -5,6 +5,10 @@ pub table Failure | message: Literal {
   bad_limits      | "the search's limits can't be read"
   abandoned       | "the search was abandoned"
   stopped_early   | "the search was stopped before it began"
+  turn_over       | "the search was cut short, since others are waiting"
+  took_too_long   | "the search was cut short at the bridge's time limit"
+  fell_behind     | "the search was cut short, since its lines aren't being read"
+  shutting_down   | "the bridge is shutting down"
 
   // These also end the connection to the engine.
   unreachable     | "the engine can't be reached"

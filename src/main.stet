@@ -17,13 +17,21 @@ data Options is cli.Cli {
   engine: settings.Peer,         // where the engine is
   reply_timeout: Timeout = 10s,  // how long the engine has to connect, shake hands or get ready
   stop_timeout: Timeout = 5s,    // how long it has to finish a stopped search
+  turn: Timeout = 1m,            // how long a search may run if another is waiting
+  max_search: Timeout = 1h,      // how long any search may run
 }
 
 // The exit code is 2 for a bad option, and 1 for any other failure.
 fn main() {
   options = cli.read<Options>("bridge")
   address = options.listen
-  timeouts = Timeouts { reply: options.reply_timeout, stop: options.stop_timeout }
+  timeouts = Timeouts {
+    reply: options.reply_timeout,
+    stop: options.stop_timeout,
+    turn: options.turn,
+    search: options.max_search,
+  }
+
   with Shared = bridge.new() {
     has_listened = listener.serve(
       address.host,

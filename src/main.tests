@@ -34,7 +34,7 @@ fn accept_bridge() {
 // Plays the handshake, apart from its last line.
 fn greet_bridge() {
   greeting = "Fish 1\nid name Fish 1\nid author A. Angler\noption name Ponder type check\nuciok\n"
-  expect send("engine", greeting) == "isready\n"
+  expect send("engine", greeting) == "stop\nisready\n"
 }
 
 fn shake_hands() {
@@ -335,5 +335,108 @@ test "a search fails while the engine is down, and works once it's back" {
     start_engine()
     expect send("ann", "go mate 2\n") == ""
     expect_search("", morphy, "go mate 2\n")
+  })
+}
+
+test "a long search runs on until someone else is waiting" {
+  with_bridge(() => {
+    start_search("ann", morphy, "go mate 9\n")
+    wait(2m)
+    expect receive("ann") == ""
+
+    expect send("bo", "{fools_mate}go infinite\n") == ""
+    expect receive("engine") == "stop\n"
+    expect_search("bestmove a1a2\n", fools_mate, "go infinite\n")
+    expect receive("ann") == failure("the search was cut short, since others are waiting")
+
+    // Bo gets a whole turn, though Ann is back in the queue.
+    expect send("ann", "go mate 9\n") == ""
+    wait(58s)
+    expect receive("engine") == ""
+    wait(2s)
+    expect receive("engine") == "stop\n"
+  })
+}
+
+test "an engine that hangs in a search doesn't keep its client waiting forever" {
+  with_bridge(() => {
+    start_search("ann", morphy, "go mate 2\n")
+    wait(59m)
+    expect receive("ann") == ""
+    wait(70s)
+    expect receive("ann") == failure("the search was cut short at the bridge's time limit")
+
+    heard = write_bytes("engine", "", 200ms)
+    expect heard.bytes() == "stop\n" and heard.is_closed()
+  })
+}
+
+test "a client that stops reading loses its search, and holds up nobody" {
+  with_bridge(() => {
+    start_search("ann", morphy, "go infinite\n")
+    expect send("bo", "{fools_mate}go mate 1\n") == ""
+    line = "info string {"x".repeat(1000)}\n"
+    expect send("engine", line.repeat(1500)) == "stop\n"
+    expect_search("bestmove a1a2\n", fools_mate, "go mate 1\n")
+
+    why = "the search was cut short, since its lines aren't being read"
+    expect receive("ann").replace(line, "") == failure(why)
+  })
+}
+
+test "a shutdown ends the searches that are running or queued" {
+  with_bridge(() => {
+    start_search("ann", morphy, "go infinite\n")
+    expect send("bo", "{fools_mate}go mate 1\n") == ""
+    send_sigterm()
+    for client in ["ann", "bo"] {
+      expect receive(client) == failure("the bridge is shutting down")
+    }
+  })
+}
+
+test "a shutdown doesn't wait for the engine's handshake" {
+  with_bridge_alone(() => {
+    accept_bridge()
+    expect send("ann", "{morphy}go mate 2\nisready\n") == ""
+    since = checkpoint()
+    send_sigterm()
+    expect checkpoint().at - since.at < 1000
+    expect receive("ann") == failure("the bridge is shutting down")
+  })
+}
+
+// After a reconnect, the engine shows that it's still on Ann's search. Bo's is set up behind it.
+fn meet_leftover_search() {
+  leave_search_unfinished()
+  expect receive("bo") == reconnecting("the engine didn't finish a stopped search")
+  accept_bridge()
+  greet_bridge()
+  expect send("engine", "info nodes 10\nreadyok\n") == "ucinewgame\n{fools_mate}isready\n"
+  expect send("engine", "readyok\n") == ""
+}
+
+test "a search that outlives its connection has to end before the next begins" {
+  with_bridge(() => {
+    meet_leftover_search()
+    expect send("engine", "info score mate 2 pv a1a6\nbestmove a1a6\n") == "go mate 1\n"
+    _ = send("engine", "bestmove d8h4\n")
+    expect receive("bo") == "bestmove d8h4\n"
+  })
+}
+
+test "if that search never ends, the waiting client is told" {
+  with_bridge(() => {
+    meet_leftover_search()
+    wait(10s)
+    expect receive("bo") == failure("the engine didn't finish a stopped search")
+    expect is_closed("engine")
+  })
+}
+
+test "an info string isn't taken for a leftover search" {
+  with_bridge(() => {
+    _ = send("engine", "info string using 4 threads\n")
+    start_search("ann", morphy, "go mate 2\n")
   })
 }

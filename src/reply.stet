@@ -23,6 +23,11 @@ pub fn parse(text: Str) -> Reply? {
   }
 }
 
+// Returns whether only an engine that's searching would say this. Any may send an `info string`.
+pub fn Reply.shows_progress(self) -> Bool {
+  self is :info(line) and line.words().get(1) is some(word) and word != "string"
+}
+
 expect parse("id  name Fish\r1 \r") == :name("id name Fish 1")
 expect parse(" readyok\r") == :readyok
 expect parse("option name Hash type spin default 16 min 1 max 1024") is none

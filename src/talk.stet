@@ -5,7 +5,9 @@ import shared_state
 import tasks
 import server/listener
 import ./bridge { Shared, news_for }
+import ./client { max_outbox_size }
 import ./command
+import ./failure { Failure }
 import ./outbox { error_line }
 import ./search { ClientId }
 
@@ -17,6 +19,7 @@ pub const options: listener.Options = listener.Options {
   read_timeout: 60s,
   shutdown_timeout: 4s,
   files_per_connection: 0,
+  memory_per_connection: 4 * max_outbox_size,  // for an outbox, a draft of it and the last one
 }
 
 // However the connection ends, even in a panic, this is dropped and the client leaves.
@@ -28,14 +31,24 @@ fn leave(id: ClientId) {
 
 pub fn handle_connection(edit connection: listener.Connection) {
   visit = Visit { id: shared_state.change(Shared, (bridge, _) => bridge.join()) }
-  id = visit.id
+  converse(edit connection, visit.id) catch :draining {
+    last_output = shared_state.change(Shared, (bridge, _) => bridge.dismiss(visit.id))
+
+    // A shutdown cancels an idle connection's task, and then `send` won't work. Writing to the
+    // socket keeps the order, since `converse` holds no output back.
+    _ = as_cleanup(() => Net.write(connection.socket, last_output))
+  }
+}
+
+fn converse(edit connection: listener.Connection, id: ClientId) {
   loop {
     connection.send(shared_state.change(Shared, (bridge, _) => bridge.take_output(id)))
+    connection.flush()
     connection.mark_idle()
     if shared_state.read(Shared, bridge => bridge.client(id).question is not none) {
       // The next command isn't read yet, so that replies keep the order of the commands.
-      connection.flush()
-      _ = connection.wait_for(news_for(id), forever, () => has_output(id))
+      _ = connection.wait_for(news_for(id), 200ms, () => has_output(id))
+      if listener.is_draining() { fail listener.EndReason.draining }
       continue
     }
 
@@ -53,7 +66,7 @@ fn has_output(id: ClientId) -> Bool {
 pub fn send_goodbye(socket: net.Conn, reason: listener.EndReason) {
   why: Str = match reason {
     :full => "the bridge has too many clients"
-    :draining => "the bridge is shutting down"
+    :draining => Failure.shutting_down.message
     :idle => "the line took too long to arrive"
     :too_long => "the line is too long"
     :stopped(_) | :closed | :aborted => return
