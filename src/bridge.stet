@@ -3,10 +3,11 @@ import shared_state { KeyQueue, SharedState, Table, Tx, Visitor }
 import tasks
 import ./client { Client }
 import ./command { Command }
-import ./engine { Deadline, Engine, Order, Timeouts }
+import ./engine { Deadline, Engine, Timeouts }
 import ./failure { Failure }
 import ./reply { Reply }
 import ./search { ClientId, Ticket }
+import ./wire { Order }
 
 pub const news_for_link = tasks.Notify.new()
 const news_for_clients = tasks.Notify.new()

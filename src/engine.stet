@@ -5,28 +5,15 @@
 // Before each `go` comes an `isready`, and whatever arrives ahead of the `readyok` is nobody's.
 // That alone wouldn't do, since an engine also answers `isready` in the middle of a search.
 import ./failure { Failure }
-import ./position { Position }
 import ./reply { Reply }
 import ./search { Search, Ticket }
+import ./wire { Order, Wire, last_order, last_position, open_checks, open_search }
 
 pub data Timeouts {
   reply: Duration,
   stop: Duration,
   turn: Duration,    // for a search that others are waiting behind
   search: Duration,  // for any search
-}
-
-pub type Order = uci | isready | ucinewgame | position(Position) | go(Search) | stop
-
-pub fn Order.line(self) -> Text {
-  match self {
-    :uci => "uci"
-    :isready => "isready"
-    :ucinewgame => "ucinewgame"
-    :position(position) => "position {position.text()}"
-    :go(search) => search.limits.command()
-    :stop => "stop"
-  }
 }
 
 type Phase =
@@ -51,8 +38,15 @@ pub type Engine {
   name: Text = "id name unknown",
   author: Text = "id author unknown",
   leftover: Leftover = :unseen,
-  orders: List<Order> = [],
+  wire: Wire = Wire.new(),
 }
+  // The phase sums up the traffic so far.
+  claim open_search(@wire.traffic)
+    == if @phase is :searching(ticket) | :stopping(ticket) { ticket } else { none }
+  claim open_checks(@wire.traffic) == if @phase is :checking | :preparing(_) { 1 } else { 0 }
+  claim if @phase is :preparing(search) | :prepared(search) {
+    last_position(@wire.traffic) == search.position and last_order(@wire.traffic) == :isready
+  }
 
 pub fn Engine.new() -> Engine { Engine {} }
 
@@ -64,7 +58,7 @@ pub fn Engine.is_idle(self) -> Bool { @phase is :idle }
 
 pub fn Engine.identity(self) -> List<Text> { [@name, @author] }
 
-pub fn Engine.take_orders(edit self) -> List<Order> { replace(edit @orders, []) }
+pub fn Engine.take_orders(edit self) -> List<Order> { @wire.take_unsent() }
 
 // Returns the search that has the engine, even if it's only being set up.
 pub fn Engine.holder(self) -> Ticket? {
@@ -82,6 +76,10 @@ pub fn Engine.running(self) -> Ticket? {
 
 // Returns the search that the line belongs to, if any.
 pub fn Engine.hear(edit self, reply: Reply) -> Ticket? {
+  claim result == open_search(old @wire.traffic)
+  claim @wire.traffic == old @wire.traffic + [:heard(reply)]
+
+  @wire.hear(reply)
   if @leftover is :unseen and reply.shows_progress() { @leftover = :running }
   if reply is :bestmove(_) { @leftover = :ended }
 
@@ -108,25 +106,25 @@ pub fn Engine.hear(edit self, reply: Reply) -> Ticket? {
 pub fn Engine.advance(edit self, is_wanted: Bool, now: MonotonicTime) {
   match @phase {
     :new => {
-      @orders.push(:uci)
+      @wire.send(:uci)
       @phase = :greeting
       @since = now
     }
     :greeted => {
-      @orders.push(:stop)  // This ends a leftover search, and an idle engine ignores it.
-      @orders.push(:isready)
+      @wire.send(:stop)  // This ends a leftover search, and an idle engine ignores it.
+      @wire.send(:isready)
       @phase = :checking
     }
     :prepared(_) if @leftover is :running => {}
     :prepared(search) if is_wanted => {
-      @orders.push(:go(search))
+      @wire.send(:go(search))
       @leftover = :ended
       @phase = :searching(search.ticket)
       @since = now
     }
     :prepared(_) => @phase = :idle
     :searching(ticket) if not is_wanted => {
-      @orders.push(:stop)
+      @wire.send(:stop)
       @phase = :stopping(ticket)
       @since = now
     }
@@ -138,9 +136,9 @@ pub fn Engine.advance(edit self, is_wanted: Bool, now: MonotonicTime) {
 pub fn Engine.prepare(edit self, search: Search, now: MonotonicTime) {
   require @is_idle()
 
-  @orders.push(:ucinewgame)
-  @orders.push(:position(search.position))
-  @orders.push(:isready)
+  @wire.send(:ucinewgame)
+  @wire.send(:position(search.position))
+  @wire.send(:isready)
   @phase = :preparing(search)
   @since = now
 }

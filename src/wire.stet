@@ -1,0 +1,80 @@
+// The traffic on one connection to the engine, and the rules for adding to it. The rules only read
+// the traffic, and know nothing of how the bridge keeps track of it.
+import ./position { Position }
+import ./reply { Reply }
+import ./search { Search, Ticket }
+
+pub type Order = uci | isready | ucinewgame | position(Position) | go(Search) | stop
+
+pub fn Order.line(self) -> Text {
+  match self {
+    :uci => "uci"
+    :isready => "isready"
+    :ucinewgame => "ucinewgame"
+    :position(position) => "position {position.text()}"
+    :go(search) => search.limits.command()
+    :stop => "stop"
+  }
+}
+
+pub type Event = sent(Order) | heard(Reply)
+
+// The search that has had its `go`, with no `bestmove` since.
+pub spec fn open_search(traffic: [Event]) -> Ticket? {
+  match try traffic.last() {
+    :sent(:go(search)) => search.ticket
+    :heard(:bestmove(_)) => none
+    else => open_search(traffic[..traffic.size - 1])
+  }
+}
+
+pub spec fn last_position(traffic: [Event]) -> Position? {
+  if try traffic.last() is :sent(:position(position)) { return position }
+  last_position(traffic[..traffic.size - 1])
+}
+
+pub spec fn last_order(traffic: [Event]) -> Order? {
+  if try traffic.last() is :sent(order) { return order }
+  last_order(traffic[..traffic.size - 1])
+}
+
+// How many times `isready` has been sent and not answered.
+pub spec fn open_checks(traffic: [Event]) -> Int {
+  last = traffic.last() else return 0
+  before = open_checks(traffic[..traffic.size - 1])
+  match last {
+    :sent(:isready) => before + 1
+    :heard(:readyok) => max(before - 1, 0)
+    else => before
+  }
+}
+
+pub type Wire {
+  pub readonly unsent: List<Order> = [],
+  pub readonly traffic: ProofOnly<List<Event>> = proof_only([]),
+}
+
+pub fn Wire.new() -> Wire { Wire {} }
+
+pub fn Wire.send(edit self, order: Order) {
+  // Until a search has had its bestmove, the engine is told nothing but to stop.
+  proved require open_search(@traffic) is none or order is :stop
+
+  // A search begins only on its own position, and straight after a readiness check that has been
+  // answered. So the engine has said all that it had to say about the one before.
+  proved require if order is :go(search) {
+    last_position(@traffic) == search.position
+      and last_order(@traffic) == :isready
+      and open_checks(@traffic) == 0
+  }
+
+  claim @unsent == old @unsent + [order]
+  claim @traffic == old @traffic + [:sent(order)]
+
+  @unsent.push(order)
+  @traffic = proof_only(@traffic + [:sent(order)])
+}
+
+pub fn Wire.hear(edit self, reply: Reply) { @traffic = proof_only(@traffic + [:heard(reply)]) }
+
+pub fn Wire.take_unsent(edit self) -> List<Order> { replace(edit @unsent, []) }
