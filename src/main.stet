@@ -5,9 +5,15 @@ import settings
 import tasks
 import server/listener
 import ./bridge { Shared }
-import ./engine { Timeouts }
+import ./client { Client }
+import ./engine { Engine, Timeouts }
 import ./link
 import ./talk
+
+// A client is only offered a line under the ticket that the traffic gave it.
+claim before Client.relay(_, ticket, offered) {
+  last Engine.hear(_, offered) returned some(owner) and owner == ticket
+}
 
 type Timeout = Duration where it > 0s, "has to be more than 0s"
 

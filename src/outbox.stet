@@ -1,6 +1,6 @@
 // What a client has yet to be sent.
 import ./failure { Failure }
-import ./search { Ticket }
+import ./search { ClientId, Ticket }
 
 pub type Message =
   | id(line: Text)
@@ -24,12 +24,41 @@ fn Message.text(self) -> Text {
 // UCI has no errors, but every client can show an `info string`.
 pub fn error_line(message: Str) -> Text { "info string error: {message}\n" }
 
-pub type Outbox { text: Text = "" }
+// The search that a message is about.
+pub spec fn subject(message: Message) -> Ticket? {
+  if message is :info(ticket, _) | :bestmove(ticket, _) | :failure(ticket, _) {
+    ticket
+  } else {
+    none
+  }
+}
 
-pub fn Outbox.new() -> Outbox { Outbox {} }
+pub spec fn bestmove_count(history: [Message]) -> Int {
+  history.count(message => message is :bestmove(_, _) | :failure(_, _))
+}
+
+pub type Outbox {
+  pub readonly owner: ClientId,
+  text: Text = "",
+  pub readonly history: ProofOnly<List<Message>> = proof_only([]),  // all that was ever added
+}
+
+pub fn Outbox.new(owner: ClientId) -> Outbox { Outbox { owner } }
 
 pub fn Outbox.size(self) -> Size { @text.size }
 
-pub fn Outbox.add(edit self, message: Message) { @text.add(message.text()) }
+pub fn Outbox.add(edit self, message: Message) {
+  // A client can only tell searches apart by counting bestmoves. So what it's told after n of them
+  // has to be about its own go number n + 1.
+  proved require if subject(message) is some(ticket) {
+    ticket.client == @owner and ticket.number == bestmove_count(@history) + 1
+  }
+
+  claim @text == old @text + message.text()
+  claim @history == old @history + [message] and @owner == old @owner
+
+  @text.add(message.text())
+  @history = proof_only(@history + [message])
+}
 
 pub fn Outbox.take_text(edit self) -> Text { replace(edit @text, "") }
