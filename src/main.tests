@@ -1,6 +1,9 @@
 // These tests run the real main on a simulated network and clock. Each plays the engine's part
 // line by line, on the connection named "engine".
-import server/scenarios { checkpoint, close, listen_at, send_sigterm, wait, write_bytes }
+import tasks
+import server/scenarios {
+  checkpoint, close, listen_at, send_sigterm, wait, write_bytes, write_bytes_until,
+}
 
 with scenarios
 
@@ -438,5 +441,49 @@ test "an info string isn't taken for a leftover search" {
   with_bridge(() => {
     _ = send("engine", "info string using 4 threads\n")
     start_search("ann", morphy, "go mate 2\n")
+  })
+}
+
+// Plays an engine until the bridge has been quiet for a second. Its "move" is the last word of the
+// position, and it only finishes an infinite search when it's stopped.
+fn play_engine() {
+  var output = "", move = "", is_searching = false
+  loop {
+    input = write_bytes("engine", output, 1s).bytes().utf8_lossy()
+    if input.is_empty() { return }
+    output = ""
+    for line in input.lines() {
+      if line.starts_with("position") { move = line.words().last() else panic("it has a word") }
+      if line == "isready" { output.add("readyok\n") }
+      if line.starts_with("go") { is_searching = true }
+      if is_searching and line is "go mate 1" | "stop" {
+        output.add("info pv {move}\nbestmove {move}\n")
+        is_searching = false
+      }
+    }
+  }
+}
+
+// Starts a search, changes its mind, and returns all that it's told.
+fn change_mind(client: Str, move: Str) -> Text {
+  expect send(client, "position startpos moves h2h3\ngo infinite\n") == ""
+  request = "position startpos moves {move}\ngo mate 1\n"
+  reply = write_bytes_until(client, request, 10s, so_far => so_far.body.count("bestmove") == 2)
+  reply.bytes().utf8_lossy()
+}
+
+test "clients that abandon searches at the same time each get their own answer" {
+  with_bridge(() => {
+    moves: List<Text> = ["a2a4", "b2b4", "c2c4"]
+    (_, told) = simulate(
+      only: [],
+      () => tasks.all(
+        play_engine,
+        () => tasks.map_index(3, i => change_mind("client-{i}", moves[i])),
+      ),
+    )
+    expect told == moves.map(
+      move => failure("the search was abandoned") + "info pv {move}\nbestmove {move}\n"
+    )
   })
 }

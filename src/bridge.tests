@@ -1,0 +1,203 @@
+// Runs the bridge's rules between three clients and a scripted engine, in generated orders. The
+// engine puts what it's really searching in each line, so a client can tell if it has been misled.
+// Both sides only see text, as they would on a socket.
+import ./command
+import ./reply
+
+const timeouts = Timeouts { reply: 10s, stop: 5s, turn: 1m, search: 1h }
+
+// It takes its input a line at a time, and answers `isready` even while it's searching.
+type ScriptedEngine {
+  input: Deque<Text> = Deque(),
+  output: Deque<Text> = Deque(),
+  position: Text = "",
+  search: Text? = none,
+}
+
+fn ScriptedEngine.read_line(edit self) {
+  line = @input.pop_front() else return
+  match line.cut(' ').0 {
+    "uci" => @output.push_back("uciok")
+    "isready" => @output.push_back("readyok")
+    "stop" => {}  // It finishes when the script says so, which may be never.
+    name => {
+      expect @search is none
+      if name == "position" { @position = line }
+      if name == "go" { @search = "{@position} {line}" }
+    }
+  }
+}
+
+fn ScriptedEngine.think(edit self) {
+  if @search is some(search) { @output.push_back("info {search}") }
+}
+
+// A sloppy engine says more after its bestmove.
+fn ScriptedEngine.finish(edit self, is_sloppy: Bool) {
+  search = @search.take() else return
+  @output.push_back("bestmove {search}")
+  if is_sloppy {
+    @output.push_back("info {search}")
+    @output.push_back("bestmove {search}")
+  }
+}
+
+// `owed` has what each unanswered go asked for, or none if it has been abandoned.
+type Composer {
+  id: ClientId,
+  position: Text? = none,
+  owed: Deque<Text?> = Deque(),
+  last_line: Text = "",
+  answer_count: Int = 0,
+}
+
+fn Composer.abandon(edit self) {
+  for at in 0..@owed.size { @owed[at] = none }
+}
+
+fn Composer.read_line(edit self, line: Str) {
+  if line == "bestmove 0000" {
+    expect @last_line.starts_with("info string error: ")
+    expect @owed.pop_front() is not none
+  } else if line.strip_prefix("bestmove ") is some(search) {
+    expect @owed.pop_front() is some(some(asked)) and asked == search
+    @answer_count += 1
+  } else if line.strip_prefix("info ") is some(search) and not search.starts_with("string error") {
+    expect @owed.first() is some(some(asked)) and asked == search
+  }
+
+  @last_line = line
+}
+
+type Who = Int where 0 <= it < 3
+type Few = Int where 1 <= it <= 4
+
+type Act =
+  | solve(Who)  // a position and a go
+  | set_position(Who)
+  | mistype_position(Who)
+  | go(Who)
+  | stop(Who)
+  | rejoin(Who)
+  | engine_reads(Few)
+  | engine_thinks
+  | engine_finishes(is_sloppy: Bool)
+  | bridge_reads(Few)
+  | catch_up
+  | seconds_pass
+  | minutes_pass
+  | connection_breaks
+
+type World {
+  bridge: Bridge = Bridge {},
+  tx: Tx,
+  now: MonotonicTime,
+  engine: ScriptedEngine = ScriptedEngine {},
+  composers: List<Composer> = [],
+  serial: Int = 0,  // This makes each position and each go different.
+}
+
+fn World.new() -> World {
+  var world = World { tx: Tx.for_test(), now: Clock.monotonic() }
+  for _ in 0..3 { world.composers.push(Composer { id: world.bridge.join() }) }
+  world.catch_up()
+  world
+}
+
+fn World.send(edit self, who: Who, line: Str) {
+  @bridge.obey(edit @tx, @composers[who].id, command.parse(line))
+}
+
+fn World.break_connection(edit self, why: Failure) {
+  @bridge.lose_engine(edit @tx, why)
+  @engine = ScriptedEngine {}
+}
+
+fn World.act(edit self, act: Act) {
+  @serial += 1
+  match act {
+    :solve(who) => {
+      @act(:set_position(who))
+      @act(:go(who))
+    }
+    :set_position(who) => {
+      line = "position fen 8/8/8/8/8/8/8/K6k w - - 0 {@serial}"
+      @composers[who].abandon()
+      @composers[who].position = line
+      @send(who, line)
+    }
+    :mistype_position(who) => {
+      @composers[who].abandon()
+      @composers[who].position = none
+      @send(who, "position fen 8/8")
+    }
+    :go(who) => {
+      line = "go nodes {@serial}"
+      edit composer = @composers[who]
+      composer.abandon()
+      composer.owed.push_back(composer.position.map(position => "{position} {line}"))
+      @send(who, line)
+    }
+    :stop(who) => @send(who, "stop")
+    :rejoin(who) => {
+      @bridge.leave(edit @tx, @composers[who].id)
+      @composers[who] = Composer { id: @bridge.join() }
+    }
+    :engine_reads(count) => for _ in 0..count { @engine.read_line() }
+    :engine_thinks => @engine.think()
+    :engine_finishes(is_sloppy) => @engine.finish(is_sloppy)
+    :bridge_reads(count) => {
+      lines = List.filled_by(count, _ => @engine.output.pop_front())
+      @bridge.hear(edit @tx, lines.filter_map(line => reply.parse(try line)))
+    }
+    :catch_up => @catch_up()
+    :seconds_pass => @now += 6s
+    :minutes_pass => @now += 2m
+    :connection_breaks => @break_connection(:disconnected)
+  }
+
+  @advance()
+  for edit composer in @composers {
+    for line in @bridge.take_output(composer.id).lines() { composer.read_line(line) }
+  }
+}
+
+fn World.advance(edit self) {
+  step = @bridge.advance(edit @tx, @now, timeouts) catch why { return @break_connection(why) }
+  for order in step.orders { @engine.input.push_back(order.line()) }
+}
+
+// Each side reads all that the other has sent, until neither has more to say.
+fn World.catch_up(edit self) {
+  @advance()
+  while not (@engine.input.is_empty() and @engine.output.is_empty()) {
+    @act(:engine_reads(4))
+    @act(:bridge_reads(4))
+  }
+}
+
+// The engine behaves for long enough to finish a search for each client and one more.
+fn World.finish_searches(edit self) {
+  for _ in 0..4 {
+    @act(:catch_up)
+    @act(:engine_finishes(false))
+  }
+
+  @act(:catch_up)
+}
+
+test "whatever happens, no client is misled or left waiting" (acts: List<Act>) {
+  var world = World.new()
+
+  // Short runs would seldom get as far as a search.
+  for act in [Act.solve(0), :solve(1), :catch_up] { world.act(act) }
+  for act in acts { world.act(act) }
+  world.finish_searches()
+  expect world.composers.all(composer => composer.owed.is_empty())
+
+  // After all that, each client still gets a real answer.
+  before = world.composers.map(composer => composer.answer_count)
+  for who in 0..3 { world.act(:solve(who)) }
+  world.finish_searches()
+  expect world.composers.map(composer => composer.answer_count - 1) == before
+}
