@@ -1,0 +1,181 @@
+#!/usr/bin/env python3
+"""Runs the built bridge on real sockets, against a scripted engine: many clients at once, the
+largest lines, floods from either side, an engine that ignores a stop, and a shutdown."""
+import contextlib
+import os
+import socket
+import socketserver
+import subprocess
+import threading
+import time
+from concurrent.futures import ThreadPoolExecutor
+
+PORT = int(os.environ["PORT"])
+LONGEST_COMMAND = 16 << 10
+LONGEST_REPLY = 64 << 10
+ABANDONED = ["info string error: the search was abandoned", "bestmove 0000"]
+
+
+class ScriptedEngine(socketserver.StreamRequestHandler):
+    """Its "move" is the last word of the position. `go nodes N` makes it send N info lines,
+    `go depth N` one of N bytes, `go infinite` waits for a stop, and `go movetime N` never ends."""
+
+    disable_nagle_algorithm = True
+
+    def handle(self):
+        with contextlib.suppress(ConnectionError):
+            self.play()
+
+    def say(self, text):
+        self.wfile.write(text.encode())
+
+    def play(self):
+        move, is_stoppable = None, False
+        for line in self.rfile:
+            words = line.decode().split()
+            if words == ["uci"]:
+                self.say("id name Scripted\nid author Nobody\nuciok\n")
+            elif words == ["isready"]:
+                self.say("readyok\n")
+            elif words[0] == "position":
+                move = words[-1]
+            elif words == ["go", "infinite"]:
+                is_stoppable = True
+                self.say("info depth 1\n")
+            elif words == ["stop"] and is_stoppable:
+                is_stoppable = False
+                self.say(f"info pv {move}\nbestmove {move}\n")
+            elif words[:2] == ["go", "nodes"]:
+                self.say(f"info pv {move}\n" * int(words[2]) + f"bestmove {move}\n")
+            elif words[:2] == ["go", "depth"]:
+                self.say("info string ".ljust(int(words[2]), "x") + f"\nbestmove {move}\n")
+            elif words[:2] == ["go", "movetime"]:
+                self.say("info depth 1\n")
+
+
+class Client(contextlib.AbstractContextManager):
+    def __init__(self):
+        self.socket = socket.create_connection(("127.0.0.1", PORT), timeout=30)
+        self.socket.setsockopt(socket.IPPROTO_TCP, socket.TCP_NODELAY, 1)
+        self.input = self.socket.makefile()
+
+    def __exit__(self, *_):
+        self.input.close()
+        self.socket.close()
+
+    def ask(self, text, until="bestmove"):
+        """Sends `text`, and returns the lines up to the first that begins with `until`."""
+        self.socket.sendall(text.encode())
+        lines = []
+        for line in self.input:
+            lines.append(line.rstrip("\n"))
+            if line.startswith(until):
+                break
+        return lines
+
+
+def expect(actual, expected):
+    assert actual == expected, f"expected {str(expected)[:300]}, and got {str(actual)[:300]}"
+
+
+def solve(client, move, info_count=1):
+    told = client.ask(f"position startpos moves {move}\ngo nodes {info_count}\n")
+    expect(told, [f"info pv {move}"] * info_count + [f"bestmove {move}"])
+
+
+def handshake():
+    with Client() as client:
+        expect(client.ask("uci\n", "uciok"), ["id name Scripted", "id author Nobody", "uciok"])
+
+
+def many_clients():
+    squares = [file + rank for file in "abcdefgh" for rank in "12345678"]
+
+    def change_mind(number):
+        with Client() as client:
+            for turn in range(10):
+                client.ask("position startpos moves h2h3\ngo infinite\n", "info depth")
+                expect(client.ask("ucinewgame\n"), ABANDONED)
+                solve(client, squares[number % 64] + squares[number // 64 * 10 + turn])
+
+    with ThreadPoolExecutor(200) as pool:
+        list(pool.map(change_mind, range(200)))
+
+
+def largest_lines():
+    with Client() as client:
+        position = ("position startpos moves" + " g1f3" * 3270 + " e2e4").ljust(LONGEST_COMMAND)
+        told = client.ask(f"{position}\ngo depth {LONGEST_REPLY}\n")
+        expect(told, ["info string ".ljust(LONGEST_REPLY, "x"), "bestmove e2e4"])
+
+        told = client.ask(f"go depth {LONGEST_REPLY + 1}\n")
+        expect(told, ["info string error: the engine sent a line that's too long", "bestmove 0000"])
+        expect(client.ask(f"{position} \n"), ["info string error: the line is too long"])
+
+
+def flooding_engine():
+    with Client() as client, Client() as deaf:
+        solve(client, "e2e4", info_count=50_000)
+
+        # This one doesn't read its 26 MB, and the other is served all the same.
+        deaf.ask("position startpos moves h2h3\ngo nodes 2000000\n", "info")
+        solve(client, "d2d4")
+        why = "the search was cut short, since its lines aren't being read"
+        expect(deaf.ask("")[-2:], [f"info string error: {why}", "bestmove 0000"])
+
+
+def flooding_client():
+    is_done = threading.Event()
+
+    def flood():
+        with Client() as client:
+            while not is_done.is_set():
+                client.ask("position startpos\nstop\n" * 10_000 + "isready\n", "readyok")
+
+    with ThreadPoolExecutor(4) as pool, Client() as client:
+        floods = [pool.submit(flood) for _ in range(4)]
+        try:
+            for _ in range(50):
+                solve(client, "e2e4")
+        finally:
+            is_done.set()
+        for each in floods:
+            each.result()
+
+
+def ignored_stop():
+    with Client() as client:
+        client.ask("position startpos moves h2h3\ngo movetime 1\n", "info depth")
+        why = "the engine didn't finish a stopped search"
+        expect(client.ask("stop\n"), [f"info string error: {why}", "bestmove 0000"])
+        solve(client, "e2e4")
+
+
+def shut_down(bridge):
+    with Client() as client:
+        client.ask("position startpos\ngo infinite\n", "info depth")
+        bridge.terminate()
+        expect(client.ask(""), ["info string error: the bridge is shutting down", "bestmove 0000"])
+    expect(bridge.wait(10), 0)
+
+
+def main():
+    engine = socketserver.ThreadingTCPServer(("127.0.0.1", 0), ScriptedEngine)
+    engine.daemon_threads = True
+    threading.Thread(target=engine.serve_forever, daemon=True).start()
+    addresses = ["--listen", f"127.0.0.1:{PORT}", "--engine", "%s:%d" % engine.server_address]
+    bridge = subprocess.Popen([os.environ["PROGRAM"], *addresses], stdout=subprocess.PIPE)
+    try:
+        assert bridge.stdout.readline().startswith(b"listening")
+        for check in [
+            handshake, many_clients, largest_lines, flooding_engine, flooding_client, ignored_stop
+        ]:
+            started = time.monotonic()
+            check()
+            print(f"{check.__name__}: {time.monotonic() - started:.1f} s", flush=True)
+        shut_down(bridge)
+    finally:
+        bridge.kill()
+
+
+main()
