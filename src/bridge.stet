@@ -25,7 +25,7 @@ pub type Bridge {
 }
 
 fn Bridge.visit_tables(edit self, edit visitor: Visitor) {
-  @clients.visit(edit visitor)
+  @clients.visit_with_rows(edit visitor, Client.visit_tables)
   @queue.visit(edit visitor)
 }
 

@@ -1,4 +1,5 @@
 // One client's side of the bridge. To the client, it looks like an engine of its own.
+import shared_state { Visitor }
 import ./failure { Failure }
 import ./limits { Limits }
 import ./outbox { Outbox, bestmove_count }
@@ -37,7 +38,9 @@ pub type Client {
 
 pub fn Client.new(id: ClientId) -> Client { Client { outbox: Outbox.new(id) } }
 
-pub fn Client.has_output(self) -> Bool { @outbox.size() > 0 }
+pub fn Client.visit_tables(edit self, edit visitor: Visitor) { @outbox.visit_tables(edit visitor) }
+
+pub fn Client.has_output(self) -> Bool { @outbox.size > 0 }
 
 pub fn Client.take_output(edit self) -> Text { @outbox.take_text() }
 
@@ -128,7 +131,7 @@ pub fn Client.relay(edit self, ticket: Ticket, reply: Reply) {
 
   if not @awaits(ticket) { return }
   match reply {
-    :info(_) if @outbox.size() > max_outbox_size => @fail_search(:fell_behind)
+    :info(_) if @outbox.size > max_outbox_size => @fail_search(:fell_behind)
     :info(line) => @outbox.add(:info(ticket, line))
     :bestmove(line) => {
       @outbox.add(:bestmove(ticket, line))

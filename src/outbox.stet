@@ -1,4 +1,5 @@
 // What a client has yet to be sent.
+import shared_state { Queue, Visitor }
 import ./failure { Failure }
 import ./search { ClientId, Ticket }
 
@@ -39,13 +40,14 @@ pub spec fn bestmove_count(history: [Message]) -> Int {
 
 pub type Outbox {
   pub readonly owner: ClientId,
-  text: Text = "",
+  texts: Queue<Text> = Queue(),
+  pub readonly size: Size = 0,                                      // in bytes
   pub readonly history: ProofOnly<List<Message>> = proof_only([]),  // all that was ever added
 }
 
 pub fn Outbox.new(owner: ClientId) -> Outbox { Outbox { owner } }
 
-pub fn Outbox.size(self) -> Size { @text.size }
+pub fn Outbox.visit_tables(edit self, edit visitor: Visitor) { @texts.visit(edit visitor) }
 
 pub fn Outbox.add(edit self, message: Message) {
   // A client can only tell searches apart by counting bestmoves. So what it's told after n of them
@@ -54,11 +56,18 @@ pub fn Outbox.add(edit self, message: Message) {
     ticket.client == @owner and ticket.number == bestmove_count(@history) + 1
   }
 
-  claim @text == old @text + message.text()
+  claim @texts.get(old @texts.size()) == message.text()
   claim @history == old @history + [message] and @owner == old @owner
 
-  @text.add(message.text())
+  text = message.text()
+  @size += text.size
+  @texts.push_back(text)
   @history = proof_only(@history + [message])
 }
 
-pub fn Outbox.take_text(edit self) -> Text { replace(edit @text, "") }
+pub fn Outbox.take_text(edit self) -> Text {
+  var all = ""
+  while @texts.pop_front() is some(text) { all.add(text) }
+  @size = 0
+  all
+}

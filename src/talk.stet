@@ -19,7 +19,7 @@ pub const options: listener.Options = listener.Options {
   read_timeout: 60s,
   shutdown_timeout: 4s,
   files_per_connection: 0,
-  memory_per_connection: 4 * max_outbox_size,  // for an outbox, a draft of it and the last one
+  memory_per_connection: 4 * max_outbox_size,  // for an outbox, and the text that was last taken
 }
 
 // However the connection ends, even in a panic, this is dropped and the client leaves.
