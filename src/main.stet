@@ -1,4 +1,6 @@
 // A TCP proxy that lets several clients share one UCI chess engine.
+must only panic explicitly
+
 import cli
 import net
 import settings

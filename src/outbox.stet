@@ -60,7 +60,7 @@ pub fn Outbox.add(edit self, message: Message) {
   claim @history == old @history + [message] and @owner == old @owner
 
   text = message.text()
-  @size += text.size
+  @size = Size.of(@size + text.size) else panic("an outbox fits in memory")
   @texts.push_back(text)
   @history = proof_only(@history + [message])
 }
