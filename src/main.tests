@@ -140,6 +140,16 @@ test "a line that's too long ends the connection" {
   })
 }
 
+test "a client may be silent for long between lines, but not within one" {
+  with_bridge(() => {
+    expect send("ann", "isready\n") == "readyok\n"
+    expect send("bo", "isready\nposit") == "readyok\n"
+    wait(5m)
+    expect send("ann", "isready\n") == "readyok\n"
+    expect receive("bo") == error("the line took too long to arrive")
+  })
+}
+
 test "a shutdown doesn't wait for an idle client" {
   with_bridge(() => {
     expect send("ann", "isready\n") == "readyok\n"
