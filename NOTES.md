@@ -15,3 +15,25 @@
 4. If my search fails or is cut short, I'm told why, and I get no move that looks like an answer.
 5. An engine that never finishes a stopped search gets no more work on that connection.
 6. No other client can keep me from the engine forever, whether it's slow, greedy or gone.
+
+## Other rules that a user would notice
+- A `go` fails if the client has set no position. It doesn't fall back on the starting position.
+- A `position` that can't be read, or an unknown command, gets an error and clears the client's
+  position, where UCI would ignore it. Otherwise a typo would get the last problem's answer. An
+  unknown command leaves a running search alone.
+- A `go` fails if it has an unknown word, a number that's too large for an engine, or 0 for `mate`,
+  `depth`, `nodes` or `movetime`.
+- A FEN has four fields or six. With four, the engine is given the move counters `0 1`.
+- A search that's cut short by `--turn` or `--max-search` fails, even if it's infinite. The engine's
+  best move so far isn't passed on. A turn counts from the search's start.
+- A client that closes its connection, or only its sending side, abandons its search.
+- A search that has the engine when the connection is lost fails, and isn't tried again. Queued
+  ones are warned, and fail if the next try at connecting does. Tries are at most 2 s apart.
+- While a `uci` or an `isready` waits for the engine, the client's later commands wait too.
+- A client's line may be 16 KiB, and may pause for a minute partway. Past either, the client is told
+  and disconnected. Between lines, it may be silent for as long as it likes.
+- A client that has over 1 MiB of lines waiting loses its search. One that reads none of them for a
+  minute is disconnected.
+- An engine's line may be 64 KiB, and a longer one ends that connection. Its words are passed on
+  with single spaces between them.
+- At SIGTERM, searches fail at once, and each client is told before it's disconnected.
