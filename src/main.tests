@@ -214,6 +214,36 @@ test "a go after a line that can't be read doesn't search the old position" {
   })
 }
 
+test "an unknown command clears the position during a search, and leaves that search alone" {
+  with_bridge(() => {
+    start_search("ann", morphy, "go infinite\n")
+    expect send("ann", "positon startpos\n") == error("unknown command, so set the position again")
+    expect send("engine", "info depth 1\n") == ""
+    expect send("ann", "go mate 2\n")
+      == "info depth 1\n" + failure("the search was abandoned") + failure("no position is set")
+    expect receive("engine") == "stop\n"
+    expect send("engine", "bestmove a1a6\n") == ""
+    expect receive("ann") == ""
+  })
+}
+
+test "a go that can't be read abandons the last search, and gets a bestmove of its own" {
+  with_bridge(() => {
+    start_search("ann", morphy, "go infinite\n")
+    expect send("bo", "{fools_mate}go mate 1\n") == ""
+
+    // Bo's search is queued, and Ann's is running.
+    for client in ["bo", "ann"] {
+      expect send(client, "go mate x\n")
+        == failure("the search was abandoned") + failure("the search's limits can't be read")
+    }
+
+    expect receive("engine") == "stop\n"
+    expect send("engine", "bestmove a1a6\n") == ""
+    expect receive("ann") == ""
+  })
+}
+
 test "a lost engine fails its search, and the next one runs after a reconnect" {
   with_bridge(() => {
     start_search("ann", morphy, "go mate 2\n")
@@ -327,6 +357,23 @@ test "if a stopped search never ends, the bridge reconnects before the next" {
     start_engine_for(fools_mate, "go mate 1\n")
     _ = send("engine", "bestmove d8h4\n")
     expect receive("bo") == "bestmove d8h4\n"
+    expect receive("ann") == ""
+  })
+}
+
+test "an engine can't put off that reconnect by talking" {
+  with_bridge(() => {
+    start_search("ann", morphy, "go infinite\n")
+    expect send("ann", "ucinewgame\n") == failure("the search was abandoned")
+    stopped = checkpoint()
+    expect receive("engine") == "stop\n"
+
+    chatter = each("info nodes 9\n", "readyok\n", "uciok\n", "thinking\n", "x")
+    while not write_bytes("engine", chatter, 20ms).is_closed() {
+      expect checkpoint().at - stopped.at < 5000
+    }
+
+    expect checkpoint().at - stopped.at > 4500
     expect receive("ann") == ""
   })
 }
