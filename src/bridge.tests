@@ -12,6 +12,7 @@ type ScriptedEngine {
   output: Deque<Text> = Deque(),
   position: Text = "",
   search: Text? = none,
+  is_stopped: Bool = false,
 }
 
 fn ScriptedEngine.read_line(edit self) {
@@ -19,11 +20,11 @@ fn ScriptedEngine.read_line(edit self) {
   match line.cut(' ').0 {
     "uci" => @output.push_back("uciok")
     "isready" => @output.push_back("readyok")
-    "stop" => {}  // It finishes when the script says so, which may be never.
+    "stop" => @is_stopped = true  // It finishes when the script says so, which may be never.
     name => {
       expect @search is none
       if name == "position" { @position = line }
-      if name == "go" { @search = "{@position} {line}" }
+      if name == "go" { (@search, @is_stopped) = ("{@position} {line}", false) }
     }
   }
 }
@@ -35,18 +36,20 @@ fn ScriptedEngine.think(edit self) {
 // A sloppy engine says more after its bestmove.
 fn ScriptedEngine.finish(edit self, is_sloppy: Bool) {
   search = @search.take() else return
-  @output.push_back("bestmove {search}")
+  @output.push_back(if @is_stopped { "bestmove {search} stopped" } else { "bestmove {search}" })
   if is_sloppy {
     @output.push_back("info {search}")
     @output.push_back("bestmove {search}")
   }
 }
 
-// `owed` has what each unanswered go asked for, or none if it has been abandoned.
+// `owed` has what each unanswered go asked for, or none if it's abandoned or can't be searched.
 type Composer {
   id: ClientId,
   position: Text? = none,
   owed: Deque<Text?> = Deque(),
+  has_stopped: Bool = false,  // since its last go
+  awaited: Text? = none,      // uciok or readyok
   last_line: Text = "",
   answer_count: Int = 0,
 }
@@ -60,13 +63,60 @@ fn Composer.read_line(edit self, line: Str) {
     expect @last_line.starts_with("info string error: ")
     expect @owed.pop_front() is not none
   } else if line.strip_prefix("bestmove ") is some(search) {
-    expect @owed.pop_front() is some(some(asked)) and asked == search
+    expect @owed.pop_front() is some(some(asked)) and asked == search.trim_suffix(" stopped")
+    expect @has_stopped or not search.ends_with(" stopped")
     @answer_count += 1
   } else if line.strip_prefix("info ") is some(search) and not search.starts_with("string error") {
     expect @owed.first() is some(some(asked)) and asked == search
+  } else if line is "uciok" | "readyok" {
+    expect @awaited.take() == line
   }
 
   @last_line = line
+}
+
+// What a composer can type.
+type Line =
+  | position
+  | mistyped_position
+  | go
+  | mistyped_go
+  | stop
+  | ucinewgame
+  | uci
+  | isready
+  | unsupported
+  | unknown
+
+// Notes what the composer may expect after this line, and returns its text. `serial` makes each
+// position and each go different.
+fn Composer.write(edit self, line: Line, serial: Int) -> Text {
+  text: Text = match line {
+    :position => "position fen 8/8/8/8/8/8/8/K6k w - - 0 {serial}"
+    :mistyped_position => "position fen 8/8"
+    :go => "go nodes {serial}"
+    :mistyped_go => "go mate x"
+    :unsupported => "debug on"
+    :unknown => "positon startpos"
+    :stop | :ucinewgame | :uci | :isready => line.name
+  }
+
+  if line is :position | :mistyped_position | :go | :mistyped_go | :ucinewgame { @abandon() }
+  match line {
+    :position => @position = text
+    :mistyped_position | :unknown => @position = none
+    :go => {
+      @owed.push_back(@position.map(position => "{position} {text}"))
+      @has_stopped = false
+    }
+    :mistyped_go => @owed.push_back(none)
+    :stop => @has_stopped = true
+    :uci => @awaited = "uciok"
+    :isready => @awaited = "readyok"
+    :ucinewgame | :unsupported => {}
+  }
+
+  text
 }
 
 type Who = Int where 0 <= it < 3
@@ -74,9 +124,8 @@ type Few = Int where 1 <= it <= 4
 
 type Act =
   | solve(Who)  // a position and a go
-  | set_position(Who)
-  | mistype_position(Who)
-  | go(Who)
+  | send(Who, Line)
+  | go(Who)  // `send` alone would seldom choose these two.
   | stop(Who)
   | rejoin(Who)
   | engine_reads(Few)
@@ -94,7 +143,7 @@ type World {
   now: MonotonicTime,
   engine: ScriptedEngine = ScriptedEngine {},
   composers: List<Composer> = [],
-  serial: Int = 0,  // This makes each position and each go different.
+  serial: Int = 0,
 }
 
 fn World.new() -> World {
@@ -104,8 +153,11 @@ fn World.new() -> World {
   world
 }
 
-fn World.send(edit self, who: Who, line: Str) {
-  @bridge.obey(edit @tx, @composers[who].id, command.parse(line))
+// As in talk.stet, a client's next line isn't read while its question waits for the engine.
+fn World.send(edit self, who: Who, line: Line) {
+  edit composer = @composers[who]
+  if composer.awaited is not none { return }
+  @bridge.obey(edit @tx, composer.id, command.parse(composer.write(line, @serial)))
 }
 
 fn World.break_connection(edit self, why: Failure) {
@@ -117,28 +169,12 @@ fn World.act(edit self, act: Act) {
   @serial += 1
   match act {
     :solve(who) => {
-      @act(:set_position(who))
+      @act(:send(who, :position))
       @act(:go(who))
     }
-    :set_position(who) => {
-      line = "position fen 8/8/8/8/8/8/8/K6k w - - 0 {@serial}"
-      @composers[who].abandon()
-      @composers[who].position = line
-      @send(who, line)
-    }
-    :mistype_position(who) => {
-      @composers[who].abandon()
-      @composers[who].position = none
-      @send(who, "position fen 8/8")
-    }
-    :go(who) => {
-      line = "go nodes {@serial}"
-      edit composer = @composers[who]
-      composer.abandon()
-      composer.owed.push_back(composer.position.map(position => "{position} {line}"))
-      @send(who, line)
-    }
-    :stop(who) => @send(who, "stop")
+    :send(who, line) => @send(who, line)
+    :go(who) => @send(who, :go)
+    :stop(who) => @send(who, :stop)
     :rejoin(who) => {
       @bridge.leave(edit @tx, @composers[who].id)
       @composers[who] = Composer { id: @bridge.join() }
@@ -159,6 +195,10 @@ fn World.act(edit self, act: Act) {
   @advance()
   for edit composer in @composers {
     for line in @bridge.take_output(composer.id).lines() { composer.read_line(line) }
+
+    // A search that can't be answered fails at once, and a question only waits for a handshake.
+    expect composer.owed.all(asked => asked is not none)
+    expect composer.awaited is none or not @bridge.is_engine_up()
   }
 }
 
@@ -193,7 +233,7 @@ test "whatever happens, no client is misled or left waiting" (acts: List<Act>) {
   for act in [Act.solve(0), :solve(1), :catch_up] { world.act(act) }
   for act in acts { world.act(act) }
   world.finish_searches()
-  expect world.composers.all(composer => composer.owed.is_empty())
+  expect world.composers.all(composer => composer.owed.is_empty() and composer.awaited is none)
 
   // After all that, each client still gets a real answer.
   before = world.composers.map(composer => composer.answer_count)
