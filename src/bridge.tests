@@ -119,6 +119,34 @@ fn Composer.write(edit self, line: Line, serial: Int) -> Text {
   text
 }
 
+// Watches the lines on the bridge's side of one connection, with a clock of its own.
+type Referee {
+  started_at: MonotonicTime? = none,
+  stopped_at: MonotonicTime? = none,
+  serial: Int = 0,
+}
+
+fn Referee.see_order(edit self, line: Str, now: MonotonicTime) {
+  if @started_at is not none {
+    expect line == "stop" and @stopped_at is none
+    @stopped_at = now
+  } else if line.strip_prefix("go nodes ") is some(digits) {
+    serial = digits.to_int() else panic("a composer wrote this number")
+    expect serial > @serial  // Nobody jumps the queue.
+    (@started_at, @serial) = (now, serial)
+  }
+}
+
+fn Referee.see_reply(edit self, line: Str) {
+  if line.starts_with("bestmove") { (@started_at, @stopped_at) = (none, none) }
+}
+
+// Returns when the bridge has to stop the search, or give up on one that it has stopped.
+fn Referee.deadline(self, is_anyone_waiting: Bool) -> MonotonicTime? {
+  if @stopped_at is some(time) { return time + timeouts.stop }
+  (try @started_at) + if is_anyone_waiting { timeouts.turn } else { timeouts.search }
+}
+
 type Who = Int where 0 <= it < 3
 type Few = Int where 1 <= it <= 4
 
@@ -133,7 +161,7 @@ type Act =
   | engine_finishes(is_sloppy: Bool)
   | bridge_reads(Few)
   | catch_up
-  | seconds_pass
+  | seconds_pass(Few)
   | minutes_pass
   | connection_breaks
 
@@ -142,6 +170,7 @@ type World {
   tx: Tx,
   now: MonotonicTime,
   engine: ScriptedEngine = ScriptedEngine {},
+  referee: Referee = Referee {},
   composers: List<Composer> = [],
   serial: Int = 0,
 }
@@ -163,6 +192,7 @@ fn World.send(edit self, who: Who, line: Line) {
 fn World.break_connection(edit self, why: Failure) {
   @bridge.lose_engine(edit @tx, why)
   @engine = ScriptedEngine {}
+  @referee = Referee { serial: @referee.serial }
 }
 
 fn World.act(edit self, act: Act) {
@@ -183,16 +213,26 @@ fn World.act(edit self, act: Act) {
     :engine_thinks => @engine.think()
     :engine_finishes(is_sloppy) => @engine.finish(is_sloppy)
     :bridge_reads(count) => {
-      lines = List.filled_by(count, _ => @engine.output.pop_front())
-      @bridge.hear(edit @tx, lines.filter_map(line => reply.parse(try line)))
+      lines = List.filled_by(min(count, @engine.output.size), at => @engine.output[at])
+      for line in lines {
+        @engine.output.pop_front()
+        @referee.see_reply(line)
+      }
+
+      @bridge.hear(edit @tx, lines.filter_map(line => reply.parse(line)))
     }
     :catch_up => @catch_up()
-    :seconds_pass => @now += 6s
+    :seconds_pass(count) => @now += 2s * count
     :minutes_pass => @now += 2m
     :connection_breaks => @break_connection(:disconnected)
   }
 
+  @deliver()
   @advance()
+  @deliver()
+}
+
+fn World.deliver(edit self) {
   for edit composer in @composers {
     for line in @bridge.take_output(composer.id).lines() { composer.read_line(line) }
 
@@ -204,7 +244,15 @@ fn World.act(edit self, act: Act) {
 
 fn World.advance(edit self) {
   step = @bridge.advance(edit @tx, @now, timeouts) catch why { return @break_connection(why) }
-  for order in step.orders { @engine.input.push_back(order.line()) }
+  for order in step.orders {
+    @referee.see_order(order.line(), @now)
+    @engine.input.push_back(order.line())
+  }
+
+  waiting_count = @composers.count(composer => not composer.owed.is_empty())
+  if @referee.deadline(waiting_count > 1) is some(deadline) {
+    expect @now < deadline and step.wake_at == deadline
+  }
 }
 
 // Each side reads all that the other has sent, until neither has more to say.
