@@ -13,18 +13,34 @@ type ScriptedEngine {
   position: Text = "",
   search: Text? = none,
   is_stopped: Bool = false,
+  is_left_over: Bool = false,  // whether `search` is from an earlier connection
+}
+
+// What a new connection finds: a new process, or the old one, with any search that it was on.
+type Restart = fresh | surviving
+
+fn ScriptedEngine.reconnect(self, restart: Restart) -> ScriptedEngine {
+  match restart {
+    :fresh => ScriptedEngine {}
+    :surviving => ScriptedEngine { position: @position, search: @search, is_left_over: true }
+  }
 }
 
 fn ScriptedEngine.read_line(edit self) {
   line = @input.pop_front() else return
   match line.cut(' ').0 {
-    "uci" => @output.push_back("uciok")
+    "uci" => for reply in ["Fish 1", "info string hello", "uciok"] { @output.push_back(reply) }
     "isready" => @output.push_back("readyok")
     "stop" => @is_stopped = true  // It finishes when the script says so, which may be never.
+
+    // A leftover search ignores a new position. It shows itself now, which is its last chance.
+    "ucinewgame" | "position" if @is_left_over and @search is not none => @think()
     name => {
       expect @search is none
       if name == "position" { @position = line }
-      if name == "go" { (@search, @is_stopped) = ("{@position} {line}", false) }
+      if name == "go" {
+        (@search, @is_stopped, @is_left_over) = ("{@position} {line}", false, false)
+      }
     }
   }
 }
@@ -166,6 +182,7 @@ type Act =
   | connection_breaks
 
 type World {
+  restart: Restart,
   bridge: Bridge = Bridge {},
   tx: Tx,
   now: MonotonicTime,
@@ -175,8 +192,8 @@ type World {
   serial: Int = 0,
 }
 
-fn World.new() -> World {
-  var world = World { tx: Tx.for_test(), now: Clock.monotonic() }
+fn World.new(restart: Restart) -> World {
+  var world = World { restart, tx: Tx.for_test(), now: Clock.monotonic() }
   for _ in 0..3 { world.composers.push(Composer { id: world.bridge.join() }) }
   world.catch_up()
   world
@@ -191,7 +208,7 @@ fn World.send(edit self, who: Who, line: Line) {
 
 fn World.break_connection(edit self, why: Failure) {
   @bridge.lose_engine(edit @tx, why)
-  @engine = ScriptedEngine {}
+  @engine = @engine.reconnect(@restart)
   @referee = Referee { serial: @referee.serial }
 }
 
@@ -274,8 +291,8 @@ fn World.finish_searches(edit self) {
   @act(:catch_up)
 }
 
-test "whatever happens, no client is misled or left waiting" (acts: List<Act>) {
-  var world = World.new()
+test "whatever happens, no client is misled or left waiting" (restart: Restart, acts: List<Act>) {
+  var world = World.new(restart)
 
   // Short runs would seldom get as far as a search.
   for act in [Act.solve(0), :solve(1), :catch_up] { world.act(act) }

@@ -28,7 +28,11 @@ type Phase =
   | stopping(Ticket)   // the same, but not for long
 
 // An engine that outlives its connections may still be on a search from the last one.
-type Leftover = unseen | running | ended
+type Leftover =
+  | unseen
+  | running
+  | ended    // since the last position was sent
+  | cleared  // It ended before that, or there was none.
 
 // `hear` never gives an order. So a line that had arrived before an order went out isn't taken for
 // the reply to it.
@@ -81,7 +85,7 @@ pub fn Engine.hear(edit self, reply: Reply) -> Ticket? {
 
   @wire.hear(reply)
   if @leftover is :unseen and reply.shows_progress() { @leftover = :running }
-  if reply is :bestmove(_) { @leftover = :ended }
+  if @leftover is :unseen | :running and reply is :bestmove(_) { @leftover = :ended }
 
   match @phase {
     :greeting => match reply {
@@ -116,9 +120,16 @@ pub fn Engine.advance(edit self, is_wanted: Bool, now: MonotonicTime) {
       @phase = :checking
     }
     :prepared(_) if @leftover is :running => {}
+    :prepared(search) if is_wanted and @leftover is :ended => {
+      // The engine was busy, so it may have ignored the position, and its readyok came too soon to
+      // show that it has no more to say.
+      again = copy search
+      @phase = :idle
+      @prepare(again, now)
+    }
     :prepared(search) if is_wanted => {
       @wire.send(:go(search))
-      @leftover = :ended
+      @leftover = :cleared
       @phase = :searching(search.ticket)
       @since = now
     }
@@ -139,6 +150,7 @@ pub fn Engine.prepare(edit self, search: Search, now: MonotonicTime) {
   @wire.send(:ucinewgame)
   @wire.send(:position(search.position))
   @wire.send(:isready)
+  if @leftover is :ended { @leftover = :cleared }
   @phase = :preparing(search)
   @since = now
 }

@@ -479,9 +479,31 @@ fn meet_leftover_search() {
 test "a search that outlives its connection has to end before the next begins" {
   with_bridge(() => {
     meet_leftover_search()
-    expect send("engine", "info score mate 2 pv a1a6\nbestmove a1a6\n") == "go mate 1\n"
+
+    // A busy engine may have ignored Bo's position, so it's given that again.
+    expect_search("info score mate 2 pv a1a6\nbestmove a1a6\n", fools_mate, "go mate 1\n")
     _ = send("engine", "bestmove d8h4\n")
     expect receive("bo") == "bestmove d8h4\n"
+  })
+}
+
+test "what trails that search's bestmove isn't credited to the next" {
+  with_bridge(() => {
+    meet_leftover_search()
+    _ = send("engine", "bestmove a1a6\n")
+    _ = send("engine", "info score mate 2 pv a1a6\nbestmove a1a6\n")
+    expect receive("bo") == ""
+    expect send("engine", "readyok\n") == "go mate 1\n"
+  })
+}
+
+test "a leftover search that only shows itself by ending is also set aside" {
+  with_bridge(() => {
+    expect send("ann", "{morphy}go mate 2\n") == ""
+    expect receive("engine") == "ucinewgame\n{morphy}isready\n"
+    last_words = each("bestmove d8h4\nreadyok\n", "readyok\nbestmove d8h4\n")
+    expect_search(last_words, morphy, "go mate 2\n")
+    expect receive("ann") == ""
   })
 }
 
