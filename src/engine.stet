@@ -7,7 +7,10 @@
 import ./failure { Failure }
 import ./reply { Reply }
 import ./search { Search, Ticket }
-import ./wire { Order, Wire, last_order, last_position, open_checks, open_search }
+import ./wire {
+  Order, Wire, has_bestmove, has_bestmove_before_position, has_sign_of_search, last_order,
+  last_position, open_checks, open_search,
+}
 
 pub data Timeouts {
   reply: Duration,
@@ -50,6 +53,18 @@ pub type Engine {
   claim open_checks(@wire.traffic) == if @phase is :checking | :preparing(_) { 1 } else { 0 }
   claim if @phase is :preparing(search) | :prepared(search) {
     last_position(@wire.traffic) == search.position and last_order(@wire.traffic) == :isready
+  }
+
+  // So does `leftover`.
+  claim if @leftover is :unseen { not has_sign_of_search(@wire.traffic) }
+  claim if @phase is :searching(_) | :stopping(_) {
+    @leftover is :cleared
+  } else {
+    @leftover is :unseen | :running or has_bestmove(@wire.traffic)
+  }
+
+  claim if @leftover is :cleared and @phase is :preparing(_) | :prepared(_) {
+    has_bestmove_before_position(@wire.traffic)
   }
 
 pub fn Engine.new() -> Engine { Engine {} }

@@ -49,6 +49,25 @@ pub spec fn open_checks(traffic: [Event]) -> Int {
   }
 }
 
+pub spec fn has_bestmove(traffic: [Event]) -> Bool {
+  traffic.any(event => event is :heard(:bestmove(_)))
+}
+
+// Whether the engine has shown that it's searching, or has been, whoever told it to.
+pub spec fn has_sign_of_search(traffic: [Event]) -> Bool {
+  has_bestmove(traffic) or traffic.any(event => event is :heard(reply) and reply.shows_progress())
+}
+
+pub spec fn has_bestmove_before_position(traffic: [Event]) -> Bool {
+  last = traffic.last() else return false
+  earlier = traffic[..traffic.size - 1]
+  if last is :sent(:position(_)) {
+    has_bestmove(earlier)
+  } else {
+    has_bestmove_before_position(earlier)
+  }
+}
+
 pub type Wire {
   pub readonly unsent: List<Order> = [],
   pub readonly traffic: ProofOnly<List<Event>> = proof_only([]),
@@ -66,6 +85,12 @@ pub fn Wire.send(edit self, order: Order) {
     last_position(@traffic) == search.position
       and last_order(@traffic) == :isready
       and open_checks(@traffic) == 0
+  }
+
+  // That goes for a search from an earlier connection too. If the engine has shown any sign of one,
+  // it ended before the engine was given this position.
+  proved require if order is :go(_) and has_sign_of_search(@traffic) {
+    has_bestmove_before_position(@traffic)
   }
 
   claim @unsent == old @unsent + [order]
