@@ -62,19 +62,16 @@ pub fn Bridge.dismiss(edit self, id: ClientId) -> Text {
 pub fn Bridge.take_output(edit self, id: ClientId) -> Text { @clients.at_to_edit(id).take_output() }
 
 pub fn Bridge.obey(edit self, edit tx: Tx, id: ClientId, command: Command) {
-  edit client = @clients.at_to_edit(id)
-  match command {
-    :uci => client.ask(:uci)
-    :isready => client.ask(:isready)
-    :ucinewgame => client.fail_search(:abandoned)
-    :position(position) => client.set_position(position)
-    :go(limits) => client.go(limits)
-    :stop => client.stop(@engine.running())
-    :unsupported(name) => client.warn("{name} isn't supported")
-    :unknown => client.refuse_unknown_command()
-    :blank | :quit => {}
+  // Every command reaches its sender's record, and nobody else's.
+  claim (old @clients).get(id) is some(was)
+    and @clients.get(id) is some(sender)
+    and sender.commands == was.commands + [command]
+  claim every other: ClientId {
+    other == id or identical(@clients.get(other), (old @clients).get(other))
   }
 
+  edit client = @clients.at_to_edit(id)
+  client.obey(command, @engine.running())
   if @engine.has_shaken_hands() { client.answer_question(@engine.identity()) }
   if command is :go(_) or client.search is none { @queue.remove(id) }
   if command is :go(_) and client.search is not none { @queue.push_back(id) }

@@ -1,11 +1,12 @@
 // One client's side of the bridge. To the client, it looks like an engine of its own.
 import shared_state { Visitor }
+import ./command { Command }
 import ./failure { Failure }
-import ./limits { Limits }
 import ./outbox { Outbox, bestmove_count }
 import ./position { Position }
 import ./reply { Reply }
 import ./search { ClientId, Search, Ticket }
+import ./transcript { asks_for, go_count, has_moved_on, position_after }
 
 pub const max_outbox_size = 1 << 20  // A client that falls further behind loses its search.
 
@@ -19,7 +20,11 @@ pub type Client {
   pub readonly search: Search? = none,  // the one that's still owed a bestmove
   stopped_number: Int? = none,          // of the latest search that it asked to stop
   pub readonly question: Question? = none,
+  pub readonly commands: ProofOnly<List<Command>> = proof_only([]),  // all that it has sent
 }
+  // The record sums up the commands so far.
+  claim @go_count == go_count(@commands) and @position == position_after(@commands)
+
   // Each go has had exactly one bestmove, apart from the one that's being waited for.
   claim bestmove_count(@outbox.history) == @go_count - if @search is none { 0 } else { 1 }
 
@@ -29,6 +34,9 @@ pub type Client {
       and search.ticket.number == @go_count
       and (@position is none or @position == search.position)
   }
+
+  // It's just what that go asked for, and the client hasn't abandoned it.
+  claim if @search is some(search) { asks_for(@commands, search) and not has_moved_on(@commands) }
 
   // So a search that has ended or been abandoned is never waited for again.
   claim every method {
@@ -45,8 +53,6 @@ pub fn Client.has_output(self) -> Bool { @outbox.size > 0 }
 pub fn Client.take_output(edit self) -> Text { @outbox.take_text() }
 
 pub fn Client.warn(edit self, message: Str) { @outbox.add(:warning(message)) }
-
-pub fn Client.ask(edit self, question: Question) { @question = question }
 
 // `identity` is the engine's `id` lines.
 pub fn Client.answer_question(edit self, identity: [Text]) {
@@ -66,48 +72,51 @@ pub fn Client.wants_more_of(self, ticket: Ticket) -> Bool {
   @awaits(ticket) and @stopped_number != ticket.number
 }
 
-// `position` is none if the client sent one that couldn't be read. The old one goes all the same.
-pub fn Client.set_position(edit self, take position: Position?) {
-  claim @search is none and @position == old position
+// `running` is the search that the engine is in the middle of. If the client stops that one, it
+// still gets the engine's bestmove.
+pub fn Client.obey(edit self, command: Command, running: Ticket?) {
+  claim @commands == old @commands + [command]
 
-  @fail_search(:abandoned)
-  @position = position
-  if @position is none { @warn("the position can't be read") }
-}
-
-// The line may have been a mistyped `position`, so the next `go` mustn't search the old one.
-pub fn Client.refuse_unknown_command(edit self) {
-  @position = none
-  @warn("unknown command, so set the position again")
-}
-
-// `limits` is none if they couldn't be read. Such a `go` is still owed a bestmove.
-pub fn Client.go(edit self, limits: Limits?) {
-  claim @go_count == old @go_count + 1
-  claim @search?.position == if limits is none { none } else { old @position }
-  claim if @search is some(search) { search.limits == limits }
-
-  @fail_search(:abandoned)
-  @go_count += 1
-  ticket = Ticket { client: @outbox.owner, number: @go_count }
-  match (@position, limits) {
-    (none, _) => @outbox.add(:failure(ticket, :no_position))
-    (_, none) => @outbox.add(:failure(ticket, :bad_limits))
-    (some(position), some(read_limits)) => @search = Search {
-      ticket,
-      position,
-      limits: read_limits,
-    }
+  // A go is only refused for want of a position or limits.
+  claim if command is :go(limits) {
+    (@search is not none) == (limits is not none and old @position is not none)
   }
-}
 
-// `running` is the search that the engine is in the middle of. If that's the client's, it still
-// gets the engine's bestmove.
-pub fn Client.stop(edit self, running: Ticket?) {
-  if running is some(ticket) and @awaits(ticket) {
-    @stopped_number = ticket.number
-  } else {
-    @fail_search(:stopped_early)
+  // Only these commands can end a search.
+  claim if command is not :ucinewgame | :position(_) | :go(_) | :stop { @search == old @search }
+
+  if command is :ucinewgame | :position(_) | :go(_) { @fail_search(:abandoned) }
+  if command is :stop and @search?.ticket != running { @fail_search(:stopped_early) }
+
+  @commands = proof_only(@commands + [command])
+  match command {
+    :uci => @question = :uci
+    :isready => @question = :isready
+    :position(position) => {
+      @position = position  // The old one goes even if this one couldn't be read.
+      if position is none { @outbox.add(:warning("the position can't be read")) }
+    }
+    :go(limits) => {
+      @go_count += 1  // One that couldn't be read is still owed a bestmove.
+      ticket = Ticket { client: @outbox.owner, number: @go_count }
+      match (@position, limits) {
+        (none, _) => @outbox.add(:failure(ticket, :no_position))
+        (_, none) => @outbox.add(:failure(ticket, :bad_limits))
+        (some(position), some(read_limits)) => @search = Search {
+          ticket,
+          position,
+          limits: read_limits,
+        }
+      }
+    }
+    :stop => if @search is some(search) { @stopped_number = search.ticket.number }
+    :unsupported(name) => @outbox.add(:warning("{name} isn't supported"))
+    :unknown => {
+      // The line may have been a mistyped `position`, so the next `go` mustn't search the old one.
+      @position = none
+      @outbox.add(:warning("unknown command, so set the position again"))
+    }
+    :ucinewgame | :blank | :quit => {}
   }
 }
 

@@ -15,6 +15,10 @@ pub type Command =
   | unknown
 
 pub fn parse(line: Str) -> Command {
+  // However the rest of the line reads, these two aren't taken for anything else.
+  claim (result is :go(_)) == (line.words().list().first() == "go")
+  claim (result is :position(_)) == (line.words().list().first() == "position")
+
   words = line.words().list()
   name = words.first() else return :blank
   match name {

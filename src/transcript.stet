@@ -1,0 +1,38 @@
+// What a client's commands ask for. These are only for claims. They read the commands alone, and
+// know nothing of how the bridge keeps track of them.
+import ./command { Command }
+import ./position { Position }
+import ./search { Search }
+
+// This counts a `go` that can't be read too.
+pub spec fn go_count(commands: [Command]) -> Int { commands.count(command => command is :go(_)) }
+
+// The last position that was set, unless an unknown command has come since.
+pub spec fn position_after(commands: [Command]) -> Position? {
+  match try commands.last() {
+    :position(position) => position
+    :unknown => none
+    else => position_after(commands[..commands.size - 1])
+  }
+}
+
+// Whether the `go` with this search's number had these limits, and was sent with this position set.
+pub spec fn asks_for(commands: [Command], search: Search) -> Bool {
+  last = commands.last() else return false
+  earlier = commands[..commands.size - 1]
+  asks_for(earlier, search)
+    or (last is :go(some(limits))
+      and limits == search.limits
+      and position_after(earlier) == search.position
+      and go_count(commands) == search.ticket.number)
+}
+
+// Whether there's been a `position` or a `ucinewgame` since the last `go`.
+pub spec fn has_moved_on(commands: [Command]) -> Bool {
+  last = commands.last() else return false
+  match last {
+    :go(_) => false
+    :position(_) | :ucinewgame => true
+    else => has_moved_on(commands[..commands.size - 1])
+  }
+}
