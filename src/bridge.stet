@@ -6,7 +6,8 @@ import ./command { Command }
 import ./engine { Deadline, Engine, Timeouts }
 import ./failure { Failure }
 import ./reply { Reply }
-import ./search { ClientId, Ticket }
+import ./search { ClientId, Search, Ticket }
+import ./transcript { asks_for }
 import ./wire { Order }
 
 pub const news_for_link = tasks.Notify.new()
@@ -23,6 +24,37 @@ pub type Bridge {
   engine: Engine = Engine.new(),
   pub readonly has_news: Bool = false,  // whether a client has acted since the last `advance`
 }
+  // Each client goes by the id that it's filed under, which has been given out.
+  claim every id: ClientId {
+    if @clients.get(id) is some(client) { client.id() == id and Int(id) <= @joined_count }
+  }
+
+  // Each search that the engine has been given, or is about to be, is what its client asked for.
+  claim every event in @engine.wire.traffic {
+    if event is :sent(:go(search)) { is_asked_for(@clients, @joined_count, search) }
+  }
+
+  claim if @engine.upcoming() is some(search) { is_asked_for(@clients, @joined_count, search) }
+
+  // An id that has been given out never goes to another client, even once its own has left.
+  claim every method { @joined_count >= old @joined_count }
+  claim every method {
+    every id: ClientId {
+      if Int(id) <= old @joined_count and @clients.get(id) is some(client) {
+        (old @clients).get(id) is some(was) and was.commands.is_prefix_of(client.commands)
+      }
+    }
+  }
+
+// Whether the client that this search is named after asked for it, or else has left for good.
+spec fn is_asked_for(clients: Table<ClientId, Client>, joined_count: Int, search: Search) -> Bool {
+  id = search.ticket.client
+  if clients.get(id) is some(client) {
+    asks_for(client.commands, search)
+  } else {
+    Int(id) <= joined_count
+  }
+}
 
 fn Bridge.visit_tables(edit self, edit visitor: Visitor) {
   @clients.visit_with_rows(edit visitor, Client.visit_tables)
@@ -38,6 +70,9 @@ pub fn Bridge.is_engine_up(self) -> Bool { @engine.has_shaken_hands() }
 // What clients do
 
 pub fn Bridge.join(edit self) -> ClientId {
+  claim Int(result) > old @joined_count
+  claim @clients.get(result) is some(client) and client.commands.is_empty()
+
   @joined_count += 1
   id = ClientId(@joined_count)
   @clients.put(id, Client.new(id))

@@ -46,6 +46,8 @@ pub type Client {
 
 pub fn Client.new(id: ClientId) -> Client { Client { outbox: Outbox.new(id) } }
 
+pub spec fn Client.id(self) -> ClientId { @outbox.owner }
+
 pub fn Client.visit_tables(edit self, edit visitor: Visitor) { @outbox.visit_tables(edit visitor) }
 
 pub fn Client.has_output(self) -> Bool { @outbox.size > 0 }

@@ -45,7 +45,7 @@ pub type Engine {
   name: Text = "id name unknown",
   author: Text = "id author unknown",
   leftover: Leftover = :unseen,
-  wire: Wire = Wire.new(),
+  pub readonly wire: Wire = Wire.new(),
 }
   // The phase sums up the traffic so far.
   claim open_search(@wire.traffic)
@@ -86,6 +86,11 @@ pub fn Engine.holder(self) -> Ticket? {
     :searching(ticket) | :stopping(ticket) => ticket
     :new | :greeting | :greeted | :checking | :idle => none
   }
+}
+
+// The search that's being set up, and has yet to have its `go`.
+pub spec fn Engine.upcoming(self) -> Search? {
+  if @phase is :preparing(search) | :prepared(search) { search } else { none }
 }
 
 // Returns the search that has had its `go`, and not its `bestmove`.
