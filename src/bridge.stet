@@ -8,7 +8,7 @@ import ./failure { Failure }
 import ./reply { Reply }
 import ./search { ClientId, Search, Ticket }
 import ./transcript { asks_for }
-import ./wire { Order }
+import ./wire { Event, Order, stopped_at }
 
 pub const news_for_link = tasks.Notify.new()
 const news_for_clients = tasks.Notify.new()
@@ -31,7 +31,7 @@ pub type Bridge {
 
   // Each search that the engine has been given, or is about to be, is what its client asked for.
   claim every event in @engine.wire.traffic {
-    if event is :sent(:go(search)) { is_asked_for(@clients, @joined_count, search) }
+    if event is :sent(:go(search), _) { is_asked_for(@clients, @joined_count, search) }
   }
 
   claim if @engine.upcoming() is some(search) { is_asked_for(@clients, @joined_count, search) }
@@ -45,6 +45,14 @@ pub type Bridge {
       }
     }
   }
+
+  // Nothing but the end of a connection makes the bridge forget what was said on it.
+  claim every method except [lose_engine] { (old self).traffic().is_prefix_of(@traffic()) }
+
+  // Only `advance` gives orders, and it hands them all over.
+  claim @engine.wire.unsent.is_empty()
+
+spec fn Bridge.traffic(self) -> [Event] { @engine.wire.traffic }
 
 // Whether the client that this search is named after asked for it, or else has left for good.
 spec fn is_asked_for(clients: Table<ClientId, Client>, joined_count: Int, search: Search) -> Bool {
@@ -140,23 +148,45 @@ pub fn Bridge.hear(edit self, edit tx: Tx, replies: [Reply]) {
 // Call this when a connection to the engine has ended, or couldn't be made. A search that had the
 // engine isn't tried again, since it may be what broke it. The others get one try at reconnecting.
 pub fn Bridge.lose_engine(edit self, edit tx: Tx, why: Failure) {
+  claim @traffic().is_empty()
+
+  // Each client that was waiting for a search is told. Only one that's in the queue goes on
+  // waiting, and only if the last try at connecting had worked.
+  claim every id: ClientId { @has_told_of_loss(old self, id, why) }
+
+  spec before = self
   was_up = @is_engine_up()
   @engine = Engine.new()
-  for id in @clients.keys_where(
-    (_, client) => client.search is not none or client.question is not none
-  ) {
-    edit client = @clients.at_to_edit(id)
-    if was_up and @queue.has(id) {
-      client.warn("{why.message}, so this search is waiting for the bridge to reconnect")
-    } else {
-      client.fail_search(why)
-      @queue.remove(id)
+  ids = @clients.keys_where((_, client) => client.search is not none or client.question is not none)
+  prove every id: ClientId {
+    if @clients.get(id) is some(client) and client.search is not none { ids.has(id) }
+  }
+
+  for at, id in ids {
+    invariant @traffic().is_empty()
+    invariant every other: ClientId {
+      if ids[..at].has(other) {
+        @has_told_of_loss(before, other, why)
+      } else {
+        identical(@clients.get(other), before.clients.get(other))
+          and @queue.has(other) == before.queue.has(other)
+      }
     }
 
-    if client.question is not none { client.warn(why.message) }
-    client.answer_question([])
+    keeps_place = was_up and @queue.has(id)
+    @clients.at_to_edit(id).lose_engine(why, keeps_place)
+    if not keeps_place { @queue.remove(id) }
     tx.wake_all(news_for(id))
   }
+}
+
+spec fn Bridge.has_told_of_loss(self, before: Bridge, id: ClientId, why: Failure) -> Bool {
+  was = before.clients.get(id) else return true
+  if was.search is none { return true }
+  keeps_place = before.engine.has_shaken_hands() and before.queue.has(id)
+  @queue.has(id) == keeps_place
+    and @clients.get(id) is some(client)
+    and client.has_heard_of_loss(was, why, keeps_place)
 }
 
 // What to send to the engine now, and when to call `advance` again if nothing happens.
@@ -164,6 +194,19 @@ pub data Step { orders: List<Order>, wake_at: MonotonicTime? }
 
 // Fails if the engine has kept the bridge waiting too long.
 pub fn Bridge.advance(edit self, edit tx: Tx, now: MonotonicTime, timeouts: Timeouts) -> Step {
+  claim if succeeds {
+    @traffic() == (old self).traffic() + result.orders.map(order => Event.sent(order, now))
+  }
+
+  // A stopped search has `timeouts.stop` to finish, whatever else the engine says meanwhile.
+  claim if stopped_at((old self).traffic()) is some(stop) {
+    if now >= stop + timeouts.stop { fails :never_stopped } else { succeeds }
+  }
+
+  claim if succeeds and stopped_at(@traffic()) is some(stop) {
+    result.wake_at == stop + timeouts.stop
+  }
+
   @has_news = false
   if @engine.deadline(timeouts) is some(deadline) and now >= deadline.at { fail deadline.why }
   if @search_deadline(timeouts) is some(deadline) and now >= deadline.at {
@@ -176,8 +219,9 @@ pub fn Bridge.advance(edit self, edit tx: Tx, now: MonotonicTime, timeouts: Time
     @engine.prepare(search, now)
   }
 
+  orders = @engine.take_orders()
   next_deadline = @engine.deadline(timeouts) else @search_deadline(timeouts)
-  Step { orders: @engine.take_orders(), wake_at: next_deadline?.at }
+  Step { orders, wake_at: next_deadline?.at }
 }
 
 fn Bridge.search_deadline(self, timeouts: Timeouts) -> Deadline? {

@@ -2,7 +2,7 @@
 import shared_state { Visitor }
 import ./command { Command }
 import ./failure { Failure }
-import ./outbox { Outbox, bestmove_count }
+import ./outbox { Message, Outbox, bestmove_count }
 import ./position { Position }
 import ./reply { Reply }
 import ./search { ClientId, Search, Ticket }
@@ -38,6 +38,9 @@ pub type Client {
   // It's just what that go asked for, and the client hasn't abandoned it.
   claim if @search is some(search) { asks_for(@commands, search) and not has_moved_on(@commands) }
 
+  // What it has been told stays told.
+  claim every method { (old self).told().is_prefix_of(@told()) }
+
   // So a search that has ended or been abandoned is never waited for again.
   claim every method {
     @go_count >= old @go_count
@@ -47,6 +50,8 @@ pub type Client {
 pub fn Client.new(id: ClientId) -> Client { Client { outbox: Outbox.new(id) } }
 
 pub spec fn Client.id(self) -> ClientId { @outbox.owner }
+
+pub spec fn Client.told(self) -> [Message] { @outbox.history }
 
 pub fn Client.visit_tables(edit self, edit visitor: Visitor) { @outbox.visit_tables(edit visitor) }
 
@@ -58,6 +63,8 @@ pub fn Client.warn(edit self, message: Str) { @outbox.add(:warning(message)) }
 
 // `identity` is the engine's `id` lines.
 pub fn Client.answer_question(edit self, identity: [Text]) {
+  claim @question is none and @search == old @search
+
   question = @question.take() else return
   match question {
     :uci => {
@@ -131,6 +138,31 @@ pub fn Client.fail_search(edit self, why: Failure) {
 
   search = @search.take() else return
   @outbox.add(:failure(search.ticket, why))
+}
+
+// Says why there's no engine. The client's search fails, unless it keeps its place in the queue.
+pub fn Client.lose_engine(edit self, why: Failure, keeps_place: Bool) {
+  claim @has_heard_of_loss(old self, why, keeps_place)
+
+  if keeps_place {
+    @warn("{why.message}, so this search is waiting for the bridge to reconnect")
+  } else {
+    @fail_search(why)
+  }
+
+  if @question is not none { @warn(why.message) }
+  @answer_question([])
+}
+
+// Whether the next thing that the client was told was a warning, or else its search's failure.
+pub spec fn Client.has_heard_of_loss(self, was: Client, why: Failure, keeps_place: Bool) -> Bool {
+  search = was.search else return true
+  news = @told().get(was.told().size)
+  if keeps_place {
+    news is some(:warning(_)) and @search == search
+  } else {
+    news == :failure(search.ticket, why) and @search is none
+  }
 }
 
 // Passes on a line from the search with this ticket, unless the client has stopped waiting for it.

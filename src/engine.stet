@@ -9,7 +9,7 @@ import ./reply { Reply }
 import ./search { Search, Ticket }
 import ./wire {
   Order, Wire, has_bestmove, has_bestmove_before_position, has_sign_of_search, last_order,
-  last_position, open_checks, open_search,
+  last_position, open_checks, open_search, stopped_at,
 }
 
 pub data Timeouts {
@@ -50,6 +50,7 @@ pub type Engine {
   // The phase sums up the traffic so far.
   claim open_search(@wire.traffic)
     == if @phase is :searching(ticket) | :stopping(ticket) { ticket } else { none }
+  claim stopped_at(@wire.traffic) == if @phase is :stopping(_) { @since } else { none }
   claim open_checks(@wire.traffic) == if @phase is :checking | :preparing(_) { 1 } else { 0 }
   claim if @phase is :preparing(search) | :prepared(search) {
     last_position(@wire.traffic) == search.position and last_order(@wire.traffic) == :isready
@@ -77,7 +78,13 @@ pub fn Engine.is_idle(self) -> Bool { @phase is :idle }
 
 pub fn Engine.identity(self) -> List<Text> { [@name, @author] }
 
-pub fn Engine.take_orders(edit self) -> List<Order> { @wire.take_unsent() }
+pub fn Engine.take_orders(edit self) -> List<Order> {
+  claim result == old @wire.unsent
+    and @wire.unsent.is_empty()
+    and @wire.traffic == old @wire.traffic
+
+  @wire.take_unsent()
+}
 
 // Returns the search that has the engine, even if it's only being set up.
 pub fn Engine.holder(self) -> Ticket? {
@@ -128,15 +135,17 @@ pub fn Engine.hear(edit self, reply: Reply) -> Ticket? {
 
 // Gives the orders that are due. `is_wanted` says whether the holder should go on.
 pub fn Engine.advance(edit self, is_wanted: Bool, now: MonotonicTime) {
+  claim @wire.has_only_added_orders(old @wire, now)
+
   match @phase {
     :new => {
-      @wire.send(:uci)
+      @wire.send(:uci, now)
       @phase = :greeting
       @since = now
     }
     :greeted => {
-      @wire.send(:stop)  // This ends a leftover search, and an idle engine ignores it.
-      @wire.send(:isready)
+      @wire.send(:stop, now)  // This ends a leftover search, and an idle engine ignores it.
+      @wire.send(:isready, now)
       @phase = :checking
     }
     :prepared(_) if @leftover is :running => {}
@@ -148,14 +157,14 @@ pub fn Engine.advance(edit self, is_wanted: Bool, now: MonotonicTime) {
       @prepare(again, now)
     }
     :prepared(search) if is_wanted => {
-      @wire.send(:go(search))
+      @wire.send(:go(search), now)
       @leftover = :cleared
       @phase = :searching(search.ticket)
       @since = now
     }
     :prepared(_) => @phase = :idle
     :searching(ticket) if not is_wanted => {
-      @wire.send(:stop)
+      @wire.send(:stop, now)
       @phase = :stopping(ticket)
       @since = now
     }
@@ -166,10 +175,11 @@ pub fn Engine.advance(edit self, is_wanted: Bool, now: MonotonicTime) {
 // Each search is a new game, so that its result doesn't depend on what the engine saw before.
 pub fn Engine.prepare(edit self, search: Search, now: MonotonicTime) {
   require @is_idle()
+  claim @wire.has_only_added_orders(old @wire, now)
 
-  @wire.send(:ucinewgame)
-  @wire.send(:position(search.position))
-  @wire.send(:isready)
+  @wire.send(:ucinewgame, now)
+  @wire.send(:position(search.position), now)
+  @wire.send(:isready, now)
   if @leftover is :ended { @leftover = :cleared }
   @phase = :preparing(search)
   @since = now

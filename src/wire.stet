@@ -17,24 +17,35 @@ pub fn Order.line(self) -> Text {
   }
 }
 
-pub type Event = sent(Order) | heard(Reply)
+pub type Event = sent(Order, at: MonotonicTime) | heard(Reply)
 
 // The search that has had its `go`, with no `bestmove` since.
 pub spec fn open_search(traffic: [Event]) -> Ticket? {
   match try traffic.last() {
-    :sent(:go(search)) => search.ticket
+    :sent(:go(search), _) => search.ticket
     :heard(:bestmove(_)) => none
     else => open_search(traffic[..traffic.size - 1])
   }
 }
 
+// When that search was first told to stop, if it has been.
+pub spec fn stopped_at(traffic: [Event]) -> MonotonicTime? {
+  last = try traffic.last()
+  earlier = traffic[..traffic.size - 1]
+  match last {
+    :sent(:go(_), _) | :heard(:bestmove(_)) => none
+    :sent(:stop, at) if open_search(earlier) is not none => stopped_at(earlier) else at
+    else => stopped_at(earlier)
+  }
+}
+
 pub spec fn last_position(traffic: [Event]) -> Position? {
-  if try traffic.last() is :sent(:position(position)) { return position }
+  if try traffic.last() is :sent(:position(position), _) { return position }
   last_position(traffic[..traffic.size - 1])
 }
 
 pub spec fn last_order(traffic: [Event]) -> Order? {
-  if try traffic.last() is :sent(order) { return order }
+  if try traffic.last() is :sent(order, _) { return order }
   last_order(traffic[..traffic.size - 1])
 }
 
@@ -43,7 +54,7 @@ pub spec fn open_checks(traffic: [Event]) -> Int {
   last = traffic.last() else return 0
   before = open_checks(traffic[..traffic.size - 1])
   match last {
-    :sent(:isready) => before + 1
+    :sent(:isready, _) => before + 1
     :heard(:readyok) => max(before - 1, 0)
     else => before
   }
@@ -61,7 +72,7 @@ pub spec fn has_sign_of_search(traffic: [Event]) -> Bool {
 pub spec fn has_bestmove_before_position(traffic: [Event]) -> Bool {
   last = traffic.last() else return false
   earlier = traffic[..traffic.size - 1]
-  if last is :sent(:position(_)) {
+  if last is :sent(:position(_), _) {
     has_bestmove(earlier)
   } else {
     has_bestmove_before_position(earlier)
@@ -75,7 +86,14 @@ pub type Wire {
 
 pub fn Wire.new() -> Wire { Wire {} }
 
-pub fn Wire.send(edit self, order: Order) {
+// Whether all that's been added to `earlier` is orders, given at `now` and waiting to be sent.
+pub spec fn Wire.has_only_added_orders(self, earlier: Wire, now: MonotonicTime) -> Bool {
+  earlier.unsent.is_prefix_of(@unsent)
+    and @traffic
+      == earlier.traffic + @unsent[earlier.unsent.size..].map(order => Event.sent(order, now))
+}
+
+pub fn Wire.send(edit self, order: Order, now: MonotonicTime) {
   // Until a search has had its bestmove, the engine is told nothing but to stop.
   proved require open_search(@traffic) is none or order is :stop
 
@@ -94,10 +112,10 @@ pub fn Wire.send(edit self, order: Order) {
   }
 
   claim @unsent == old @unsent + [order]
-  claim @traffic == old @traffic + [:sent(order)]
+  claim @traffic == old @traffic + [:sent(order, now)]
 
   @unsent.push(order)
-  @traffic = proof_only(@traffic + [:sent(order)])
+  @traffic = proof_only(@traffic + [:sent(order, now)])
 }
 
 pub fn Wire.hear(edit self, reply: Reply) { @traffic = proof_only(@traffic + [:heard(reply)]) }
