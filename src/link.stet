@@ -5,7 +5,7 @@ import settings
 import shared_state
 import tasks
 import server/listener
-import ./bridge { Shared, news_for_link }
+import ./bridge { Bridge, Shared, news_for_link }
 import ./engine { Timeouts }
 import ./failure { Failure }
 import ./reply { Reply }
@@ -14,6 +14,11 @@ const max_line_size = 64 << 10
 const max_retry_delay = 2s
 
 pub fn keep_connected(address: settings.Peer, timeouts: Timeouts) {
+  // Before it connects again, the bridge forgets the last connection and tells its clients why.
+  claim before connect_and_relay(_, _) {
+    after connect_and_relay(_, _) failed reason { Bridge.lose_engine(why: reason) called }
+  }
+
   var retries = backoff.Backoff.new(max_attempts: Int.max_value(), max_delay: max_retry_delay)
   var last_failure: Failure? = none
   loop {
@@ -32,6 +37,14 @@ pub fn keep_connected(address: settings.Peer, timeouts: Timeouts) {
 
 // The socket is closed as this fails, so nothing that's still on its way there is ever read.
 fn connect_and_relay(address: settings.Peer, timeouts: Timeouts) -> never {
+  // The bridge's record of the traffic is for this one connection, and lasts as long as it does.
+  claim net.connect_within.calls.size <= 1
+  claim never uses Bridge.lose_engine
+
+  // Once the bridge has given up on the engine, nothing more is sent to it or taken from it.
+  claim before listener.Connection.send(_, _) { Bridge.advance never failed }
+  claim before Bridge.hear(_, _, _) { Bridge.advance never failed }
+
   socket = net.connect_within(address.host, address.port, timeouts.reply) catch _ {
     fail Failure.unreachable
   }

@@ -4,7 +4,7 @@ import net
 import shared_state
 import tasks
 import server/listener
-import ./bridge { Shared, news_for }
+import ./bridge { Bridge, Shared, news_for }
 import ./client { max_outbox_size }
 import ./command
 import ./failure { Failure }
@@ -30,6 +30,11 @@ fn leave(id: ClientId) {
 }
 
 pub fn handle_connection(edit connection: listener.Connection) {
+  // A connection only acts for the client that it joined as, and only takes that client's lines.
+  claim before Bridge.obey(_, _, id, _) { Bridge.join returned id }
+  claim before Bridge.take_output(_, id) { Bridge.join returned id }
+  claim before Bridge.dismiss(_, id) { Bridge.join returned id }
+
   visit = Visit { id: shared_state.change(Shared, (bridge, _) => bridge.join()) }
   converse(edit connection, visit.id) catch :draining {
     last_output = shared_state.change(Shared, (bridge, _) => bridge.dismiss(visit.id))
@@ -41,6 +46,20 @@ pub fn handle_connection(edit connection: listener.Connection) {
 }
 
 fn converse(edit connection: listener.Connection, id: ClientId) {
+  // Each line that's read is parsed and obeyed before the next is read, and nothing else is obeyed.
+  claim before listener.Connection.read_line_or {
+    after listener.Connection.read_line_or returned some(_) { command.parse called }
+  }
+
+  claim before command.parse(text) {
+    last listener.Connection.read_line_or returned some(line) and text == line.utf8_lossy()
+  }
+
+  claim before Bridge.obey(_, _, _, obeyed) { last command.parse returned obeyed }
+  claim before command.parse(_) {
+    after command.parse(_) returned parsed { Bridge.obey(command: parsed) called }
+  }
+
   loop {
     connection.send(shared_state.change(Shared, (bridge, _) => bridge.take_output(id)))
     connection.flush()
