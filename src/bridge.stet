@@ -7,8 +7,8 @@ import ./engine { Deadline, Engine, Timeouts }
 import ./failure { Failure }
 import ./reply { Reply }
 import ./search { ClientId, Search, Ticket }
-import ./transcript { asks_for }
-import ./wire { Event, Order, stopped_at }
+import ./transcript { asks_for, has_stopped }
+import ./wire { Event, Order, open_search, stopped_at }
 
 pub const news_for_link = tasks.Notify.new()
 const news_for_clients = tasks.Notify.new()
@@ -35,6 +35,14 @@ pub type Bridge {
   }
 
   claim if @engine.upcoming() is some(search) { is_asked_for(@clients, @joined_count, search) }
+
+  // The move from a search that was stopped only goes to a client that asked for the stop.
+  claim if stopped_at(@engine.wire.traffic) is not none
+      and open_search(@engine.wire.traffic) is some(ticket) {
+        if @clients.get(ticket.client) is some(client) and client.awaits(ticket) {
+          has_stopped(client.commands)
+        }
+      }
 
   // An id that has been given out never goes to another client, even once its own has left.
   claim every method { @joined_count >= old @joined_count }

@@ -6,7 +6,7 @@ import ./outbox { Message, Outbox, bestmove_count }
 import ./position { Position }
 import ./reply { Reply }
 import ./search { ClientId, Search, Ticket }
-import ./transcript { asks_for, go_count, has_moved_on, position_after }
+import ./transcript { asks_for, go_count, has_moved_on, has_stopped, position_after }
 
 pub const max_outbox_size = 1 << 20  // A client that falls further behind loses its search.
 
@@ -24,6 +24,8 @@ pub type Client {
 }
   // The record sums up the commands so far.
   claim @go_count == go_count(@commands) and @position == position_after(@commands)
+  claim if @stopped_number is some(number) { number <= @go_count }
+  claim if @search is not none { (@stopped_number == @go_count) == has_stopped(@commands) }
 
   // Each go has had exactly one bestmove, apart from the one that's being waited for.
   claim bestmove_count(@outbox.history) == @go_count - if @search is none { 0 } else { 1 }

@@ -18,6 +18,8 @@ pub spec fn position_after(commands: [Command]) -> Position? {
 
 // Whether the `go` with this search's number had these limits, and was sent with this position set.
 pub spec fn asks_for(commands: [Command], search: Search) -> Bool {
+  claim if result { search.ticket.number <= go_count(commands) }
+
   last = commands.last() else return false
   earlier = commands[..commands.size - 1]
   asks_for(earlier, search)
@@ -34,5 +36,15 @@ pub spec fn has_moved_on(commands: [Command]) -> Bool {
     :go(_) => false
     :position(_) | :ucinewgame => true
     else => has_moved_on(commands[..commands.size - 1])
+  }
+}
+
+// Whether there's been a `stop` since the last `go`.
+pub spec fn has_stopped(commands: [Command]) -> Bool {
+  last = commands.last() else return false
+  match last {
+    :go(_) => false
+    :stop => true
+    else => has_stopped(commands[..commands.size - 1])
   }
 }

@@ -21,6 +21,10 @@ pub type Event = sent(Order, at: MonotonicTime) | heard(Reply)
 
 // The search that has had its `go`, with no `bestmove` since.
 pub spec fn open_search(traffic: [Event]) -> Ticket? {
+  claim if result is some(ticket) {
+    any event in traffic { event is :sent(:go(search), _) and search.ticket == ticket }
+  }
+
   match try traffic.last() {
     :sent(:go(search), _) => search.ticket
     :heard(:bestmove(_)) => none
