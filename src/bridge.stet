@@ -7,8 +7,8 @@ import ./engine { Deadline, Engine, Timeouts }
 import ./failure { Failure }
 import ./reply { Reply }
 import ./search { ClientId, Search, Ticket }
-import ./transcript { asks_for, has_stopped }
-import ./wire { Event, Order, open_search, stopped_at }
+import ./transcript { asks_for, go_count, has_stopped }
+import ./wire { Event, Order, open_search, started_at, stopped_at }
 
 pub const news_for_link = tasks.Notify.new()
 const news_for_clients = tasks.Notify.new()
@@ -36,6 +36,9 @@ pub type Bridge {
 
   claim if @engine.upcoming() is some(search) { is_asked_for(@clients, @joined_count, search) }
 
+  // No search is forgotten. Until it ends, it's in the queue or has the engine, and never both.
+  claim every id: ClientId { is_placed(@clients.get(id), @queue.has(id), @engine) }
+
   // The move from a search that was stopped only goes to a client that asked for the stop.
   claim if stopped_at(@engine.wire.traffic) is not none
       and open_search(@engine.wire.traffic) is some(ticket) {
@@ -61,6 +64,13 @@ pub type Bridge {
   claim @engine.wire.unsent.is_empty()
 
 spec fn Bridge.traffic(self) -> [Event] { @engine.wire.traffic }
+
+spec fn is_placed(row: Client?, is_queued: Bool, engine: Engine) -> Bool {
+  client = row else return true
+  search = client.search else return true
+  is_queued != (engine.holder() == search.ticket)
+    and (engine.running() == search.ticket or not has_stopped(client.commands))
+}
 
 // Whether the client that this search is named after asked for it, or else has left for good.
 spec fn is_asked_for(clients: Table<ClientId, Client>, joined_count: Int, search: Search) -> Bool {
@@ -106,8 +116,15 @@ pub fn Bridge.dismiss(edit self, id: ClientId) -> Text {
   edit client = @clients.at_to_edit(id)
   if client.search is none { client.warn(Failure.shutting_down.message) }
   client.fail_search(:shutting_down)
+  output = client.take_output()
   @queue.remove(id)
-  client.take_output()
+  prove @clients.get(id) is some(row) and row.search is none
+  prove every other: ClientId {
+    other == id or identical(@clients.get(other), (old @clients).get(other))
+  }
+
+  prove every other: ClientId { other == id or @queue.has(other) == (old @queue).has(other) }
+  output
 }
 
 pub fn Bridge.take_output(edit self, id: ClientId) -> Text { @clients.at_to_edit(id).take_output() }
@@ -122,10 +139,21 @@ pub fn Bridge.obey(edit self, edit tx: Tx, id: ClientId, command: Command) {
   }
 
   edit client = @clients.at_to_edit(id)
+  prove if @engine.holder() is some(ticket) and ticket.client == id {
+    ticket.number <= go_count(client.commands)
+  }
+
   client.obey(command, @engine.running())
   if @engine.has_shaken_hands() { client.answer_question(@engine.identity()) }
   if command is :go(_) or client.search is none { @queue.remove(id) }
   if command is :go(_) and client.search is not none { @queue.push_back(id) }
+  prove every other: ClientId {
+    other == id or identical(@clients.get(other), (old @clients).get(other))
+  }
+
+  prove every other: ClientId { other == id or @queue.has(other) == (old @queue).has(other) }
+  prove is_placed((old @clients).get(id), (old @queue).has(id), @engine)
+  prove is_placed(@clients.get(id), @queue.has(id), @engine)
   @wake_link(edit tx)
 }
 
@@ -190,10 +218,11 @@ pub fn Bridge.lose_engine(edit self, edit tx: Tx, why: Failure) {
 
 spec fn Bridge.has_told_of_loss(self, before: Bridge, id: ClientId, why: Failure) -> Bool {
   was = before.clients.get(id) else return true
-  if was.search is none { return true }
+  if was.search is none { return @clients.get(id)?.search is none }
   keeps_place = before.engine.has_shaken_hands() and before.queue.has(id)
   @queue.has(id) == keeps_place
     and @clients.get(id) is some(client)
+    and client.commands == was.commands
     and client.has_heard_of_loss(was, why, keeps_place)
 }
 
@@ -215,6 +244,17 @@ pub fn Bridge.advance(edit self, edit tx: Tx, now: MonotonicTime, timeouts: Time
     result.wake_at == stop + timeouts.stop
   }
 
+  // A search is stopped once its time is up, which is sooner if anyone is in the queue.
+  claim if started_at((old self).traffic()) is some(start)
+      and stopped_at((old self).traffic()) is none {
+    succeeds
+      and if now >= start + (old self).time_allowed(timeouts) { stopped_at(@traffic()) == now }
+  }
+
+  claim if succeeds and started_at(@traffic()) is some(start) and stopped_at(@traffic()) is none {
+    result.wake_at == start + @time_allowed(timeouts)
+  }
+
   @has_news = false
   if @engine.deadline(timeouts) is some(deadline) and now >= deadline.at { fail deadline.why }
   if @search_deadline(timeouts) is some(deadline) and now >= deadline.at {
@@ -230,6 +270,10 @@ pub fn Bridge.advance(edit self, edit tx: Tx, now: MonotonicTime, timeouts: Time
   orders = @engine.take_orders()
   next_deadline = @engine.deadline(timeouts) else @search_deadline(timeouts)
   Step { orders, wake_at: next_deadline?.at }
+}
+
+spec fn Bridge.time_allowed(self, timeouts: Timeouts) -> Duration {
+  if @queue.is_empty() { timeouts.search } else { min(timeouts.turn, timeouts.search) }
 }
 
 fn Bridge.search_deadline(self, timeouts: Timeouts) -> Deadline? {

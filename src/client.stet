@@ -40,6 +40,11 @@ pub type Client {
   // It's just what that go asked for, and the client hasn't abandoned it.
   claim if @search is some(search) { asks_for(@commands, search) and not has_moved_on(@commands) }
 
+  // Only a command adds to `commands`, or starts a search.
+  claim every method except [obey] {
+    @commands == old @commands and (@search is none or @search == old @search)
+  }
+
   // What it has been told stays told.
   claim every method { (old self).told().is_prefix_of(@told()) }
 
@@ -91,6 +96,15 @@ pub fn Client.obey(edit self, command: Command, running: Ticket?) {
   // A go is only refused for want of a position or limits.
   claim if command is :go(limits) {
     (@search is not none) == (limits is not none and old @position is not none)
+  }
+
+  // A search only outlasts a stop if it's running.
+  claim if @search is some(search) {
+    match command {
+      :go(_) => not has_stopped(@commands)
+      :stop => has_stopped(@commands) and @search == old @search and running == search.ticket
+      else => has_stopped(@commands) == has_stopped(old @commands) and @search == old @search
+    }
   }
 
   // Only these commands can end a search.

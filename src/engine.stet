@@ -9,7 +9,7 @@ import ./reply { Reply }
 import ./search { Search, Ticket }
 import ./wire {
   Order, Wire, has_bestmove, has_bestmove_before_position, has_sign_of_search, last_order,
-  last_position, open_checks, open_search, stopped_at,
+  last_position, open_checks, open_search, started_at, stopped_at,
 }
 
 pub data Timeouts {
@@ -50,6 +50,8 @@ pub type Engine {
   // The phase sums up the traffic so far.
   claim open_search(@wire.traffic)
     == if @phase is :searching(ticket) | :stopping(ticket) { ticket } else { none }
+  claim @phase is :stopping(_)
+    or started_at(@wire.traffic) == if @phase is :searching(_) { @since } else { none }
   claim stopped_at(@wire.traffic) == if @phase is :stopping(_) { @since } else { none }
   claim open_checks(@wire.traffic) == if @phase is :checking | :preparing(_) { 1 } else { 0 }
   claim if @phase is :preparing(search) | :prepared(search) {

@@ -32,6 +32,15 @@ pub spec fn open_search(traffic: [Event]) -> Ticket? {
   }
 }
 
+// When that search had its `go`.
+pub spec fn started_at(traffic: [Event]) -> MonotonicTime? {
+  match try traffic.last() {
+    :sent(:go(_), at) => at
+    :heard(:bestmove(_)) => none
+    else => started_at(traffic[..traffic.size - 1])
+  }
+}
+
 // When that search was first told to stop, if it has been.
 pub spec fn stopped_at(traffic: [Event]) -> MonotonicTime? {
   last = try traffic.last()
