@@ -255,6 +255,9 @@ pub fn Bridge.advance(edit self, edit tx: Tx, now: MonotonicTime, timeouts: Time
     result.wake_at == start + @time_allowed(timeouts)
   }
 
+  // The bridge only waits with no deadline if the engine is idle and nobody is first in the queue.
+  claim if succeeds and result.wake_at is none { @engine.is_idle() and @queue.first() is none }
+
   @has_news = false
   if @engine.deadline(timeouts) is some(deadline) and now >= deadline.at { fail deadline.why }
   if @search_deadline(timeouts) is some(deadline) and now >= deadline.at {
@@ -262,8 +265,13 @@ pub fn Bridge.advance(edit self, edit tx: Tx, now: MonotonicTime, timeouts: Time
   }
 
   @engine.advance(@engine.holder() is some(ticket) and @is_wanted(ticket), now)
+
+  prove every id: ClientId { is_placed(@clients.get(id), @queue.has(id), @engine) }
+  spec queued = @queue
   if @engine.is_idle() and @queue.pop_front() is some(id) {
+    prove every other: ClientId { @queue.has(other) == (other != id and queued.has(other)) }
     search = @clients.at(id).search else panic("a client in the queue has a search")
+    prove search.ticket.client == id
     @engine.prepare(search, now)
   }
 
@@ -283,6 +291,9 @@ fn Bridge.search_deadline(self, timeouts: Timeouts) -> Deadline? {
 // The engine's move isn't passed on, since it would look like the result of the whole search. But a
 // client that has asked for a stop itself still gets it.
 fn Bridge.cut_short(edit self, edit tx: Tx, why: Failure) {
+  claim identical(@engine, old @engine) and identical(@queue, old @queue)
+  claim if @engine.running() is some(ticket) { not @is_wanted(ticket) }
+
   if @engine.running() is some(ticket) and @is_wanted(ticket) {
     @clients.at_to_edit(ticket.client).fail_search(why)
     tx.wake_all(news_for(ticket.client))

@@ -70,6 +70,11 @@ pub type Engine {
     has_bestmove_before_position(@wire.traffic)
   }
 
+  // Only an order starts a wait, so the engine can't buy time by talking.
+  claim every method {
+    @since == old @since or @wire.unsent.size > old @wire.unsent.size
+  }
+
 pub fn Engine.new() -> Engine { Engine {} }
 
 pub fn Engine.has_shaken_hands(self) -> Bool {
@@ -81,6 +86,7 @@ pub fn Engine.is_idle(self) -> Bool { @phase is :idle }
 pub fn Engine.identity(self) -> List<Text> { [@name, @author] }
 
 pub fn Engine.take_orders(edit self) -> List<Order> {
+  claim @phase == old @phase and @leftover == old @leftover
   claim result == old @wire.unsent
     and @wire.unsent.is_empty()
     and @wire.traffic == old @wire.traffic
@@ -138,6 +144,15 @@ pub fn Engine.hear(edit self, reply: Reply) -> Ticket? {
 // Gives the orders that are due. `is_wanted` says whether the holder should go on.
 pub fn Engine.advance(edit self, is_wanted: Bool, now: MonotonicTime) {
   claim @wire.has_only_added_orders(old @wire, now)
+  claim @upcoming() is none or @upcoming() == (old self).upcoming()
+  claim @holder() == (old self).holder() or (@is_idle() and not is_wanted)
+  claim @phase is not :new and (@phase is not :prepared(_) or @leftover is :running)
+
+  // A running search keeps the engine, and is stopped as soon as it isn't wanted.
+  claim if (old self).running() is some(ticket) { @running() == ticket }
+  claim stopped_at(@wire.traffic)
+    == (stopped_at(old @wire.traffic)
+      else if (old self).running() is none or is_wanted { none } else { now })
 
   match @phase {
     :new => {
@@ -177,6 +192,7 @@ pub fn Engine.advance(edit self, is_wanted: Bool, now: MonotonicTime) {
 // Each search is a new game, so that its result doesn't depend on what the engine saw before.
 pub fn Engine.prepare(edit self, search: Search, now: MonotonicTime) {
   require @is_idle()
+  claim @upcoming() == search
   claim @wire.has_only_added_orders(old @wire, now)
 
   @wire.send(:ucinewgame, now)

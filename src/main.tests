@@ -516,6 +516,27 @@ test "if that search never ends, the waiting client is told" {
   })
 }
 
+test "an engine can't put off the reply timeout by talking" {
+  with_bridge_alone(() => {
+    accept_bridge()
+    expect send("ann", "{morphy}go mate 2\n") == ""
+    (said, why) = each(
+      ("", "the engine didn't finish its handshake"),
+      ("uciok\n", "the engine didn't finish its handshake"),
+      ("uciok\n|readyok\n", "the engine didn't get ready for the search"),
+      ("uciok\n|info depth 1\nreadyok\n|readyok\n", "the engine didn't finish a stopped search"),
+    )
+    for lines in said.split('|') { _ = send("engine", lines) }
+
+    started = checkpoint()
+    while not write_bytes("engine", "info nodes 9\n", 200ms).is_closed() {
+      expect checkpoint().at - started.at < 10_000
+    }
+
+    expect receive("ann") == failure(why)
+  })
+}
+
 test "an info string isn't taken for a leftover search" {
   with_bridge(() => {
     _ = send("engine", "info string using 4 threads\n")
