@@ -38,3 +38,8 @@ expect parse(" \tisready ") == :isready
 expect parse("") == :blank
 expect parse("setoption name Hash value 64") == :unsupported("setoption")
 expect parse("UCI") == :unknown
+
+test "a command that's left out isn't unknown, which would clear the position" {
+  name = each("setoption", "debug", "register", "ponderhit")
+  expect parse(name) == :unsupported(name)
+}

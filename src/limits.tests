@@ -32,3 +32,28 @@ test "limits that an engine could misread are refused" {
   )
   expect reread(text) is none
 }
+
+expect reread("searchmoves a1a6 mate 2 searchmoves b6a7") == "go mate 2 searchmoves a1a6 b6a7"
+
+test "each limit is passed on up to the ends of its range, and refused past them" {
+  (name, lowest, highest) = each(
+    ("mate", 1, 2_147_483_647),
+    ("depth", 1, 2_147_483_647),
+    ("movetime", 1, 2_147_483_647),
+    ("wtime", -2_147_483_648, 2_147_483_647),
+    ("btime", -2_147_483_648, 2_147_483_647),
+    ("winc", 0, 2_147_483_647),
+    ("binc", 0, 2_147_483_647),
+    ("movestogo", 0, 2_147_483_647),
+  )
+  for number in [lowest, highest] { expect reread("{name} {number}") == "go {name} {number}" }
+  for number in [lowest - 1, highest + 1] { expect reread("{name} {number}") is none }
+}
+
+expect reread("nodes 9223372036854775807") == "go nodes 9223372036854775807"
+expect reread("nodes 0") is none
+
+test "any number of limits are all passed on, in order" (numbers: List<(Limit, u16)>) {
+  text = numbers.map(((limit, number)) => " {limit.name} {Int(number) + 1}").join("")
+  expect reread("{text} infinite searchmoves a1a6") == "go{text} infinite searchmoves a1a6"
+}

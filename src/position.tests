@@ -45,3 +45,21 @@ test "a position that an engine could misread is refused" {
   )
   expect reread(text) is none
 }
+
+type File = a | b | c | d | e | f | g | h
+type Rank = Int where 1 <= it <= 8
+
+test "every move of a position is passed on, in order" (
+  is_fen: Bool,
+  moves: List<(File, Rank, File, Rank)>,
+) {
+  start: Text = if is_fen { "fen {board} b Kq - 3 17" } else { "startpos" }
+  words = moves.map(move => "{move.0.name}{move.1}{move.2.name}{move.3}")
+  text = "{start} moves 0000 {words.join(" ")}".trim()
+  expect reread(text) == text
+}
+
+test "so is every move of the longest position that a client can send" {
+  text = "startpos moves{" g1f3".repeat(3271)} e2e4"
+  expect reread(text) == text
+}

@@ -33,3 +33,8 @@ expect parse(" readyok\r") == :readyok
 expect parse("option name Hash type spin default 16 min 1 max 1024") is none
 expect parse("info string bestmove e2e4") == :info("info string bestmove e2e4")
 expect parse("bestmove (none)") == :bestmove("bestmove (none)")
+
+test "any info line but a string shows that the engine is searching" {
+  word = each("depth", "nodes", "score", "currmove", "time", "string")
+  expect Reply.info("info {word} 1").shows_progress() == (word != "string")
+}
