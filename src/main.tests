@@ -7,9 +7,11 @@ import server/scenarios {
 
 with scenarios
 
+const addresses = "--listen 127.0.0.1:8090 --engine 127.0.0.1:9000"
+
 // Runs a scene that begins with no engine to connect to.
 fn with_bridge_alone(scene: fn()) {
-  scenarios.run(main, settings: ["--listen", "127.0.0.1:8090", "--engine", "127.0.0.1:9000"], scene)
+  scenarios.run(main, settings: addresses.words().list(), scene)
 }
 
 fn with_bridge(scene: fn()) {
@@ -144,9 +146,12 @@ test "a client may be silent for long between lines, but not within one" {
   with_bridge(() => {
     expect send("ann", "isready\n") == "readyok\n"
     expect send("bo", "isready\nposit") == "readyok\n"
-    wait(5m)
-    expect send("ann", "isready\n") == "readyok\n"
+    wait(58s)
+    expect receive("bo") == ""
+    wait(2s)
     expect receive("bo") == error("the line took too long to arrive")
+    wait(4m)
+    expect send("ann", "isready\n") == "readyok\n"
   })
 }
 
@@ -398,6 +403,39 @@ test "a search fails while the engine is down, and works once it's back" {
   })
 }
 
+test "the bridge tries to connect every 2 s, however long the engine has been down" {
+  with_bridge_alone(() => {
+    wait(2m)
+    for _ in 0..10 {
+      expect write_bytes("ann", "{morphy}go mate 2\n", 2100ms).bytes()
+        == failure("the engine can't be reached")
+    }
+  })
+}
+
+test "each time limit follows its own option" {
+  options = "{addresses} --reply-timeout 20s --stop-timeout 30s --turn 40s --max-search 50s"
+  scenarios.run(main, settings: options.words().list(), () => {
+    start_engine()
+    expect send("ann", "{morphy}go infinite\n") == ""
+    (client, commands, limit, why) = each(
+      ("", "", 20s, "the engine didn't get ready for the search"),
+      ("ann", "stop\n", 30s, "the engine didn't finish a stopped search"),
+      ("bo", "{morphy}go mate 2\n", 40s, "the search was cut short, since others are waiting"),
+      ("bo", "", 50s, "the search was cut short at the bridge's time limit"),
+    )
+    if client != "" {
+      expect_search("", morphy, "go infinite\n")
+      expect send(client, commands) == ""
+    }
+
+    wait(limit - 2s)
+    expect receive("ann") == ""
+    wait(2s)
+    expect receive("ann") == failure(why)
+  })
+}
+
 test "a long search runs on until someone else is waiting" {
   with_bridge(() => {
     start_search("ann", morphy, "go mate 9\n")
@@ -441,6 +479,29 @@ test "a client that stops reading loses its search, and holds up nobody" {
 
     why = "the search was cut short, since its lines aren't being read"
     expect receive("ann").replace(line, "") == failure(why)
+  })
+}
+
+test "a client that's less than 1 MiB behind keeps its search, however often" {
+  with_bridge(() => {
+    start_search("ann", morphy, "go infinite\n")
+    lines = "info string {"x".repeat(1000)}\n".repeat(1000)
+    for _ in 0..3 {
+      expect send("engine", lines) == ""
+      expect receive("ann").size == lines.size
+    }
+  })
+}
+
+test "a client that reads nothing for a minute is disconnected" {
+  with_bridge(() => {
+    start_search("ann", morphy, "go infinite\n")
+    expect send("engine", "info string {"x".repeat(1000)}\n".repeat(200)) == ""
+    wait(58s)
+    expect receive("engine") == ""
+    wait(3s)
+    expect receive("engine") == "stop\n"
+    expect is_closed("ann")
   })
 }
 

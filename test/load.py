@@ -1,6 +1,7 @@
 #!/usr/bin/env python3
 """Runs the built bridge on real sockets, against a scripted engine: many clients at once, the
-largest lines, floods from either side, an engine that ignores a stop, and a shutdown."""
+largest lines, floods from either side, an engine that ignores a stop, a client that closes its
+sending side, and a shutdown."""
 import contextlib
 import os
 import socket
@@ -151,6 +152,14 @@ def ignored_stop():
         solve(client, "e2e4")
 
 
+def half_closed():
+    with Client() as gone, Client() as client:
+        gone.ask("position startpos moves h2h3\ngo infinite\n", "info depth")
+        gone.socket.shutdown(socket.SHUT_WR)
+        solve(client, "e2e4")
+        expect(gone.input.read(), "")
+
+
 def shut_down(bridge):
     with Client() as client:
         client.ask("position startpos\ngo infinite\n", "info depth")
@@ -168,7 +177,8 @@ def main():
     try:
         assert bridge.stdout.readline().startswith(b"listening")
         for check in [
-            handshake, many_clients, largest_lines, flooding_engine, flooding_client, ignored_stop
+            handshake, many_clients, largest_lines, flooding_engine, flooding_client, ignored_stop,
+            half_closed,
         ]:
             started = time.monotonic()
             check()
