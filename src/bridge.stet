@@ -40,12 +40,11 @@ pub type Bridge {
   claim every id: ClientId { is_placed(@clients.get(id), @queue.has(id), @engine) }
 
   // The move from a search that was stopped only goes to a client that asked for the stop.
-  claim if stopped_at(@engine.wire.traffic) is not none
-      and open_search(@engine.wire.traffic) is some(ticket) {
-        if @clients.get(ticket.client) is some(client) and client.awaits(ticket) {
-          has_stopped(client.commands)
-        }
-      }
+  claim if open_search(@engine.wire.traffic) is some(ticket) {
+    if @clients.get(ticket.client) is some(client) and client.search?.ticket == ticket {
+      stopped_at(@engine.wire.traffic) is none or has_stopped(client.commands)
+    }
+  }
 
   // An id that has been given out never goes to another client, even once its own has left.
   claim every method { @joined_count >= old @joined_count }

@@ -110,6 +110,8 @@ pub spec fn Engine.upcoming(self) -> Search? {
 
 // Returns the search that has had its `go`, and not its `bestmove`.
 pub fn Engine.running(self) -> Ticket? {
+  claim result == open_search(@wire.traffic)
+
   if @phase is :searching(ticket) | :stopping(ticket) { ticket } else { none }
 }
 
