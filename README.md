@@ -61,28 +61,69 @@ UCI's lines don't say which search they're from. So the engine gets one search a
 the lines from its `go` to the next `bestmove`. Then the bridge sends the next position and
 `isready`, and drops all that arrives before it sends the next `go`.
 
-That takes three things on trust. The engine searches the position that it was last given. It says
-no more about a search once it has sent both that search's `bestmove` and a later `readyok`. And if
-it's still on a search from an earlier connection, it shows that, or stops when it's told to, before
-the first `go` on the new one.
+That takes three things on trust. The engine searches the position that it was last given, if it
+was idle then. It says no more about a search once it has sent both that search's `bestmove` and a
+later `readyok`. And if it's still on a search from an earlier connection, it shows that, or stops
+when it's told to, before the first `go` on the new one.
 
 ## What's proved, and what's only tested
 
-Proved, of the rules in src/wire.stet, engine.stet, client.stet and outbox.stet:
+The numbers are those of the rules in NOTES.md. The proofs are about commands and engine lines once
+they've been parsed, and about what's queued for a client or ordered of the engine. They take the
+standard library's claims as given. `stet prove --list-claims` prints them.
+
+**Whose line it is (1).**
 - On one connection, the engine gets no order but `stop` between a `go` and the next `bestmove`.
-- A `go` is only ordered after that search's own position, and straight after an `isready` that has
-  been answered.
 - A line is credited to the search whose `go` is unanswered, or to none if there's no such search. A
-  client is only offered the line under that search's name.
-- Once a client sets another position or sends another `go`, no more lines of its old search are
-  queued for it.
+  client is only offered the line under that search's name, and only takes it under its own.
+- No two clients ever have one id, even after one has left. A connection only gives commands and
+  takes lines under the id that it joined with.
+- Once a client sends `position`, `go` or `ucinewgame`, no more lines of its old search are queued
+  for it.
+
+**Which position it's for (2).**
+- While a client is connected, a search that's given to the engine as its nth has the limits of its
+  nth `go`, and the position that it had set then. After an unreadable position or an unknown
+  command, it has none until it sets another.
+- A `go` is only ordered after that search's own position, and straight after an `isready` that has
+  been answered. If the engine has shown any sign of a search from an earlier connection, a
+  `bestmove` came before that position was sent.
+
+**One `bestmove` for each `go` (3).**
+- Each line that's read from a client is obeyed before the next is read, and one whose first word is
+  `go` counts as a `go`, even if the rest can't be read. That it's obeyed just once is only tested.
 - Each `go` has had one `bestmove` queued, apart from the latest if it's still being waited for. The
   search lines that are queued after a client's nth `bestmove` are all from its own `go` number n + 1.
-- No index or conversion in the bridge's own code can fail. It can still panic at a few stated
-  assumptions, such as that a queued client has a search, which are checked as it runs.
+- A readable `go` with a position set is accepted, and its search is in the queue or has the engine
+  until it ends.
 
-Only tested, with scripted engines and never a real one: reading and writing the lines, passing them
-between the sockets and those rules, the queue's order, all time limits, reconnecting, searches left
-over from an earlier connection, and that an answer or a failure does come in the end. src/main.tests
-runs the whole program on a simulated network, src/bridge.tests tries generated orders of events,
-and test/load.py runs the built program with 200 clients, the longest lines and floods.
+**Failures (4).**
+- Once the engine has been told to stop a search, its move only goes to a client that sent `stop`.
+- When a connection to the engine ends or can't be made, each client with a search is told. That
+  search fails, unless it's queued and the connection had got through its handshake. Which reason
+  is given, and its words, are only tested.
+
+**A stopped search that never ends (5).**
+- The bridge sets its timer for `--stop-timeout` after it ordered the `stop`, and nothing that the
+  engine says moves that, apart from a `bestmove`. It gives up on the connection when it next looks
+  at or after that time, and no sooner.
+- It then sends nothing more on that connection and takes nothing from it, and tells the clients
+  before it connects again. That the socket is closed and a new one opened is only tested.
+
+**Getting a turn (6).**
+- The timer for a running search is set for `--max-search` after its `go`, or for `--turn` if that's
+  less and anyone is queued. The search is stopped when the bridge next looks at or after that time.
+- The bridge only waits with no timer if the engine is idle and nobody is first in the queue.
+- That a turn does come is only tested. It also needs the queue to keep its order, and the bridge to
+  be woken by its timer and by its clients.
+
+No index or conversion in the bridge's own code can fail. It can still panic at a few stated
+assumptions, such as that a queued client has a search, which are **checked as it runs**.
+
+**Only tested,** besides those, with scripted engines and never a real one: the rest of parsing,
+including which lines show a leftover search; writing positions, limits and replies as text, and
+passing that to the sockets; `uci` and `isready`; the options; the lengths of the other time limits;
+the limits on slow clients and long lines; and shutting down. src/main.tests runs the whole program
+on a simulated network. src/bridge.tests tries generated orders of events, with clients that send
+every kind of command but `quit`, and engines that are fresh on each connection or outlive it.
+test/load.py runs the built program with 200 clients, the longest lines and floods.
