@@ -607,8 +607,8 @@ test "an info string isn't taken for a leftover search" {
 
 // Plays an engine until the bridge has been quiet for a second. Its "move" is the last word of the
 // position, and it only finishes an infinite search when it's stopped.
-fn play_engine() {
-  var output = "", move = "", is_searching = false
+fn play_engine(first_words: Str = "") {
+  var output = Text(first_words), move = "", is_searching = false
   loop {
     input = write_bytes("engine", output, 1s).bytes().utf8_lossy()
     if input.is_empty() { return }
@@ -625,6 +625,32 @@ fn play_engine() {
   }
 }
 
+// For about a second, plays an engine that's deep in an earlier search. It says nothing about that,
+// and answers the handshake and each `isready` at once, as UCI asks it to.
+fn play_busy_engine() {
+  var output = "uciok\n"
+  for _ in 0..6 {
+    output = "readyok\n".repeat(send("engine", output).count("isready"))
+  }
+}
+
+test "a search that ends in silence just after a reconnect isn't taken for the next" {
+  with_bridge(() => {
+    if each(true, false) {
+      leave_search_unfinished()
+    } else {
+      start_search("ann", morphy, "go infinite\n")
+      expect send("bo", "{fools_mate}go mate 1\n") == ""
+    }
+
+    accept_bridge()
+    expect receive("bo").ends_with("waiting for the bridge to reconnect\n")
+    play_busy_engine()
+    play_engine("bestmove a1a6\n")
+    expect receive("bo") == "info pv g2g4\nbestmove g2g4\n"
+  })
+}
+
 // Starts a search, changes its mind, and returns all that it's told.
 fn change_mind(client: Str, move: Str) -> Text {
   expect send(client, "position startpos moves h2h3\ngo infinite\n") == ""
@@ -639,7 +665,7 @@ test "clients that abandon searches at the same time each get their own answer" 
     (_, told) = simulate(
       only: [],
       () => tasks.all(
-        play_engine,
+        () => play_engine(),
         () => tasks.map_index(3, i => change_mind("client-{i}", moves[i])),
       ),
     )
