@@ -26,15 +26,16 @@ fn ScriptedEngine.reconnect(self, restart: Restart) -> ScriptedEngine {
   }
 }
 
-fn ScriptedEngine.read_line(edit self) {
+// `is_overdue` says whether this connection's first `stop` was sent a whole stop timeout ago.
+fn ScriptedEngine.read_line(edit self, is_overdue: Bool) {
   line = @input.pop_front() else return
   match line.cut(' ').0 {
     "uci" => for reply in ["Fish 1", "info string hello", "uciok"] { @output.push_back(reply) }
     "isready" => @output.push_back("readyok")
     "stop" => @is_stopped = true  // It finishes when the script says so, which may be never.
 
-    // A leftover search ignores a new position. It shows itself now, which is its last chance.
-    "ucinewgame" | "position" if @is_left_over and @search is not none => @think()
+    // A leftover search ignores a new position. It needn't show itself until it's overdue.
+    "ucinewgame" | "position" if @is_left_over and @search is not none => if is_overdue { @think() }
     name => {
       expect @search is none
       if name == "position" { @position = line }
@@ -139,10 +140,12 @@ fn Composer.write(edit self, line: Line, serial: Int) -> Text {
 type Referee {
   started_at: MonotonicTime? = none,
   stopped_at: MonotonicTime? = none,
+  first_stop_at: MonotonicTime? = none,
   serial: Int = 0,
 }
 
 fn Referee.see_order(edit self, line: Str, now: MonotonicTime) {
+  if line == "stop" and @first_stop_at is none { @first_stop_at = now }
   if @started_at is not none {
     expect line == "stop" and @stopped_at is none
     @stopped_at = now
@@ -226,7 +229,10 @@ fn World.act(edit self, act: Act) {
       @bridge.leave(edit @tx, @composers[who].id)
       @composers[who] = Composer { id: @bridge.join() }
     }
-    :engine_reads(count) => for _ in 0..count { @engine.read_line() }
+    :engine_reads(count) => {
+      is_overdue = @referee.first_stop_at is some(time) and @now >= time + timeouts.stop
+      for _ in 0..count { @engine.read_line(is_overdue) }
+    }
     :engine_thinks => @engine.think()
     :engine_finishes(is_sloppy) => @engine.finish(is_sloppy)
     :bridge_reads(count) => {
@@ -281,8 +287,10 @@ fn World.catch_up(edit self) {
   }
 }
 
-// The engine behaves for long enough to finish a search for each client and one more.
+// The engine behaves for longer than the stop timeout, and then for long enough to finish a search
+// for each client and one more.
 fn World.finish_searches(edit self) {
+  for act in [Act.catch_up, :engine_finishes(false), :catch_up, :seconds_pass(3)] { @act(act) }
   for _ in 0..4 {
     @act(:catch_up)
     @act(:engine_finishes(false))
