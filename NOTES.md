@@ -29,6 +29,9 @@
 - A client that closes its connection, or only its sending side, abandons its search.
 - A search that has the engine when the connection is lost fails, and isn't tried again. Queued
   ones are warned, and fail if the next try at connecting does. Tries are at most 2 s apart.
+- If a connection ended during a search, the next handshake sends `stop`, and then waits for a sign
+  of that search for up to `--stop-timeout`. With a new process for each connection, it takes all of
+  that time.
 - If the engine is still on a search from an earlier connection, the next search waits for that
   one's `bestmove`, and is then set up again. It fails if that doesn't come within `--reply-timeout`.
 - While a `uci` or an `isready` waits for the engine, the client's later commands wait too.

@@ -24,7 +24,7 @@ There's no sign-in, so listen only where you trust everyone who can connect.
 | Option | Default | How long |
 |-|-|-|
 | `--reply-timeout` | 10s | the engine has to accept a connection, to shake hands, or to get ready for a search |
-| `--stop-timeout` | 5s | it has to finish a stopped search, before the bridge reconnects |
+| `--stop-timeout` | 5s | it has to finish a stopped search, before the bridge reconnects, and again afterward |
 | `--turn` | 1m | a search may run if another is waiting |
 | `--max-search` | 1h | any search may run |
 
@@ -64,7 +64,8 @@ the lines from its `go` to the next `bestmove`. Then the bridge sends the next p
 That takes three things on trust. The engine searches the position that it was last given, if it
 was idle then. It says no more about a search once it has sent both that search's `bestmove` and a
 later `readyok`. And if it's still on a search from an earlier connection, it shows that, or stops
-when it's told to, before the first `go` on the new one.
+when it's told to, before the first `go` on the new one. It has `--stop-timeout` for that if this run
+of the bridge left it searching, and otherwise only as long as the handshake takes.
 
 ## What's proved, and what's only tested
 

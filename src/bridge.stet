@@ -191,7 +191,7 @@ pub fn Bridge.lose_engine(edit self, edit tx: Tx, why: Failure) {
 
   spec before = self
   was_up = @is_engine_up()
-  @engine = Engine.new()
+  @engine = @engine.reconnect()
   ids = @clients.keys_where((_, client) => client.search is not none or client.question is not none)
   prove every id: ClientId {
     if @clients.get(id) is some(client) and client.search is not none { ids.has(id) }
@@ -263,7 +263,7 @@ pub fn Bridge.advance(edit self, edit tx: Tx, now: MonotonicTime, timeouts: Time
     @cut_short(edit tx, deadline.why)
   }
 
-  @engine.advance(@engine.holder() is some(ticket) and @is_wanted(ticket), now)
+  @engine.advance(@engine.holder() is some(ticket) and @is_wanted(ticket), now, timeouts)
 
   prove every id: ClientId { is_placed(@clients.get(id), @queue.has(id), @engine) }
   spec queued = @queue
@@ -276,7 +276,7 @@ pub fn Bridge.advance(edit self, edit tx: Tx, now: MonotonicTime, timeouts: Time
 
   orders = @engine.take_orders()
   next_deadline = @engine.deadline(timeouts) else @search_deadline(timeouts)
-  Step { orders, wake_at: next_deadline?.at }
+  Step { orders, wake_at: next_deadline?.at else @engine.listens_until(timeouts) }
 }
 
 spec fn Bridge.time_allowed(self, timeouts: Timeouts) -> Duration {

@@ -23,7 +23,8 @@ type Phase =
   | new
   | greeting  // waiting for uciok
   | greeted
-  | checking  // waiting for readyok
+  | listening  // waiting for a sign of the search that the last connection left
+  | checking   // waiting for readyok
   | idle
   | preparing(Search)  // waiting for readyok
   | prepared(Search)
@@ -45,6 +46,7 @@ pub type Engine {
   name: Text = "id name unknown",
   author: Text = "id author unknown",
   leftover: Leftover = :unseen,
+  was_left_busy: Bool = false,  // by the last connection, as far as the bridge knows
   pub readonly wire: Wire = Wire.new(),
 }
   // The phase sums up the traffic so far.
@@ -77,8 +79,15 @@ pub type Engine {
 
 pub fn Engine.new() -> Engine { Engine {} }
 
+// Returns the state for the next connection, which only remembers that a search may be left over.
+pub fn Engine.reconnect(self) -> Engine {
+  Engine { was_left_busy: @running() is not none or @leftover is :running or @may_hide_search() }
+}
+
+fn Engine.may_hide_search(self) -> Bool { @was_left_busy and @leftover is :unseen }
+
 pub fn Engine.has_shaken_hands(self) -> Bool {
-  @phase is not :new | :greeting | :greeted | :checking
+  @phase is not :new | :greeting | :greeted | :listening | :checking
 }
 
 pub fn Engine.is_idle(self) -> Bool { @phase is :idle }
@@ -99,7 +108,7 @@ pub fn Engine.holder(self) -> Ticket? {
   match @phase {
     :preparing(search) | :prepared(search) => search.ticket
     :searching(ticket) | :stopping(ticket) => ticket
-    :new | :greeting | :greeted | :checking | :idle => none
+    :new | :greeting | :greeted | :listening | :checking | :idle => none
   }
 }
 
@@ -144,7 +153,7 @@ pub fn Engine.hear(edit self, reply: Reply) -> Ticket? {
 }
 
 // Gives the orders that are due. `is_wanted` says whether the holder should go on.
-pub fn Engine.advance(edit self, is_wanted: Bool, now: MonotonicTime) {
+pub fn Engine.advance(edit self, is_wanted: Bool, now: MonotonicTime, timeouts: Timeouts) {
   claim @wire.has_only_added_orders(old @wire, now)
   claim @upcoming() is none or @upcoming() == (old self).upcoming()
   claim @holder() == (old self).holder() or (@is_idle() and not is_wanted)
@@ -164,8 +173,19 @@ pub fn Engine.advance(edit self, is_wanted: Bool, now: MonotonicTime) {
     }
     :greeted => {
       @wire.send(:stop, now)  // This ends a leftover search, and an idle engine ignores it.
+      if @may_hide_search() {
+        @phase = :listening
+        @since = now
+      } else {
+        @wire.send(:isready, now)
+        @phase = :checking
+      }
+    }
+    :listening if @listens_until(timeouts) is some(end) and now < end => {}
+    :listening => {
       @wire.send(:isready, now)
       @phase = :checking
+      @since = now
     }
     :prepared(_) if @leftover is :running => {}
     :prepared(search) if is_wanted and @leftover is :ended => {
@@ -205,6 +225,12 @@ pub fn Engine.prepare(edit self, search: Search, now: MonotonicTime) {
   @since = now
 }
 
+// A new process and an old one that's slow to stop are both silent. So the bridge only takes the
+// engine to be idle once it has had as long to stop as any search gets.
+pub fn Engine.listens_until(self, timeouts: Timeouts) -> MonotonicTime? {
+  if @phase is :listening and @may_hide_search() { @since + timeouts.stop } else { none }
+}
+
 pub data Deadline { at: MonotonicTime, why: Failure }
 
 // Returns when the bridge gives up on the connection.
@@ -217,7 +243,7 @@ pub fn Engine.deadline(self, timeouts: Timeouts) -> Deadline? {
       why: :never_stopped,
     }
     :stopping(_) => Deadline { at: @since + timeouts.stop, why: :never_stopped }
-    :new | :idle | :prepared(_) | :searching(_) => none
+    :new | :listening | :idle | :prepared(_) | :searching(_) => none
   }
 }
 

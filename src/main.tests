@@ -69,10 +69,17 @@ fn expect_search(last_words: Str, position: Str, go: Str) {
   expect send("engine", "readyok\n") == go
 }
 
-// Drops the engine's connection if it's open, and expects this search on the next one.
-fn start_engine_for(position: Str, go: Str) {
+// Accepts the connection that follows one which ended during a search. The bridge then listens.
+fn accept_wary_bridge() {
   accept_bridge()
-  greet_bridge()
+  expect send("engine", "uciok\n") == "stop\n"
+}
+
+// Replaces an engine that was searching with a new one, which is expected to be given this search.
+fn start_engine_for(position: Str, go: Str) {
+  accept_wary_bridge()
+  expect write_bytes("engine", "", 4500ms).bytes().is_empty()
+  expect write_bytes("engine", "", 500ms).bytes() == "isready\n"
   expect_search("readyok\n", position, go)
 }
 
@@ -531,9 +538,9 @@ test "a shutdown doesn't wait for the engine's handshake" {
 fn meet_leftover_search() {
   leave_search_unfinished()
   expect receive("bo") == reconnecting("the engine didn't finish a stopped search")
-  accept_bridge()
-  greet_bridge()
-  expect send("engine", "info nodes 10\nreadyok\n") == "ucinewgame\n{fools_mate}isready\n"
+  accept_wary_bridge()
+  expect send("engine", "info nodes 10\n") == "isready\n"
+  expect send("engine", "readyok\n") == "ucinewgame\n{fools_mate}isready\n"
   expect send("engine", "readyok\n") == ""
 }
 
@@ -574,6 +581,35 @@ test "if that search never ends, the waiting client is told" {
     wait(10s)
     expect receive("bo") == failure("the engine didn't finish a stopped search")
     expect is_closed("engine")
+  })
+}
+
+test "the bridge stays wary of a leftover search until it has ended, or another has begun" {
+  with_bridge(() => {
+    meet_leftover_search()
+    accept_wary_bridge()
+    accept_wary_bridge()
+    if each(true, false) {
+      expect send("engine", "bestmove a1a6\n") == "isready\n"
+    } else {
+      expect write_bytes("engine", "", 5s).bytes() == "isready\n"
+      expect send("engine", "readyok\n") == ""
+      start_search("cy", morphy, "go mate 2\n")
+      expect send("engine", "bestmove a1a6\n") == ""
+    }
+
+    start_engine()
+  })
+}
+
+test "a queued search fails if the engine is lost again while the bridge listens" {
+  with_bridge(() => {
+    leave_search_unfinished()
+    accept_wary_bridge()
+    close("engine")
+    expect receive("bo")
+      == reconnecting("the engine didn't finish a stopped search")
+        + failure("the connection to the engine was lost")
   })
 }
 
