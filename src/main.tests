@@ -642,7 +642,7 @@ test "an info string isn't taken for a leftover search" {
 }
 
 // Plays an engine until the bridge has been quiet for a second. Its "move" is the last word of the
-// position, and it only finishes an infinite search when it's stopped.
+// position, and it only finishes an infinite search when it's stopped. It objects to e2e5.
 fn play_engine(first_words: Str = "") {
   var output = Text(first_words), move = "", is_searching = false
   loop {
@@ -651,6 +651,7 @@ fn play_engine(first_words: Str = "") {
     output = ""
     for line in input.lines() {
       if line.starts_with("position") { move = line.words().last() else panic("it has a word") }
+      if line.ends_with("e2e5") { output.add("info string illegal move\n") }
       if line == "isready" { output.add("readyok\n") }
       if line.starts_with("go") { is_searching = true }
       if is_searching and line is "go mate 1" | "stop" {
@@ -659,6 +660,16 @@ fn play_engine(first_words: Str = "") {
       }
     }
   }
+}
+
+test "what the engine says about a position reaches the client that set it, and nobody else" {
+  with_bridge(() => {
+    expect send("ann", "position startpos moves e2e5\ngo mate 1\n") == ""
+    expect send("bo", "{fools_mate}go mate 1\n") == ""
+    play_engine()
+    expect receive("ann") == "info string illegal move\ninfo pv e2e5\nbestmove e2e5\n"
+    expect receive("bo") == "info pv g2g4\nbestmove g2g4\n"
+  })
 }
 
 // For about a second, plays an engine that's deep in an earlier search. It says nothing about that,
