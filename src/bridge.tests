@@ -38,7 +38,11 @@ fn ScriptedEngine.read_line(edit self, is_overdue: Bool) {
     "ucinewgame" | "position" if @is_left_over and @search is not none => if is_overdue { @think() }
     name => {
       expect @search is none
-      if name == "position" { @position = line }
+      if name == "position" {
+        @position = line
+        @output.push_back("info string read {line}")
+      }
+
       if name == "go" {
         (@search, @is_stopped, @is_left_over) = ("{@position} {line}", false, false)
       }
@@ -67,6 +71,7 @@ type Composer {
   owed: Deque<Text?> = Deque(),
   has_stopped: Bool = false,  // since its last go
   awaited: Text? = none,      // uciok or readyok
+  remark: Text? = none,       // the position that the engine says it read, since the last bestmove
   last_line: Text = "",
   answer_count: Int = 0,
 }
@@ -82,13 +87,18 @@ fn Composer.read_line(edit self, line: Str) {
   } else if line.strip_prefix("bestmove ") is some(search) {
     expect @owed.pop_front() is some(some(asked)) and asked == search.trim_suffix(" stopped")
     expect @has_stopped or not search.ends_with(" stopped")
+    expect @remark is some(position) and search.starts_with("{position} go")
     @answer_count += 1
+  } else if line.strip_prefix("info string read ") is some(position) {
+    expect @owed.first() is some(some(asked)) and asked.starts_with("{position} go")
+    @remark = position
   } else if line.strip_prefix("info ") is some(search) and not search.starts_with("string error") {
     expect @owed.first() is some(some(asked)) and asked == search
   } else if line is "uciok" | "readyok" {
     expect @awaited.take() == line
   }
 
+  if line.starts_with("bestmove") { @remark = none }
   @last_line = line
 }
 
