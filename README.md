@@ -58,8 +58,9 @@ that only some engines have. A position's form is checked, but not whether it or
 ## How it tells searches apart
 
 UCI's lines don't say which search they're from. So the engine gets one search at a time, which owns
-the lines from its `go` to the next `bestmove`. Then the bridge sends the next position and
-`isready`, and drops all that arrives before it sends the next `go`.
+the lines from its `go` to the next `bestmove`. Then the bridge sends `ucinewgame` and `isready`, and
+drops all that arrives up to the `readyok`. The next position goes out together with its `go`, so an
+`info string` about that position reaches its client.
 
 That takes three things on trust. The engine searches the position that it was last given, if it
 was idle then. It says no more about a search once it has sent both that search's `bestmove` and a
@@ -86,9 +87,9 @@ standard library's claims as given. `stet prove --list-claims` prints them.
 - While a client is connected, a search that's given to the engine as its nth has the limits of its
   nth `go`, and the position that it had set then. After an unreadable position or an unknown
   command, it has none until it sets another.
-- A `go` is only ordered after that search's own position, and straight after an `isready` that has
-  been answered. If the engine has shown any sign of a search from an earlier connection, a
-  `bestmove` came before that position was sent.
+- A `go` is only ordered straight after that search's own position, and that straight after an
+  `isready` that has been answered. If the engine has shown any sign of a search from an earlier
+  connection, a `bestmove` came before that `isready` was sent.
 
 **One `bestmove` for each `go` (3).**
 - Each line that's read from a client is obeyed before the next is read, and one whose first word is

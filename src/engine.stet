@@ -2,14 +2,15 @@
 // belongs to.
 //
 // The engine has one search at a time, which owns the lines from its `go` to the next `bestmove`.
-// Before each `go` comes an `isready`, and whatever arrives ahead of the `readyok` is nobody's.
-// That alone wouldn't do, since an engine also answers `isready` in the middle of a search.
+// Its position goes out with that `go`, so it also owns what the engine says about the position.
+// Before those comes an `isready`, and whatever arrives ahead of the `readyok` is nobody's. That
+// alone wouldn't do, since an engine also answers `isready` in the middle of a search.
 import ./failure { Failure }
 import ./reply { Reply }
 import ./search { Search, Ticket }
 import ./wire {
-  Order, Wire, has_bestmove, has_bestmove_before_position, has_sign_of_search, last_order,
-  last_position, open_checks, open_search, started_at, stopped_at,
+  Order, Wire, has_bestmove, has_bestmove_before_check, has_sign_of_search, last_order, open_checks,
+  open_search, started_at, stopped_at,
 }
 
 pub data Timeouts {
@@ -35,7 +36,7 @@ type Phase =
 type Leftover =
   | unseen
   | running
-  | ended    // since the last position was sent
+  | ended    // since the last search's isready was sent
   | cleared  // It ended before that, or there was none.
 
 // `hear` never gives an order. So a line that had arrived before an order went out isn't taken for
@@ -56,9 +57,7 @@ pub type Engine {
     or started_at(@wire.traffic) == if @phase is :searching(_) { @since } else { none }
   claim stopped_at(@wire.traffic) == if @phase is :stopping(_) { @since } else { none }
   claim open_checks(@wire.traffic) == if @phase is :checking | :preparing(_) { 1 } else { 0 }
-  claim if @phase is :preparing(search) | :prepared(search) {
-    last_position(@wire.traffic) == search.position and last_order(@wire.traffic) == :isready
-  }
+  claim if @phase is :preparing(_) | :prepared(_) { last_order(@wire.traffic) == :isready }
 
   // So does `leftover`.
   claim if @leftover is :unseen { not has_sign_of_search(@wire.traffic) }
@@ -69,7 +68,7 @@ pub type Engine {
   }
 
   claim if @leftover is :cleared and @phase is :preparing(_) | :prepared(_) {
-    has_bestmove_before_position(@wire.traffic)
+    has_bestmove_before_check(@wire.traffic)
   }
 
   // Only an order starts a wait, so the engine can't buy time by talking.
@@ -189,13 +188,13 @@ pub fn Engine.advance(edit self, is_wanted: Bool, now: MonotonicTime, timeouts: 
     }
     :prepared(_) if @leftover is :running => {}
     :prepared(search) if is_wanted and @leftover is :ended => {
-      // The engine was busy, so it may have ignored the position, and its readyok came too soon to
-      // show that it has no more to say.
+      // The engine was busy, so its readyok came too soon to show that it has no more to say.
       again = copy search
       @phase = :idle
       @prepare(again, now)
     }
     :prepared(search) if is_wanted => {
+      @wire.send(:position(search.position), now)
       @wire.send(:go(search), now)
       @leftover = :cleared
       @phase = :searching(search.ticket)
@@ -218,7 +217,6 @@ pub fn Engine.prepare(edit self, search: Search, now: MonotonicTime) {
   claim @wire.has_only_added_orders(old @wire, now)
 
   @wire.send(:ucinewgame, now)
-  @wire.send(:position(search.position), now)
   @wire.send(:isready, now)
   if @leftover is :ended { @leftover = :cleared }
   @phase = :preparing(search)

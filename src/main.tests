@@ -63,10 +63,12 @@ fn reconnecting(message: Str) -> Text {
 const morphy = "position fen kbK5/pp6/1P6/8/8/8/8/R7 w - - 0 1\n"
 const fools_mate = "position startpos moves f2f3 e7e5 g2g4\n"
 
+const new_game = "ucinewgame\nisready\n"
+
 // The engine says `last_words`, and is then expected to be given this search.
 fn expect_search(last_words: Str, position: Str, go: Str) {
-  expect send("engine", last_words) == "ucinewgame\n{position}isready\n"
-  expect send("engine", "readyok\n") == go
+  expect send("engine", last_words) == new_game
+  expect send("engine", "readyok\n") == "{position}{go}"
 }
 
 // Accepts the connection that follows one which ended during a search. The bridge then listens.
@@ -205,9 +207,9 @@ test "what trails a bestmove isn't credited to the next search" {
   with_bridge(() => {
     start_search("ann", morphy, "go mate 2\n")
     expect send("bo", "{fools_mate}go mate 1\n") == ""
-    expect send("engine", "bestmove a1a6\ninfo nodes 9\n") == "ucinewgame\n{fools_mate}isready\n"
+    expect send("engine", "bestmove a1a6\ninfo nodes 9\n") == new_game
     expect send("engine", "info nodes 10\nbestmove a1a6\n") == ""
-    expect send("engine", "readyok\nbestmove a1a6\n") == "go mate 1\n"
+    expect send("engine", "readyok\nbestmove a1a6\n") == "{fools_mate}go mate 1\n"
     _ = send("engine", "bestmove d8h4\n")
     expect receive("ann") == "bestmove a1a6\n"
     expect receive("bo") == "bestmove d8h4\n"
@@ -345,7 +347,7 @@ test "a search that's stopped before its go never runs" {
       expect send(client, "stop\n") == failure("the search was stopped before it began")
     }
 
-    expect receive("engine") == "ucinewgame\n{morphy}isready\n"
+    expect receive("engine") == new_game
     expect send("engine", "readyok\n") == ""
   })
 }
@@ -540,7 +542,7 @@ fn meet_leftover_search() {
   expect receive("bo") == reconnecting("the engine didn't finish a stopped search")
   accept_wary_bridge()
   expect send("engine", "info nodes 10\n") == "isready\n"
-  expect send("engine", "readyok\n") == "ucinewgame\n{fools_mate}isready\n"
+  expect send("engine", "readyok\n") == new_game
   expect send("engine", "readyok\n") == ""
 }
 
@@ -548,7 +550,7 @@ test "a search that outlives its connection has to end before the next begins" {
   with_bridge(() => {
     meet_leftover_search()
 
-    // A busy engine may have ignored Bo's position, so it's given that again.
+    // The engine was busy when it said that it was ready, so it's asked again.
     expect_search("info score mate 2 pv a1a6\nbestmove a1a6\n", fools_mate, "go mate 1\n")
     _ = send("engine", "bestmove d8h4\n")
     expect receive("bo") == "bestmove d8h4\n"
@@ -561,14 +563,14 @@ test "what trails that search's bestmove isn't credited to the next" {
     _ = send("engine", "bestmove a1a6\n")
     _ = send("engine", "info score mate 2 pv a1a6\nbestmove a1a6\n")
     expect receive("bo") == ""
-    expect send("engine", "readyok\n") == "go mate 1\n"
+    expect send("engine", "readyok\n") == "{fools_mate}go mate 1\n"
   })
 }
 
 test "a leftover search that only shows itself by ending is also set aside" {
   with_bridge(() => {
     expect send("ann", "{morphy}go mate 2\n") == ""
-    expect receive("engine") == "ucinewgame\n{morphy}isready\n"
+    expect receive("engine") == new_game
     last_words = each("bestmove d8h4\nreadyok\n", "readyok\nbestmove d8h4\n")
     expect_search(last_words, morphy, "go mate 2\n")
     expect receive("ann") == ""

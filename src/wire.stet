@@ -52,11 +52,6 @@ pub spec fn stopped_at(traffic: [Event]) -> MonotonicTime? {
   }
 }
 
-pub spec fn last_position(traffic: [Event]) -> Position? {
-  if try traffic.last() is :sent(:position(position), _) { return position }
-  last_position(traffic[..traffic.size - 1])
-}
-
 pub spec fn last_order(traffic: [Event]) -> Order? {
   if try traffic.last() is :sent(order, _) { return order }
   last_order(traffic[..traffic.size - 1])
@@ -82,13 +77,14 @@ pub spec fn has_sign_of_search(traffic: [Event]) -> Bool {
   has_bestmove(traffic) or traffic.any(event => event is :heard(reply) and reply.shows_progress())
 }
 
-pub spec fn has_bestmove_before_position(traffic: [Event]) -> Bool {
+// Whether a `bestmove` came before the last `isready` was sent.
+pub spec fn has_bestmove_before_check(traffic: [Event]) -> Bool {
   last = traffic.last() else return false
   earlier = traffic[..traffic.size - 1]
-  if last is :sent(:position(_), _) {
+  if last is :sent(:isready, _) {
     has_bestmove(earlier)
   } else {
-    has_bestmove_before_position(earlier)
+    has_bestmove_before_check(earlier)
   }
 }
 
@@ -110,18 +106,21 @@ pub fn Wire.send(edit self, order: Order, now: MonotonicTime) {
   // Until a search has had its bestmove, the engine is told nothing but to stop.
   proved require open_search(@traffic) is none or order is :stop
 
-  // A search begins only on its own position, and straight after a readiness check that has been
-  // answered. So the engine has said all that it had to say about the one before.
+  // A search begins straight after its own position, with nothing heard in between.
   proved require if order is :go(search) {
-    last_position(@traffic) == search.position
-      and last_order(@traffic) == :isready
-      and open_checks(@traffic) == 0
+    @traffic.last() == :sent(:position(search.position), now)
+  }
+
+  // That comes straight after a readiness check that has been answered. So the engine has said all
+  // that it had to say about the search before.
+  proved require if order is :position(_) {
+    last_order(@traffic) == :isready and open_checks(@traffic) == 0
   }
 
   // That goes for a search from an earlier connection too. If the engine has shown any sign of one,
-  // it ended before the engine was given this position.
-  proved require if order is :go(_) and has_sign_of_search(@traffic) {
-    has_bestmove_before_position(@traffic)
+  // a bestmove came before that check.
+  proved require if order is :position(_) and has_sign_of_search(@traffic) {
+    has_bestmove_before_check(@traffic)
   }
 
   claim @unsent == old @unsent + [order]
