@@ -514,6 +514,21 @@ test "a client that reads nothing for a minute is disconnected" {
   })
 }
 
+test "a search gets its bestmove before the bridge hangs up on its client" {
+  with_bridge(() => {
+    start_search("ann", morphy, "go infinite\n")
+    (last_words, goodbye) = each(
+      ("quit\n", ""),
+      ("x".repeat(20_000), error("the line is too long")),
+      ("posit", error("the line took too long to arrive")),
+    )
+    told = write_bytes("ann", last_words, 61s).bytes().utf8_lossy()
+    expect told == failure("the search was abandoned, since this connection is closing") + goodbye
+    expect is_closed("ann")
+    expect receive("engine") == "stop\n"
+  })
+}
+
 test "a shutdown ends the searches that are running or queued" {
   with_bridge(() => {
     start_search("ann", morphy, "go infinite\n")

@@ -157,7 +157,8 @@ def half_closed():
         gone.ask("position startpos moves h2h3\ngo infinite\n", "info depth")
         gone.socket.shutdown(socket.SHUT_WR)
         solve(client, "e2e4")
-        expect(gone.input.read(), "")
+        why = "the search was abandoned, since this connection is closing"
+        expect(gone.input.read(), f"info string error: {why}\nbestmove 0000\n")
 
 
 def shut_down(bridge):
