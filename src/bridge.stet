@@ -5,6 +5,7 @@ import ./client { Client }
 import ./command { Command }
 import ./engine { Deadline, Engine, Timeouts }
 import ./failure { Failure }
+import ./outbox { bestmove_count }
 import ./reply { Reply }
 import ./search { ClientId, Search, Ticket }
 import ./transcript { asks_for, go_count, has_stopped }
@@ -112,6 +113,8 @@ pub fn Bridge.leave(edit self, edit tx: Tx, id: ClientId) {
 
 // Returns a client's last output at a shutdown, which ends its search if it has one.
 pub fn Bridge.dismiss(edit self, id: ClientId) -> Text {
+  claim @clients.get(id) is some(gone) and bestmove_count(gone.told()) == go_count(gone.commands)
+
   edit client = @clients.at_to_edit(id)
   if client.search is none { client.warn(Failure.shutting_down.message) }
   client.fail_search(:shutting_down)

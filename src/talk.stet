@@ -35,6 +35,10 @@ pub fn handle_connection(edit connection: listener.Connection) {
   claim before Bridge.take_output(_, id) { Bridge.join returned id }
   claim before Bridge.dismiss(_, id) { Bridge.join returned id }
 
+  // However the connection ends, the client is sent all that it's owed, unless the socket is
+  // broken.
+  claim fails :aborted or Bridge.dismiss returned _
+
   visit = Visit { id: shared_state.change(Shared, (bridge, _) => bridge.join()) }
   converse(edit connection, visit.id) catch :draining {
     last_output = shared_state.change(Shared, (bridge, _) => bridge.dismiss(visit.id))
