@@ -26,7 +26,8 @@
 - A FEN has four fields or six. With four, the engine is given the move counters `0 1`.
 - A search that's cut short by `--turn` or `--max-search` fails, even if it's infinite. The engine's
   best move so far isn't passed on. A turn counts from the search's start.
-- A client that closes its connection, or only its sending side, abandons its search.
+- A client that closes its connection, or only its sending side, abandons its search. So does one
+  that quits or is disconnected. If it's still reading, it gets that search's failure first.
 - A search that has the engine when the connection is lost fails, and isn't tried again. Queued
   ones are warned, and fail if the next try at connecting does. Tries are at most 2 s apart.
 - If a connection ended during a search, the next handshake sends `stop`, and then waits for a sign

@@ -111,13 +111,13 @@ pub fn Bridge.leave(edit self, edit tx: Tx, id: ClientId) {
   @wake_link(edit tx)
 }
 
-// Returns a client's last output at a shutdown, which ends its search if it has one.
-pub fn Bridge.dismiss(edit self, id: ClientId) -> Text {
+// Returns a client's last output, and ends its search if it has one.
+pub fn Bridge.dismiss(edit self, edit tx: Tx, id: ClientId, why: Failure) -> Text {
   claim @clients.get(id) is some(gone) and bestmove_count(gone.told()) == go_count(gone.commands)
 
   edit client = @clients.at_to_edit(id)
-  if client.search is none { client.warn(Failure.shutting_down.message) }
-  client.fail_search(:shutting_down)
+  if client.search is none and why is :shutting_down { client.warn(why.message) }
+  client.fail_search(why)
   output = client.take_output()
   @queue.remove(id)
   prove @clients.get(id) is some(row) and row.search is none
@@ -126,6 +126,7 @@ pub fn Bridge.dismiss(edit self, id: ClientId) -> Text {
   }
 
   prove every other: ClientId { other == id or @queue.has(other) == (old @queue).has(other) }
+  @wake_link(edit tx)
   output
 }
 

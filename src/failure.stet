@@ -4,6 +4,7 @@ pub table Failure | message: Literal {
   no_position     | "no position is set"
   bad_limits      | "the search's limits can't be read"
   abandoned       | "the search was abandoned"
+  hung_up         | "the search was abandoned, since this connection is closing"
   stopped_early   | "the search was stopped before it began"
   turn_over       | "the search was cut short, since others are waiting"
   took_too_long   | "the search was cut short at the bridge's time limit"

@@ -522,9 +522,10 @@ test "a search gets its bestmove before the bridge hangs up on its client" {
       ("x".repeat(20_000), error("the line is too long")),
       ("posit", error("the line took too long to arrive")),
     )
-    told = write_bytes("ann", last_words, 61s).bytes().utf8_lossy()
-    expect told == failure("the search was abandoned, since this connection is closing") + goodbye
-    expect is_closed("ann")
+    reply = write_bytes("ann", last_words, 61s)
+    expect reply.bytes()
+      == failure("the search was abandoned, since this connection is closing") + goodbye
+    expect reply.is_closed()
     expect receive("engine") == "stop\n"
   })
 }

@@ -33,20 +33,32 @@ pub fn handle_connection(edit connection: listener.Connection) {
   // A connection only acts for the client that it joined as, and only takes that client's lines.
   claim before Bridge.obey(_, _, id, _) { Bridge.join returned id }
   claim before Bridge.take_output(_, id) { Bridge.join returned id }
-  claim before Bridge.dismiss(_, id) { Bridge.join returned id }
+  claim before Bridge.dismiss(_, _, id, _) { Bridge.join returned id }
 
   // However the connection ends, the client is sent all that it's owed, unless the socket is
   // broken.
   claim fails :aborted or Bridge.dismiss returned _
 
   visit = Visit { id: shared_state.change(Shared, (bridge, _) => bridge.join()) }
-  converse(edit connection, visit.id) catch :draining {
-    last_output = shared_state.change(Shared, (bridge, _) => bridge.dismiss(visit.id))
-
-    // A shutdown cancels an idle connection's task, and then `send` won't work. Writing to the
-    // socket keeps the order, since `converse` holds no output back.
-    _ = as_cleanup(() => Net.write(connection.socket, last_output))
+  converse(edit connection, visit.id) catch reason {
+    if reason is :draining { return see_off(connection, visit.id, :shutting_down) }
+    if reason is not :aborted { see_off(connection, visit.id, :hung_up) }
+    fail reason
   }
+
+  see_off(connection, visit.id, :hung_up)
+}
+
+// Ends the client's search, and sends its last output.
+fn see_off(connection: listener.Connection, id: ClientId, why: Failure) {
+  claim Net.write called
+  claim before Net.write(_, sent) { last Bridge.dismiss returned output and sent == output.bytes }
+
+  last_output = shared_state.change(Shared, (bridge, tx) => bridge.dismiss(edit tx, id, why))
+
+  // `send` won't work once a shutdown has canceled the task, or a read has timed out. Writing to
+  // the socket keeps the order, since `converse` holds no output back.
+  _ = as_cleanup(() => Net.write(connection.socket, last_output))
 }
 
 fn converse(edit connection: listener.Connection, id: ClientId) {
