@@ -659,6 +659,13 @@ test "an info string isn't taken for a leftover search" {
   })
 }
 
+test "an engine's message isn't taken for a leftover search if it lacks the word string" {
+  with_bridge(() => {
+    _ = send("engine", "info Loading book\n")
+    start_search("ann", morphy, "go mate 2\n")
+  })
+}
+
 // Plays an engine until the bridge has been quiet for a second. Its "move" is the last word of the
 // position, and it only finishes an infinite search when it's stopped. It objects to e2e5.
 fn play_engine(first_words: Str = "") {
