@@ -34,7 +34,28 @@ expect parse("option name Hash type spin default 16 min 1 max 1024") is none
 expect parse("info string bestmove e2e4") == :info("info string bestmove e2e4")
 expect parse("bestmove (none)") == :bestmove("bestmove (none)")
 
-test "any info line but a string shows that the engine is searching" {
-  word = each("depth", "nodes", "score", "currmove", "time", "string")
-  expect Reply.info("info {word} 1").shows_progress() == (word != "string")
+test "an info line shows a search just if it has one of UCI's fields, outside a string" {
+  field = each(
+    "depth",
+    "seldepth",
+    "time",
+    "nodes",
+    "pv",
+    "multipv",
+    "score",
+    "currmove",
+    "currmovenumber",
+    "hashfull",
+    "nps",
+    "tbhits",
+    "sbhits",
+    "cpuload",
+    "refutation",
+    "currline",
+  )
+  other = each("", " Loading book", " ebf 1.5", " timeout depths")
+  expect Reply.info("info{other} {field} 1").shows_progress()
+  expect Reply.info("info {field} 1 string{other}").shows_progress()
+  expect not Reply.info("info{other} string {field} 1").shows_progress()
+  expect not Reply.info("info{other}").shows_progress()
 }
