@@ -35,6 +35,7 @@
   that time.
 - If the engine is still on a search from an earlier connection, the next search waits for that
   one's `bestmove`, and is then set up again. It fails if that doesn't come within `--reply-timeout`.
+  An `info` line shows such a search if it has one of UCI's fields, such as `depth`, outside a string.
 - While a `uci` or an `isready` waits for the engine, the client's later commands wait too.
 - A client's line may be 16 KiB, and may pause for a minute partway. Past either, the client is told
   and disconnected. Between lines, it may be silent for as long as it likes.

@@ -23,9 +23,32 @@ pub fn parse(text: Str) -> Reply? {
   }
 }
 
-// Returns whether only an engine that's searching would say this. Any may send an `info string`.
+// The words that UCI gives a meaning in an `info` line.
+type Field =
+  | depth
+  | seldepth
+  | time
+  | nodes
+  | pv
+  | multipv
+  | score
+  | currmove
+  | currmovenumber
+  | hashfull
+  | nps
+  | tbhits
+  | sbhits
+  | cpuload
+  | refutation
+  | currline
+  | string
+
+// Returns whether only an engine that's searching would say this. Any may send a message, which is
+// all that follows the word `string`, and which some send without it.
 pub fn Reply.shows_progress(self) -> Bool {
-  self is :info(line) and line.words().get(1) is some(word) and word != "string"
+  :info(line) = self else return false
+  line.words().filter_map(word => Field.from_name(word)).first() is some(field)
+    and field is not :string
 }
 
 expect parse("id  name Fish\r1 \r") == :name("id name Fish 1")
