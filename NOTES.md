@@ -1,6 +1,21 @@
 # Notes
 
 ## Open questions about the spec
+- **Does the bridge have to be safe with an engine that outlives its connection?** If such an engine
+  stays silent on its old search for a whole `--stop-timeout` after a reconnect, or ends one just
+  after the bridge restarts, the next client gets that search's move, against rule 1. So README.md
+  asks for a new process for each connection. The alternative is to give every connection test
+  positions with known answers first, which would refuse a scripted engine that can't play chess.
+- **Should the bridge refuse illegal positions and moves?** It passes them on. An engine may then
+  search some other position, even the last client's, against rule 2, and the client is only warned
+  if the engine sends an `info` line about it. The same goes for the null move, which not all engines
+  take. The alternative is to build in the rules of chess, and refuse some composed positions.
+- **Should words after a command that takes none be an error?** They're ignored, as UCI says. So
+  after a lost newline, as in `ucinewgame position …`, the next `go` searches the client's old
+  position with no warning. The alternative is to treat such a line as an unknown command.
+- **May one client hold every connection?** Idle ones are kept, so a client on a private network
+  that leaks some thousands keeps newcomers out, against rule 6. The alternative is a limit for each
+  address, which would also bind users who share one.
 - **What does a client get for a search that it abandoned?** UCI promises a `bestmove` for every
   `go`, and the spec forbids passing on the late one. The bridge sends an error and `bestmove 0000`
   as soon as the search is abandoned, so a client that counts answers never loses its place.
@@ -34,8 +49,9 @@
   of that search for up to `--stop-timeout`. With a new process for each connection, it takes all of
   that time.
 - If the engine is still on a search from an earlier connection, the next search waits for that
-  one's `bestmove`, and is then set up again. It fails if that doesn't come within `--reply-timeout`.
-  An `info` line shows such a search if it has one of UCI's fields, such as `depth`, outside a string.
+  one's `bestmove`, and fails if that doesn't come within `--reply-timeout`. An `info` line shows
+  such a search if it has one of UCI's fields, such as `depth`, outside a string. So an engine that
+  begins each connection with a line such as `info hashfull 0` can't be used.
 - While a `uci` or an `isready` waits for the engine, the client's later commands wait too.
 - A client's line may be 16 KiB, and may pause for a minute partway. Past either, the client is told
   and disconnected. Between lines, it may be silent for as long as it likes.
@@ -43,4 +59,5 @@
   minute is disconnected.
 - An engine's line may be 64 KiB, and a longer one ends that connection. Its words are passed on
   with single spaces between them.
-- At SIGTERM, searches fail at once, and each client is told before it's disconnected.
+- At SIGTERM, searches fail, and each client that's reading is told before it's disconnected. That's
+  at once, or within 4 s if some client has stopped reading.

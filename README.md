@@ -62,11 +62,13 @@ the lines from its `go` to the next `bestmove`. Then the bridge sends `ucinewgam
 drops all that arrives up to the `readyok`. The next position goes out together with its `go`, so an
 `info string` about that position reaches its client.
 
-That takes three things on trust. The engine searches the position that it was last given, if it
-was idle then. It says no more about a search once it has sent both that search's `bestmove` and a
-later `readyok`. And if it's still on a search from an earlier connection, it shows that, or stops
-when it's told to, before the first `go` on the new one. It has `--stop-timeout` for that if this run
-of the bridge left it searching, and otherwise only as long as the handshake takes.
+That takes three things on trust. **If the engine breaks one, a client can get another position's
+answer,** and no proof below rules that out.
+- It searches the position that it was just given. With an illegal position or move, it may not.
+- It says no more about a search once it has sent that search's `bestmove` and a later `readyok`.
+- If it's still on a search from an earlier connection, it shows that, or stops, before the first
+  `go` on the new one. It has `--stop-timeout` for that if this run of the bridge left it searching,
+  and otherwise only as long as the handshake takes. A new process for each connection is safe.
 
 ## What's proved, and what's only tested
 
@@ -98,6 +100,8 @@ standard library's claims as given. `stet prove --list-claims` prints them.
   search lines that are queued after a client's nth `bestmove` are all from its own `go` number n + 1.
 - A readable `go` with a position set is accepted, and its search is in the queue or has the engine
   until it ends.
+- Before a connection ends, the client's last `go` has had its `bestmove` queued, unless the socket
+  broke. That those last lines arrive is only tested.
 
 **Failures (4).**
 - Once the engine has been told to stop a search, its move only goes to a client that sent `stop`.
@@ -118,14 +122,17 @@ standard library's claims as given. `stet prove --list-claims` prints them.
 - The bridge only waits with no timer if the engine is idle and nobody is first in the queue.
 - That a turn does come is only tested. It also needs the queue to keep its order, and the bridge to
   be woken by its timer and by its clients.
+- So is that a search runs to its answer when nothing is wrong. The proofs would allow a bridge that
+  cut every search short, or dropped its `info` lines.
 
 No index or conversion in the bridge's own code can fail. It can still panic at a few stated
 assumptions, such as that a queued client has a search, which are **checked as it runs**.
 
 **Only tested,** besides those, with scripted engines and never a real one: the rest of parsing,
-including which lines show a leftover search; writing positions, limits and replies as text, and
-passing that to the sockets; `uci` and `isready`; the options; the lengths of the other time limits;
-the limits on slow clients and long lines; and shutting down. src/main.tests runs the whole program
-on a simulated network. src/bridge.tests tries generated orders of events, with clients that send
-every kind of command but `quit`, and engines that are fresh on each connection or outlive it.
-test/load.py runs the built program with 200 clients, the longest lines and floods.
+including which lines show a leftover search; waiting for one after a reconnect; writing positions,
+limits and replies as text, and passing that to the sockets; `uci` and `isready`; the options; the
+lengths of the other time limits; the limits on slow clients and long lines; and shutting down.
+src/main.tests runs the whole program on a simulated network. src/bridge.tests tries generated orders
+of events, with clients that send every kind of command but `quit`, and engines that are fresh on
+each connection or outlive it. test/load.py runs the built program with 200 clients, the longest
+lines and floods.
