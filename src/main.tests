@@ -746,3 +746,61 @@ test "clients that abandon searches at the same time each get their own answer" 
     )
   })
 }
+
+// Ann has Morphy's problem solved, so both she and the engine have an old position to fall back on.
+fn solve_morphy() {
+  start_search("ann", morphy, "go mate 2\n")
+  expect send("engine", "bestmove a1a6\n") == ""
+  expect receive("ann") == "bestmove a1a6\n"
+}
+
+fn expect_refused(client: Str, line: Str, message: Str) {
+  expect send(client, "{line}\ngo mate 2\n") == error(message) + failure("no position is set")
+  expect receive("engine") == ""
+}
+
+// `given` and `sent` are the words after `position`, from the client and to the engine.
+fn expect_searched(given: Str, sent: Str) {
+  expect send("ann", "position {given}\ngo mate 2\n") == ""
+  expect_search("", "position {sent}\n", "go mate 2\n")
+  expect send("engine", "bestmove (none)\n") == ""
+  expect receive("ann") == "bestmove (none)\n"
+}
+
+test "an illegal position is refused, and doesn't get the last problem's answer" {
+  with_bridge(() => {
+    solve_morphy()
+    (fen, why) = each(
+      ("8/8/8/8/8/8/8/R3K3 w - -", "a side hasn't exactly one king"),
+      ("4k3/8/8/8/8/8/8/P3K3 w - -", "a pawn is on the first or eighth rank"),
+      ("4k3/8/8/8/8/8/8/4RK2 w - -", "the side that isn't to move is in check"),
+      ("4k3/8/8/8/8/8/8/R3K3 w K -", "a castling right lacks its king or rook at home"),
+      ("4k3/8/8/4P3/8/8/8/4K3 w - d6", "no pawn can have just stepped over the en passant square"),
+    )
+    expect_refused(each("ann", "bo"), "position fen {fen}", "illegal position: {why}")
+  })
+}
+
+test "an illegal position abandons the last search" {
+  with_bridge(() => {
+    start_search("ann", morphy, "go infinite\n")
+    expect send("ann", "position fen 8/8/8/8/8/8/8/R3K3 w - -\n")
+      == failure("the search was abandoned")
+        + error("illegal position: a side hasn't exactly one king")
+    expect receive("engine") == "stop\n"
+  })
+}
+
+test "a composed position is searched, even if no game leads to it or it has no move" {
+  with_bridge(() => {
+    fen = each(
+      "4k3/8/8/8/8/P7/PPPPPPPP/4K3 w - -",
+      "4k3/8/8/b7/7b/8/8/r3K2r w - -",  // a fourfold check
+      "4k3/8/8/3p4/8/8/8/4K3 w - d6",   // with no pawn to take en passant
+      "4k3/8/8/K2pP2r/8/8/8/8 w - d6",
+      "kbK5/pP6/p7/8/8/8/8/8 b - -",  // mate
+      "k7/2Q5/8/8/8/8/8/4K3 b - -",   // stalemate
+    )
+    expect_searched("fen {fen}", "fen {fen} 0 1")
+  })
+}
