@@ -36,6 +36,11 @@
 - A `position` that can't be read, or an unknown command, gets an error and clears the client's
   position, where UCI would ignore it. Otherwise a typo would get the last problem's answer. An
   unknown command leaves a running search alone.
+- A FEN is illegal just if a side hasn't exactly one king, a pawn is on the first or eighth rank, the
+  side that isn't to move is in check, a castling right lacks its king or rook on the home square, or
+  that side can't have just stepped over the en passant square. No capture there need be possible.
+  The error is `illegal position: ` and the first of those reasons. In all else, it counts as a
+  `position` that can't be read.
 - A `go` fails if it has an unknown word, a number that's too large for an engine, or 0 for `mate`,
   `depth`, `nodes` or `movetime`.
 - A FEN has four fields or six. With four, the engine is given the move counters `0 1`.

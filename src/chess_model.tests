@@ -22,7 +22,9 @@ pub fn all_squares() -> List<Text> {
 
 fn is_white(man: u8) -> Bool { man is 'A'..='Z' }
 
-fn colored(man: u8, white: Bool) -> u8 { if white { man.upper_ascii() } else { man.lower_ascii() } }
+fn colored(man: u8, white: Bool) -> u8 {
+  if white { man.upper_ascii() } else { man.lower_ascii() }
+}
 
 fn Diagram.has(self, square: Str, man: u8) -> Bool { @men.get(square) == man }
 
@@ -40,8 +42,17 @@ pub fn Diagram.fen(self) -> Text {
 
 const straight: List<(Int, Int)> = [(0, 1), (1, 0), (0, -1), (-1, 0)]
 const diagonal: List<(Int, Int)> = [(1, 1), (1, -1), (-1, -1), (-1, 1)]
-const leaps: List<(Int, Int)> =
-  [(1, 2), (2, 1), (2, -1), (1, -2), (-1, -2), (-2, -1), (-2, 1), (-1, 2)]
+
+const leaps: List<(Int, Int)> = [
+  (1, 2),
+  (2, 1),
+  (2, -1),
+  (1, -2),
+  (-1, -2),
+  (-2, -1),
+  (-2, 1),
+  (-1, 2),
+]
 
 fn Diagram.guarded_from(self, square: Str, man: u8) -> List<Text> {
   directions: List<(Int, Int)> = match man {
@@ -73,8 +84,12 @@ fn Diagram.is_in_check(self, white: Bool) -> Bool {
 }
 
 // Each right, with its king's and its rook's home squares.
-const homes: List<(u8, Text, Text)> =
-  [('K', "e1", "h1"), ('Q', "e1", "a1"), ('k', "e8", "h8"), ('q', "e8", "a8")]
+const homes: List<(u8, Text, Text)> = [
+  ('K', "e1", "h1"),
+  ('Q', "e1", "a1"),
+  ('k', "e8", "h8"),
+  ('q', "e8", "a8"),
+]
 
 fn Diagram.is_at_home(self, right: u8) -> Bool {
   (_, king, rook) = homes.first_where(home => home.0 == right) else panic("it's a right")

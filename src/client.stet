@@ -117,9 +117,9 @@ pub fn Client.obey(edit self, command: Command, running: Ticket?) {
   match command {
     :uci => @question = :uci
     :isready => @question = :isready
-    :position(position) => {
-      @position = position  // The old one goes even if this one couldn't be read.
-      if position is none { @outbox.add(:warning("the position can't be read")) }
+    :position(reading) => {
+      @position = reading.position()  // The old one goes even if this one is refused.
+      if reading is :refused(why) { @outbox.add(:warning(why.message())) }
     }
     :go(limits) => {
       @go_count += 1  // One that couldn't be read is still owed a bestmove.

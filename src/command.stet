@@ -1,13 +1,13 @@
 // What a client may send.
 import ./limits { Limits }
-import ./position { Position }
+import ./position { Reading }
 
 pub type Command =
   | uci
   | isready
   | ucinewgame
-  | position(Position?)  // none if it can't be read
-  | go(Limits?)          // none if they can't be read
+  | position(Reading)
+  | go(Limits?)  // none if they can't be read
   | stop
   | quit
   | blank

@@ -1,18 +1,21 @@
-const board = "kbK5/pp6/1P6/8/8/8/8/R7"  // Morphy's mate in two
+const morphy = "kbK5/pp6/1P6/8/8/8/8/R7"  // a mate in two
 
-fn reread(text: Str) -> Text? { parse(text.words().list()).map(position => position.text()) }
+fn reread(text: Str) -> Text? {
+  parse(text.words().list()).position().map(position => position.text())
+}
 
 test "a position is passed on as it was given" {
   text = each(
     "startpos",
     "startpos moves e2e4 0000 a7a8q h2h1n",
-    "fen {board} w - - 0 1",
-    "fen {board} b KQkq e3 12 340 moves a1a6",
+    "fen {morphy} w - - 0 1",
+    "fen r3k2r/8/8/8/4P3/8/8/R3K2R b KQkq e3 12 340 moves a8a6",
+    "fen r3k2r/8/44/8/8/8/8/R111K2R w qK - 0 1",
   )
   expect reread(text) == text
 }
 
-expect reread("fen {board} w - - moves a1a6") == "fen {board} w - - 0 1 moves a1a6"
+expect reread("fen {morphy} w - - moves a1a6") == "fen {morphy} w - - 0 1 moves a1a6"
 expect reread("  startpos\t moves ") == "startpos"
 
 test "a position that an engine could misread is refused" {
@@ -27,23 +30,25 @@ test "a position that an engine could misread is refused" {
     "startpos moves e2e4 moves e7e5",
     "startpos\rgo",
     "fen",
-    "fen {board}",
-    "fen {board} w -",
-    "fen {board} white - -",
-    "fen {board} w KK -",
-    "fen {board} w K- -",
-    "fen {board} w - e4",
-    "fen {board} w - - 0",
-    "fen {board} w - - -1 1",
-    "fen {board} w - - 0 99999999999",
-    "fen {board} w - - 0 1 go",
-    "fen {board}/8 w - -",
+    "fen {morphy}",
+    "fen {morphy} w -",
+    "fen {morphy} white - -",
+    "fen {morphy} w KK -",
+    "fen {morphy} w K- -",
+    "fen {morphy} w - e4",
+    "fen {morphy} w - - 0",
+    "fen {morphy} w - - -1 1",
+    "fen {morphy} w - - 0 99999999999",
+    "fen {morphy} w - - 0 1 go",
+    "fen {morphy}/8 w - -",
     "fen kbK5/pp6/1P6/8/8/8/R7 w - -",
     "fen kbK5/pp6/1P6/8/8/8/8/R6 w - -",
     "fen kbK5/pp6/1P6/8/8/8/8/R8 w - -",
-    "fen kbK5/pp6/1P6/8/8/8/8/S7 w - -",  // Problemists write S for a knight, and FEN doesn't.
+    "fen kbK5/pp6/1P6/8/8/8/8/8R w - -",
+    "fen 8/8/8/8/8/8/8/8 w - - moves Nf3",  // This is illegal too.
+    "fen kbK5/pp6/1P6/8/8/8/8/S7 w - -",    // Problemists write S for a knight, and FEN doesn't.
   )
-  expect reread(text) is none
+  expect parse(text.words().list()) == :refused(:unreadable)
 }
 
 type File = a | b | c | d | e | f | g | h
@@ -53,7 +58,7 @@ test "every move of a position is passed on, in order" (
   is_fen: Bool,
   moves: List<(File, Rank, File, Rank)>,
 ) {
-  start: Text = if is_fen { "fen {board} b Kq - 3 17" } else { "startpos" }
+  start: Text = if is_fen { "fen r3k3/8/8/8/8/8/8/4K2R b Kq - 3 17" } else { "startpos" }
   words = moves.map(move => "{move.0.name}{move.1}{move.2.name}{move.3}")
   text = "{start} moves 0000 {words.join(" ")}".trim()
   expect reread(text) == text

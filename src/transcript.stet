@@ -10,7 +10,7 @@ pub spec fn go_count(commands: [Command]) -> Int { commands.count(command => com
 // The last position that was set, unless an unknown command has come since.
 pub spec fn position_after(commands: [Command]) -> Position? {
   match try commands.last() {
-    :position(position) => position
+    :position(reading) => reading.position()
     :unknown => none
     else => position_after(commands[..commands.size - 1])
   }

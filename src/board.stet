@@ -1,0 +1,115 @@
+// The rules of chess. Draws are left out, since they make no position or move illegal.
+
+// a1 is 0, b1 is 1, and h8 is 63. Files and ranks count from 0 too.
+pub type Square = Int where 0 <= it < 64
+
+fn file_of(square: Square) -> Int { square % 8 }
+
+fn rank_of(square: Square) -> Int { square / 8 }
+
+// `forward` is what a pawn's step adds to its rank.
+pub table Side | forward: Int | pawn_rank: Int {
+  white        | 1            | 1
+  black        | -1           | 6
+}
+
+fn Side.other(self) -> Side {
+  if self is :white { :black } else { :white }
+}
+
+pub type Kind = king | queen | rook | bishop | knight | pawn
+
+pub data Man { side: Side, kind: Kind }
+
+pub table Castling | side: Side | king: Square | rook: Square {
+  white_short      | :white     | 4            | 7
+  white_long       | :white     | 4            | 0
+  black_short      | :black     | 60           | 63
+  black_long       | :black     | 60           | 56
+}
+
+// All that a FEN says, apart from its counters. It needn't be legal.
+pub data Board {
+  men: [Man?; 64] = [none; 64],
+  turn: Side = :white,
+  rights: [Bool; 4] = [false; 4],  // in Castling's order
+  passant: Square? = none,
+}
+
+fn Board.has(self, square: Square, side: Side, kind: Kind) -> Bool {
+  @men[square] == Man { side, kind }
+}
+
+// Why a position is illegal, in the words that a client is told.
+pub table Flaw | message: Literal {
+  king_count   | "a side hasn't exactly one king"
+  pawn_on_edge | "a pawn is on the first or eighth rank"
+  wrong_check  | "the side that isn't to move is in check"
+  castling     | "a castling right lacks its king or rook at home"
+  passant      | "no pawn can have just stepped over the en passant square"
+}
+
+// Returns the first flaw. A composed position needs no possible game behind it.
+pub fn Board.flaw(self) -> Flaw? {
+  if @king_count(:white) != 1 or @king_count(:black) != 1 { return :king_count }
+  if has_pawn(@men[..8]) or has_pawn(@men[56..]) { return :pawn_on_edge }
+  if @is_in_check(@turn.other()) { return :wrong_check }
+  if Castling.all.any(right => @rights[Int(right)] and not @is_at_home(right)) { return :castling }
+  if @passant is some(square) and not @was_stepped_over(square) { return :passant }
+  none
+}
+
+fn Board.king_count(self, side: Side) -> Int { @men.count(man => man == Man { side, kind: :king }) }
+
+fn has_pawn(men: [Man?]) -> Bool { men.any(man => man?.kind == :pawn) }
+
+fn Board.is_at_home(self, castling: Castling) -> Bool {
+  @has(castling.king, castling.side, :king) and @has(castling.rook, castling.side, :rook)
+}
+
+fn Board.was_stepped_over(self, square: Square) -> Bool {
+  side = @turn.other()
+  rank_of(square) == side.pawn_rank + side.forward
+    and @has(square + 8 * side.forward, side, :pawn)
+    and @men[square] is none
+    and @men[square - 8 * side.forward] is none
+}
+
+fn Board.is_in_check(self, side: Side) -> Bool {
+  @men.find(Man { side, kind: :king }) is some(king) and @is_attacked(king, side.other())
+}
+
+fn Board.is_attacked(self, square: Square, attacker: Side) -> Bool {
+  for from, man in @men {
+    if man?.side == attacker and @attacks(from, square) { return true }
+  }
+
+  false
+}
+
+// Whether the man on `from` could take one on `to`, if his own king's safety didn't matter.
+fn Board.attacks(self, from: Square, to: Square) -> Bool {
+  man = @men[from] else return false
+  across = (file_of(to) - file_of(from)).abs()
+  up = rank_of(to) - rank_of(from)
+  is_straight = (across == 0) != (up == 0)
+  is_diagonal = across == up.abs() and across > 0
+  match man.kind {
+    :king => max(across, up.abs()) == 1
+    :queen => (is_straight or is_diagonal) and @is_clear_between(from, to)
+    :rook => is_straight and @is_clear_between(from, to)
+    :bishop => is_diagonal and @is_clear_between(from, to)
+    :knight => (across, up.abs()) is (1, 2) | (2, 1)
+    :pawn => across == 1 and up == man.side.forward
+  }
+}
+
+fn Board.is_clear_between(self, from: Square, to: Square) -> Bool {
+  var square = step_toward(from, to)
+  while square != to and @men[square] is none { square = step_toward(square, to) }
+  square == to
+}
+
+fn step_toward(from: Square, to: Square) -> Square {
+  from + (file_of(to) - file_of(from)).sign() + 8 * (rank_of(to) - rank_of(from)).sign()
+}

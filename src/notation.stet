@@ -1,0 +1,65 @@
+// How UCI writes boards. Reading checks their form, and not the rules of chess.
+import ./board { Board, Kind, Man, Square }
+
+const kind_letters = "kqrbnp"  // in Kind's order
+const right_letters = "KQkq"   // in Castling's order
+
+// Reads a FEN's first four fields.
+pub fn parse_board(fields: [Str]) -> Board? {
+  [men, turn, rights, passant] = fields else return none
+  if turn is not "w" | "b" { return none }
+  Board {
+    men: try parse_men(men),
+    turn: if turn == "w" { :white } else { :black },
+    rights: try parse_rights(rights),
+    passant: match passant.bytes {
+      ['-'] => none
+      [file, '3' | '6'] => try parse_square(file, passant[1])
+      else => return none
+    },
+  }
+}
+
+fn parse_men(text: Str) -> [Man?; 64]? {
+  rows = text.split('/').list()
+  if rows.size != 8 { return none }
+  var men: [Man?; 64] = [none; 64]
+  for rank in 0..8 {
+    var file = 0
+    for symbol in rows[7 - rank].bytes {
+      if file >= 8 { return none }
+      if symbol is '1'..='8' {
+        file += Int(symbol - '0')
+      } else {
+        men[8 * rank + file] = try parse_man(symbol)
+        file += 1
+      }
+    }
+
+    if file != 8 { return none }
+  }
+
+  men
+}
+
+fn parse_man(letter: u8) -> Man? {
+  kind = try Kind.all.get(try kind_letters.bytes.find(letter.lower_ascii()))
+  Man { side: if letter is 'A'..='Z' { :white } else { :black }, kind }
+}
+
+fn parse_rights(text: Str) -> [Bool; 4]? {
+  var rights = [false; 4]
+  if text == "-" { return rights }
+  for letter in text.bytes {
+    at = try right_letters.bytes.find(letter)
+    if rights[at] { return none }
+    rights[at] = true
+  }
+
+  rights
+}
+
+fn parse_square(file: u8, rank: u8) -> Square? {
+  if (file, rank) is not ('a'..='h', '1'..='8') { return none }
+  8 * Int(rank - '1') + Int(file - 'a')
+}
