@@ -804,3 +804,39 @@ test "a composed position is searched, even if no game leads to it or it has no 
     expect_searched("fen {fen}", "fen {fen} 0 1")
   })
 }
+
+const morphy_fen = "kbK5/pp6/1P6/8/8/8/8/R7 w - -"
+
+test "the first illegal move is named, and the engine hears of none" {
+  with_bridge(() => {
+    solve_morphy()
+    (fen, moves, illegal) = each(
+      (morphy_fen, "a1a6 b7b5", "b7b5"),
+      (morphy_fen, "a1a6 b7b5 h1h2", "b7b5"),
+      (morphy_fen, "a1a7 0000", "0000"),
+      ("4k3/8/8/8/8/8/5r2/R3K2R w KQ -", "e1g1", "e1g1"),
+      ("4k3/8/8/8/8/8/8/R3K2R w KQ -", "e1h1", "e1h1"),
+      ("4k3/P7/8/8/8/8/8/4K3 w - -", "a7a8", "a7a8"),
+      ("4k3/R7/8/8/8/8/8/4K3 w - -", "a7a8q", "a7a8q"),
+      ("4k3/8/8/K2pP2r/8/8/8/8 w - d6", "e5d6", "e5d6"),
+      ("4k3/8/8/K2pP3/8/8/8/8 w - d6", "0000 0000 e5d6", "e5d6"),
+    )
+    expect_refused("ann", "position fen {fen} moves {moves}", "illegal move {illegal}")
+  })
+}
+
+test "legal moves are searched" {
+  with_bridge(() => {
+    (fen, moves) = each(
+      (morphy_fen, "a1a6 b7a6 b6b7"),
+      ("4k3/8/8/8/8/8/5r2/R3K2R w KQ -", "e1c1"),
+      ("4k3/P7/8/8/8/8/8/4K3 w - -", "a7a8n"),
+      ("4k3/8/8/K2pP3/8/8/8/8 w - d6", "e5d6"),
+    )
+    expect_searched("fen {fen} moves {moves}", "fen {fen} 0 1 moves {moves}")
+  })
+}
+
+fn long_game() -> Text { "startpos moves{" g1f3 g8f6 f3g1 f6g8".repeat(800)}" }
+
+test "a draw makes no move illegal" { with_bridge(() => expect_searched(long_game(), long_game())) }
