@@ -16,7 +16,7 @@ fn shifted(square: Str, right: Int, up: Int) -> Text? {
   "{Char(file)}{Char(rank)}"
 }
 
-pub fn all_squares() -> List<Text> {
+fn all_squares() -> List<Text> {
   List.filled_by(64, at => shifted("a1", at % 8, at / 8) else panic("it's on the board"))
 }
 
@@ -128,6 +128,80 @@ pub fn Diagram.flaws(self) -> List<Text> {
   flaws
 }
 
+// Returns each legal move, with the diagram that it leads to. A pass isn't one of them.
+pub fn Diagram.moves(self) -> Map<Text, Diagram> {
+  white = @is_whites_turn
+  var moves = Map<Text, Diagram>()
+  for from, man in @men {
+    if is_white(man) != white { continue }
+    is_pawn = man is 'P' | 'p'
+    for to in @guarded_from(from, man) {
+      if @men.get(to) is some(other) {
+        if is_white(other) != white { moves["{from}{to}"] = @shift(from, to) }
+      } else if not is_pawn {
+        moves["{from}{to}"] = @shift(from, to)
+      } else if @passant == to {
+        var next = @shift(from, to)
+        next.men.swap_remove("{Char(to[0])}{Char(from[1])}")
+        moves["{from}{to}"] = next
+      }
+    }
+
+    up = if white { 1 } else { -1 }
+    if is_pawn and shifted(from, 0, up) is some(one) and not @men.has(one) {
+      moves["{from}{one}"] = @shift(from, one)
+      is_unmoved = from.ends_with(if white { "2" } else { "7" })
+      if is_unmoved and shifted(one, 0, up) is some(two) and not @men.has(two) {
+        moves["{from}{two}"] = Diagram { ..@shift(from, two), passant: one }
+      }
+    }
+  }
+
+  for (right, king, rook) in homes {
+    if is_white(right) != white or not @rights.has(right) { continue }
+    files: Str = if right is 'K' | 'k' { "fg" } else { "dcb" }
+    between = files.char_list().map(file => "{file}{Char(king[1])}")
+    if between.any(square => @men.has(square)) { continue }
+    if @is_in_check(white) or @shift(king, between[0]).is_in_check(white) { continue }
+    moves["{king}{between[1]}"] =
+      Diagram { ..@shift(king, between[1]).shift(rook, between[0]), is_whites_turn: not white }
+  }
+
+  var legal = Map<Text, Diagram>()
+  for move, next in moves {
+    if next.is_in_check(white) { continue }
+    if next.has(move[2..], colored('p', white)) and move[3] is '1' | '8' {
+      for letter in "qrbn".bytes {
+        var promoted = copy next
+        promoted.men[move[2..]] = colored(letter, white)
+        legal["{move}{Char(letter)}"] = promoted
+      }
+    } else {
+      legal[move] = next
+    }
+  }
+
+  legal
+}
+
+// Puts a man on another square, and ends the turn.
+fn Diagram.shift(self, from: Str, to: Str) -> Diagram {
+  var next = Diagram { men: @men, is_whites_turn: not @is_whites_turn }
+  man = next.men.swap_remove(from) else panic("a man is there")
+  next.men[to] = man
+  for (right, _, _) in homes {
+    if @rights.has(right) and next.is_at_home(right) { next.rights.push_char(Char(right)) }
+  }
+
+  next
+}
+
+pub fn Diagram.after_pass(self) -> Diagram? {
+  if @is_in_check(@is_whites_turn) { return none }
+  rights = homes.map(home => home.0).filter(right => @rights.has(right)).utf8_lossy()
+  Diagram { men: @men, is_whites_turn: not @is_whites_turn, rights }
+}
+
 fn pick(edit rng: Rng, letters: Str) -> u8 { letters[rng.below(letters.size)] }
 
 fn pick_square(edit rng: Rng, ranks: Str) -> Text {
@@ -180,4 +254,53 @@ fn Diagram.slip(edit self, edit rng: Rng) {
       if not @rights.has(right) { @rights.push_char(Char(right)) }
     }
   }
+}
+
+fn draw_legal_diagram(edit rng: Rng) -> Diagram {
+  loop {
+    diagram = draw_diagram(edit rng)
+    if diagram.flaws().is_empty() { return diagram }
+  }
+}
+
+// Returns every move that can be written from a man's square, or from one more that may be empty.
+pub fn Diagram.tries(self, edit rng: Rng) -> List<Text> {
+  var tries = List<Text>()
+  squares = all_squares()
+  for from in @men.keys() + [pick_square(edit rng, "12345678")] {
+    for to in squares {
+      tries.push("{from}{to}")
+      if to[1] is '1' | '8' { tries.push("{from}{to}{Char(pick(edit rng, "qrbn"))}") }
+    }
+  }
+
+  tries
+}
+
+pub data Game { start: Diagram, moves: List<Text> = [], end: Diagram }
+
+// Draws a legal diagram, and up to 7 legal moves or passes.
+pub fn draw_game(edit rng: Rng) -> Game {
+  start = draw_legal_diagram(edit rng)
+  var game = Game { start, end: start }
+  for _ in 0..rng.below(8) {
+    if rng.below(5) == 0 and game.end.after_pass() is some(next) {
+      game.moves.push("0000")
+      game.end = next
+      continue
+    }
+
+    // Half the time it's a move that changes the rights or the number of men, if there is one.
+    all = game.end.moves().entry_list()
+    rare = all.filter(move => not move.value.is_much_like(game.end))
+    move = rng.choice(if rare.is_empty() or rng.below(2) == 0 { all } else { rare }) else break
+    game.moves.push(move.key)
+    game.end = move.value
+  }
+
+  game
+}
+
+fn Diagram.is_much_like(self, earlier: Diagram) -> Bool {
+  @passant is none and @rights.size == earlier.rights.size and @men.size == earlier.men.size
 }

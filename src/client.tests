@@ -1,6 +1,6 @@
 // Holds what a client is told, and what the engine would be sent for it, against a model of chess.
 import random
-import ./chess_model { draw_diagram }
+import ./chess_model { Game, draw_diagram, draw_game }
 import ./command
 import ./wire { Order }
 
@@ -28,5 +28,26 @@ test "a FEN is searched as it stands, or else refused for its first flaw" (seed:
     }
 
     expect (line, outcome(["position startpos", line, "go"])) == (line, expected)
+  }
+}
+
+fn position_line(game: Game) -> Text {
+  "position fen {game.start.fen()} moves {game.moves.join(" ")}"
+}
+
+test "after any legal moves and passes, the next is refused just if it's illegal" (seed: u64) {
+  var rng = random.new(seed)
+  game = draw_game(edit rng)
+  legal = game.end.moves()
+  start = position_line(game)
+  for move in game.end.tries(edit rng) + ["0000"] {
+    is_legal = if move == "0000" { game.end.after_pass() is not none } else { legal.has(move) }
+    line = "{start} {move}"
+    told = outcome([line, "go"])
+    if is_legal {
+      expect (line, told.words().first()) == (line, "position")
+    } else {
+      expect (line, told) == (line, refusal("illegal move {move}"))
+    }
   }
 }
