@@ -41,6 +41,10 @@
   that side can't have just stepped over the en passant square. No capture there need be possible.
   The error is `illegal position: ` and the first of those reasons. In all else, it counts as a
   `position` that can't be read.
+- Each of `moves` has to be legal in its turn. Castling is the king's two-square move, a promotion
+  letter comes just when a pawn promotes, and draws make no move illegal. A pass, `0000`, is illegal
+  in check, and ends any en passant right. The first illegal one gets `illegal move b7b5`, and in all
+  else counts as a `position` that can't be read.
 - A `go` fails if it has an unknown word, a number that's too large for an engine, or 0 for `mate`,
   `depth`, `nodes` or `movetime`.
 - A FEN has four fields or six. With four, the engine is given the move counters `0 1`.

@@ -21,11 +21,11 @@ pub type Kind = king | queen | rook | bishop | knight | pawn
 
 pub data Man { side: Side, kind: Kind }
 
-pub table Castling | side: Side | king: Square | rook: Square {
-  white_short      | :white     | 4            | 7
-  white_long       | :white     | 4            | 0
-  black_short      | :black     | 60           | 63
-  black_long       | :black     | 60           | 56
+pub table Castling | side: Side | king: Square | rook: Square | king_to: Square | rook_to: Square {
+  white_short      | :white     | 4            | 7            | 6               | 5
+  white_long       | :white     | 4            | 0            | 2               | 3
+  black_short      | :black     | 60           | 63           | 62              | 61
+  black_long       | :black     | 60           | 56           | 58              | 59
 }
 
 // All that a FEN says, apart from its counters. It needn't be legal.
@@ -73,6 +73,64 @@ fn Board.was_stepped_over(self, square: Square) -> Bool {
     and @has(square + 8 * side.forward, side, :pawn)
     and @men[square] is none
     and @men[square - 8 * side.forward] is none
+}
+
+pub type Promotion = Kind where it is :queen | :rook | :bishop | :knight
+
+pub data Move { from: Square, to: Square, promotion: Promotion? }
+
+// Returns the board that the move leads to, or none if it's illegal.
+pub fn Board.after(self, move: Move) -> Board? {
+  man = try @men[move.from]
+  if man.side != @turn or @men[move.to]?.side == @turn { return none }
+  promotes = man.kind is :pawn and rank_of(move.to) is 0 | 7
+  if promotes != (move.promotion is not none) { return none }
+
+  var next = Board { ..self, turn: @turn.other(), passant: none }
+  next.men[move.from] = none
+  next.men[move.to] = Man { side: @turn, kind: move.promotion else man.kind }
+  if man.kind is :pawn {
+    if not @allows_pawn(move) { return none }
+    if @passant == move.to { next.men[8 * rank_of(move.from) + file_of(move.to)] = none }
+    if (move.to - move.from).abs() == 16 { next.passant = (move.from + move.to) / 2 }
+  } else if Castling.all.first_where(castling => @allows_castling(castling, move))
+      is some(castling) {
+    next.men[castling.rook] = none
+    next.men[castling.rook_to] = Man { side: @turn, kind: :rook }
+  } else if not @attacks(move.from, move.to) {
+    return none
+  }
+
+  if next.is_in_check(@turn) { return none }
+  for right in Castling.all {
+    if not next.is_at_home(right) { next.rights[Int(right)] = false }
+  }
+
+  next
+}
+
+// Returns the board with the other side to move, or none if this one is in check.
+pub fn Board.after_pass(self) -> Board? {
+  if @is_in_check(@turn) { none } else { Board { ..self, turn: @turn.other(), passant: none } }
+}
+
+fn Board.allows_pawn(self, move: Move) -> Bool {
+  if @men[move.to] is not none or @passant == move.to { return @attacks(move.from, move.to) }
+  ahead = move.from + 8 * @turn.forward
+  move.to == ahead
+    or (rank_of(move.from) == @turn.pawn_rank
+      and move.to == ahead + 8 * @turn.forward
+      and @men[ahead] is none)
+}
+
+// The square that the king lands on is tested later, as for any move.
+fn Board.allows_castling(self, castling: Castling, move: Move) -> Bool {
+  move.from == castling.king
+    and move.to == castling.king_to
+    and @rights[Int(castling)]
+    and @is_clear_between(castling.king, castling.rook)
+    and not @is_attacked(castling.king, @turn.other())
+    and not @is_attacked(castling.rook_to, @turn.other())
 }
 
 fn Board.is_in_check(self, side: Side) -> Bool {

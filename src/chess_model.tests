@@ -163,8 +163,10 @@ pub fn Diagram.moves(self) -> Map<Text, Diagram> {
     between = files.char_list().map(file => "{file}{Char(king[1])}")
     if between.any(square => @men.has(square)) { continue }
     if @is_in_check(white) or @shift(king, between[0]).is_in_check(white) { continue }
-    moves["{king}{between[1]}"] =
-      Diagram { ..@shift(king, between[1]).shift(rook, between[0]), is_whites_turn: not white }
+    moves["{king}{between[1]}"] = Diagram {
+      ..@shift(king, between[1]).shift(rook, between[0]),
+      is_whites_turn: not white,
+    }
   }
 
   var legal = Map<Text, Diagram>()

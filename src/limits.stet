@@ -1,5 +1,5 @@
 // What a search is asked to do: the words that follow UCI's `go`.
-import ./position
+import ./notation { is_move_or_pass }
 
 // Each of these takes a number. Engines keep most of them in 32 bits, where a larger one would
 // become some other limit. A clock may have run out.
@@ -40,7 +40,7 @@ pub fn parse(words: [Str]) -> Limits? {
     match word {
       "infinite" => limits.is_infinite = true
       "searchmoves" => {
-        count = rest.find_where(move => not position.is_move(move)) else rest.size
+        count = rest.find_where(move => not is_move_or_pass(move)) else rest.size
         if count == 0 { return none }
         for move in rest[..count] { limits.first_moves.push(move) }
         rest = rest[count..]

@@ -667,7 +667,7 @@ test "an engine's message isn't taken for a leftover search if it lacks the word
 }
 
 // Plays an engine until the bridge has been quiet for a second. Its "move" is the last word of the
-// position, and it only finishes an infinite search when it's stopped. It objects to e2e5.
+// position, and it only finishes an infinite search when it's stopped. It objects to g2g3.
 fn play_engine(first_words: Str = "") {
   var output = Text(first_words), move = "", is_searching = false
   loop {
@@ -676,7 +676,7 @@ fn play_engine(first_words: Str = "") {
     output = ""
     for line in input.lines() {
       if line.starts_with("position") { move = line.words().last() else panic("it has a word") }
-      if line.ends_with("e2e5") { output.add("info string illegal move\n") }
+      if line.ends_with("g2g3") { output.add("info string strange move\n") }
       if line == "isready" { output.add("readyok\n") }
       if line.starts_with("go") { is_searching = true }
       if is_searching and line is "go mate 1" | "stop" {
@@ -689,10 +689,10 @@ fn play_engine(first_words: Str = "") {
 
 test "what the engine says about a position reaches the client that set it, and nobody else" {
   with_bridge(() => {
-    expect send("ann", "position startpos moves e2e5\ngo mate 1\n") == ""
+    expect send("ann", "position startpos moves g2g3\ngo mate 1\n") == ""
     expect send("bo", "{fools_mate}go mate 1\n") == ""
     play_engine()
-    expect receive("ann") == "info string illegal move\ninfo pv e2e5\nbestmove e2e5\n"
+    expect receive("ann") == "info string strange move\ninfo pv g2g3\nbestmove g2g3\n"
     expect receive("bo") == "info pv g2g4\nbestmove g2g4\n"
   })
 }

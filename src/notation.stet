@@ -1,5 +1,5 @@
-// How UCI writes boards. Reading checks their form, and not the rules of chess.
-import ./board { Board, Kind, Man, Square }
+// How UCI writes boards and moves. Reading checks their form, and not the rules of chess.
+import ./board { Board, Kind, Man, Move, Promotion, Square }
 
 const kind_letters = "kqrbnp"  // in Kind's order
 const right_letters = "KQkq"   // in Castling's order
@@ -57,6 +57,29 @@ fn parse_rights(text: Str) -> [Bool; 4]? {
   }
 
   rights
+}
+
+// The null move passes the turn, which is how a composer asks for threats and set play.
+pub const pass = "0000"
+
+pub fn is_move_or_pass(word: Str) -> Bool { word == pass or parse_move(word) is not none }
+
+// A move is two squares and perhaps a promotion, as in e7e8q.
+pub fn parse_move(word: Str) -> Move? {
+  promotion: Promotion? = match word.bytes {
+    [_, _, _, _] => none
+    [_, _, _, '1' | '8', 'q'] => :queen
+    [_, _, _, '1' | '8', 'r'] => :rook
+    [_, _, _, '1' | '8', 'b'] => :bishop
+    [_, _, _, '1' | '8', 'n'] => :knight
+    else => return none
+  }
+
+  Move {
+    from: try parse_square(word[0], word[1]),
+    to: try parse_square(word[2], word[3]),
+    promotion,
+  }
 }
 
 fn parse_square(file: u8, rank: u8) -> Square? {

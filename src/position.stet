@@ -1,7 +1,7 @@
 // A chess position, as UCI's `position` command gives it. An engine that can't read a position, or
 // finds it illegal, may keep the last one and search that. So the bridge checks each one itself.
 import ./board { Board, Flaw }
-import ./notation
+import ./notation { is_move_or_pass, pass }
 
 // Where a position's moves begin. `text` is how the engine is told of `board`.
 data Start { text: Text, board: Board }
@@ -19,12 +19,13 @@ pub fn Position.text(self) -> Text {
   if @moves.is_empty() { @start.text } else { "{@start.text} moves {@moves.join(" ")}" }
 }
 
-pub type Refusal = unreadable | illegal_position(Flaw)
+pub type Refusal = unreadable | illegal_position(Flaw) | illegal_move(Text)
 
 pub fn Refusal.message(self) -> Text {
   match self {
     :unreadable => "the position can't be read"
     :illegal_position(flaw) => "illegal position: {flaw.message}"
+    :illegal_move(move) => "illegal move {move}"
   }
 }
 
@@ -40,10 +41,22 @@ pub fn parse(words: [Str]) -> Reading {
   start_size = words.find("moves") else words.size
   start = parse_start(words[..start_size]) else return :refused(:unreadable)
   moves = words[min(start_size + 1, words.size)..].map(move => Text(move))
-  if not moves.all(move => is_move(move)) { return :refused(:unreadable) }
+  if not moves.all(move => is_move_or_pass(move)) { return :refused(:unreadable) }
+  play(start, moves)
+}
+
+fn play(start: Start, moves: [Text]) -> Reading {
   if start.board.flaw() is some(flaw) { return :refused(:illegal_position(flaw)) }
+  var end = start.board
+  for move in moves {
+    next = if move == pass { end.after_pass() } else { after_move(end, move) }
+    end = next else return :refused(:illegal_move(move))
+  }
+
   :accepted(Position { start, moves })
 }
+
+fn after_move(before: Board, move: Str) -> Board? { before.after(try notation.parse_move(move)) }
 
 // A problem's FEN often has no move counters. Some engines need them, so they're filled in.
 fn parse_start(words: [Str]) -> Start? {
@@ -59,11 +72,3 @@ fn parse_start(words: [Str]) -> Start? {
 }
 
 fn is_counter(digits: Str) -> Bool { digits.parse_digits(10) is some(n) and n <= u16.max_value() }
-
-// A move is two squares and perhaps a promotion, as in e7e8q. The null move, 0000, passes the turn,
-// which is how a composer asks for set play.
-pub fn is_move(move: Str) -> Bool {
-  move.bytes is ['a'..='h', '1'..='8', 'a'..='h', '1'..='8']
-    | ['a'..='h', '1'..='8', 'a'..='h', '1' | '8', 'q' | 'r' | 'b' | 'n']
-    | ['0', '0', '0', '0']
-}

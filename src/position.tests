@@ -1,3 +1,6 @@
+import random
+import ./chess_model { draw_game }
+
 const morphy = "kbK5/pp6/1P6/8/8/8/8/R7"  // a mate in two
 
 fn reread(text: Str) -> Text? {
@@ -7,7 +10,8 @@ fn reread(text: Str) -> Text? {
 test "a position is passed on as it was given" {
   text = each(
     "startpos",
-    "startpos moves e2e4 0000 a7a8q h2h1n",
+    "startpos moves e2e4 0000 g1f3",
+    "fen 8/P7/8/4k3/8/8/7p/4K3 w - - 0 1 moves a7a8q h2h1n",
     "fen {morphy} w - - 0 1",
     "fen r3k2r/8/8/8/4P3/8/8/R3K2R b KQkq e3 12 340 moves a8a6",
     "fen r3k2r/8/44/8/8/8/8/R111K2R w qK - 0 1",
@@ -51,20 +55,14 @@ test "a position that an engine could misread is refused" {
   expect parse(text.words().list()) == :refused(:unreadable)
 }
 
-type File = a | b | c | d | e | f | g | h
-type Rank = Int where 1 <= it <= 8
-
-test "every move of a position is passed on, in order" (
-  is_fen: Bool,
-  moves: List<(File, Rank, File, Rank)>,
-) {
-  start: Text = if is_fen { "fen r3k3/8/8/8/8/8/8/4K2R b Kq - 3 17" } else { "startpos" }
-  words = moves.map(move => "{move.0.name}{move.1}{move.2.name}{move.3}")
-  text = "{start} moves 0000 {words.join(" ")}".trim()
+test "every move of a position is passed on, in order" (seed: u64) {
+  var rng = random.new(seed)
+  game = draw_game(edit rng)
+  text = "fen {game.start.fen()} 3 17 moves {game.moves.join(" ")}".trim_suffix(" moves ")
   expect reread(text) == text
 }
 
 test "so is every move of the longest position that a client can send" {
-  text = "startpos moves{" g1f3".repeat(3271)} e2e4"
+  text = "startpos moves{" g1f3 g8f6 f3g1 f6g8".repeat(817)} g1f3 g8f6 f3g1 e7e5"
   expect reread(text) == text
 }

@@ -14,6 +14,7 @@ from concurrent.futures import ThreadPoolExecutor
 PORT = int(os.environ["PORT"])
 LONGEST_COMMAND = 16 << 10
 LONGEST_REPLY = 64 << 10
+OUT_AND_BACK = " g1f3 g8f6 f3g1 f6g8"
 ABANDONED = ["info string error: the search was abandoned", "bestmove 0000"]
 
 
@@ -79,8 +80,8 @@ def expect(actual, expected):
     assert actual == expected, f"expected {str(expected)[:300]}, and got {str(actual)[:300]}"
 
 
-def solve(client, move, info_count=1):
-    told = client.ask(f"position startpos moves {move}\ngo nodes {info_count}\n")
+def solve(client, move, info_count=1, start="startpos moves"):
+    told = client.ask(f"position {start} {move}\ngo nodes {info_count}\n")
     expect(told, [f"info pv {move}"] * info_count + [f"bestmove {move}"])
 
 
@@ -90,14 +91,13 @@ def handshake():
 
 
 def many_clients():
-    squares = [file + rank for file in "abcdefgh" for rank in "12345678"]
-
     def change_mind(number):
         with Client() as client:
             for turn in range(10):
                 client.ask("position startpos moves h2h3\ngo infinite\n", "info depth")
                 expect(client.ask("ucinewgame\n"), ABANDONED)
-                solve(client, squares[number % 64] + squares[number // 64 * 10 + turn])
+                # The move number makes each of these searches' answers different.
+                solve(client, number * 10 + turn, start="fen 4k3/8/8/8/8/8/8/4K3 w - - 0")
 
     with ThreadPoolExecutor(200) as pool:
         list(pool.map(change_mind, range(200)))
@@ -105,7 +105,8 @@ def many_clients():
 
 def largest_lines():
     with Client() as client:
-        position = ("position startpos moves" + " g1f3" * 3270 + " e2e4").ljust(LONGEST_COMMAND)
+        moves = f"{OUT_AND_BACK * 817} g1f3 g8f6 e2e4"
+        position = f"position startpos moves{moves}".ljust(LONGEST_COMMAND)
         told = client.ask(f"{position}\ngo depth {LONGEST_REPLY}\n")
         expect(told, ["info string ".ljust(LONGEST_REPLY, "x"), "bestmove e2e4"])
 
