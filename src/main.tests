@@ -840,3 +840,21 @@ test "legal moves are searched" {
 fn long_game() -> Text { "startpos moves{" g1f3 g8f6 f3g1 f6g8".repeat(800)}" }
 
 test "a draw makes no move illegal" { with_bridge(() => expect_searched(long_game(), long_game())) }
+
+test "the engine gets the diagram after the last pass, and the moves since" {
+  with_bridge(() => {
+    (given, sent) = each(
+      ("fen {morphy_fen} moves a1a6 0000", "fen kbK5/pp6/RP6/8/8/8/8/8 w - - 0 1"),
+      (
+        "startpos moves e2e4 0000 g1f3",
+        "fen rnbqkbnr/pppppppp/8/8/4P3/8/PPPP1PPP/RNBQKBNR w KQkq - 0 1 moves g1f3",
+      ),
+      (
+        "fen r3k2r/8/8/8/8/8/8/R3K2R w qkQK - 7 30 moves 0000 h8h1 e1e2 0000 e2e3",
+        "fen r3k3/8/8/8/8/8/4K3/R6r w q - 0 1 moves e2e3",
+      ),
+      ("fen k7/2Q5/8/8/8/8/8/4K3 b - - moves 0000", "fen k7/2Q5/8/8/8/8/8/4K3 w - - 0 1"),
+    )
+    expect_searched(given, sent)
+  })
+}
