@@ -279,7 +279,12 @@ pub fn Diagram.tries(self, edit rng: Rng) -> List<Text> {
   tries
 }
 
-pub data Game { start: Diagram, moves: List<Text> = [], end: Diagram }
+pub data Game {
+  start: Diagram,
+  moves: List<Text> = [],
+  after_last_pass: Diagram? = none,
+  end: Diagram,
+}
 
 // Draws a legal diagram, and up to 7 legal moves or passes.
 pub fn draw_game(edit rng: Rng) -> Game {
@@ -288,6 +293,7 @@ pub fn draw_game(edit rng: Rng) -> Game {
   for _ in 0..rng.below(8) {
     if rng.below(5) == 0 and game.end.after_pass() is some(next) {
       game.moves.push("0000")
+      game.after_last_pass = next
       game.end = next
       continue
     }

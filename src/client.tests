@@ -51,3 +51,15 @@ test "after any legal moves and passes, the next is refused just if it's illegal
     }
   }
 }
+
+test "the engine is sent the position that any game leads to, and no pass" (seed: u64) {
+  var rng = random.new(seed)
+  for _ in 0..5 {
+    game = draw_game(edit rng)
+    start = game.after_last_pass else game.start
+    moves = game.moves.split_where(move => move == "0000").last() else panic("there's a last part")
+    sent = "position fen {start.fen()} 0 1 moves {moves.join(" ")}".trim_suffix(" moves ")
+    line = position_line(game)
+    expect (line, outcome([line, "go"])) == (line, "{sent}\ngo\n")
+  }
+}
