@@ -45,6 +45,8 @@
   letter comes just when a pawn promotes, and draws make no move illegal. A pass, `0000`, is illegal
   in check, and ends any en passant right. The first illegal one gets `illegal move b7b5`, and in all
   else counts as a `position` that can't be read.
+- For a position with a pass, the engine gets the diagram after the last one, as a FEN with the
+  counters `0 1`, and then any later moves.
 - A `go` fails if it has an unknown word, a number that's too large for an engine, or 0 for `mate`,
   `depth`, `nodes` or `movetime`.
 - A FEN has four fields or six. With four, the engine is given the move counters `0 1`.

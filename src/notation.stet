@@ -59,6 +59,42 @@ fn parse_rights(text: Str) -> [Bool; 4]? {
   rights
 }
 
+// Returns a FEN's first four fields. It's for the board after a pass, which has no en passant
+// square.
+pub fn board_text(shown: Board) -> Text {
+  proved require shown.passant is none
+
+  var text = ""
+  for rank in reverse 0..8 {
+    var gap = 0
+    for file in 0..8 {
+      if shown.men[8 * rank + file] is some(man) {
+        if gap > 0 { text.add_int(gap) }
+        gap = 0
+        text.push_char(man_letter(man))
+      } else {
+        gap += 1
+      }
+    }
+
+    if gap > 0 { text.add_int(gap) }
+    if rank > 0 { text.push('/') }
+  }
+
+  text.add(if shown.turn is :white { " w " } else { " b " })
+  for at, has_right in shown.rights {
+    if has_right { text.push_char(Char(right_letters[at])) }
+  }
+
+  text.add(if shown.rights.has(true) { " -" } else { "- -" })
+  text
+}
+
+fn man_letter(man: Man) -> Char {
+  letter = kind_letters[Int(man.kind)]
+  Char(if man.side is :white { letter.upper_ascii() } else { letter })
+}
+
 // The null move passes the turn, which is how a composer asks for threats and set play.
 pub const pass = "0000"
 

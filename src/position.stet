@@ -12,7 +12,8 @@ const game_start = Start {
     else panic("this is a FEN"),
 }
 
-pub type Position { start: Start, moves: List<Text> }
+// Not all engines take a pass, so a position starts again from the board after one.
+pub type Position { start: Start, moves: List<Text>, end: Board }
 
 // Returns the words that follow `position`, with one space between them.
 pub fn Position.text(self) -> Text {
@@ -47,13 +48,26 @@ pub fn parse(words: [Str]) -> Reading {
 
 fn play(start: Start, moves: [Text]) -> Reading {
   if start.board.flaw() is some(flaw) { return :refused(:illegal_position(flaw)) }
-  var end = start.board
+  var position = Position { start, moves: [], end: start.board }
   for move in moves {
-    next = if move == pass { end.after_pass() } else { after_move(end, move) }
-    end = next else return :refused(:illegal_move(move))
+    if not position.add(move) { return :refused(:illegal_move(move)) }
   }
 
-  :accepted(Position { start, moves })
+  :accepted(position)
+}
+
+// Returns false if the move or pass is illegal.
+fn Position.add(edit self, move: Str) -> Bool {
+  if move == pass {
+    @end = @end.after_pass() else return false
+    @start = Start { text: "fen {notation.board_text(@end)} 0 1", board: @end }
+    @moves.clear()
+  } else {
+    @end = after_move(@end, move) else return false
+    @moves.push(move)
+  }
+
+  true
 }
 
 fn after_move(before: Board, move: Str) -> Board? { before.after(try notation.parse_move(move)) }
