@@ -858,3 +858,25 @@ test "the engine gets the diagram after the last pass, and the moves since" {
     expect_searched(given, sent)
   })
 }
+
+test "a go with an illegal try fails, and the position stays set" {
+  with_bridge(() => {
+    solve_morphy()
+    (tries, illegal) = each(("a1a5 a1b2", "a1b2"), ("0000 a1b2", "0000"), ("a1a6 b7a6", "b7a6"))
+    expect send("ann", "go mate 2 searchmoves {tries}\n") == failure("illegal move {illegal}")
+    expect receive("engine") == ""
+    expect send("ann", "go mate 2 searchmoves a1a5\n") == ""
+    expect_search("", morphy, "go mate 2 searchmoves a1a5\n")
+  })
+}
+
+test "a go with an illegal try abandons the last search" {
+  with_bridge(() => {
+    start_search("ann", morphy, "go infinite\n")
+    expect send("ann", "go searchmoves a1b2\n")
+      == failure("the search was abandoned") + failure("illegal move a1b2")
+    expect receive("engine") == "stop\n"
+    expect send("engine", "bestmove a1a6\n") == ""
+    expect receive("ann") == ""
+  })
+}
