@@ -63,3 +63,27 @@ test "the engine is sent the position that any game leads to, and no pass" (seed
     expect (line, outcome([line, "go"])) == (line, "{sent}\ngo\n")
   }
 }
+
+test "a go is searched just if each of its searchmoves is legal where the game ends" (seed: u64) {
+  var rng = random.new(seed)
+  game = draw_game(edit rng)
+  legal = game.end.moves().keys()
+  line = position_line(game)
+  sent = outcome([line, "go"]).trim_suffix("go\n")
+  others = game.end.tries(edit rng)
+  for _ in 0..30 {
+    var tries = List<Text>()
+    for _ in 0..=rng.below(3) {
+      choices = if rng.below(4) == 0 { others } else { legal + ["0000"] }
+      tries.push(rng.choice(choices) else panic("there's always a choice"))
+    }
+
+    go = "go mate 2 searchmoves {tries.join(" ")}"
+    expected = match tries.first_where(move => not legal.has(move)) {
+      some(move) => "info string error: illegal move {move}\nbestmove 0000\n"
+      none => "{sent}{go}\n"
+    }
+
+    expect (line, go, outcome([line, go])) == (line, go, expected)
+  }
+}
