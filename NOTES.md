@@ -47,6 +47,8 @@
   else counts as a `position` that can't be read.
 - For a position with a pass, the engine gets the diagram after the last one, as a FEN with the
   counters `0 1`, and then any later moves.
+- Each of `searchmoves` has to be legal in the client's position, and a pass never is. Otherwise that
+  `go` fails with `illegal move` and the first such move, and the position stays set.
 - A `go` fails if it has an unknown word, a number that's too large for an engine, or 0 for `mate`,
   `depth`, `nodes` or `movetime`.
 - A FEN has four fields or six. With four, the engine is given the move counters `0 1`.

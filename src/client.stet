@@ -3,7 +3,7 @@ import shared_state { Visitor }
 import ./command { Command }
 import ./failure { Failure }
 import ./outbox { Message, Outbox, bestmove_count }
-import ./position { Position }
+import ./position { Position, Refusal }
 import ./reply { Reply }
 import ./search { ClientId, Search, Ticket }
 import ./transcript { asks_for, go_count, has_moved_on, has_stopped, position_after }
@@ -93,9 +93,12 @@ pub fn Client.wants_more_of(self, ticket: Ticket) -> Bool {
 pub fn Client.obey(edit self, command: Command, running: Ticket?) {
   claim @commands == old @commands + [command]
 
-  // A go is only refused for want of a position or limits.
+  // A go is only refused for want of a position or limits, or for an illegal move.
   claim if command is :go(limits) {
-    (@search is not none) == (limits is not none and old @position is not none)
+    (@search is not none)
+      == (limits is some(asked)
+        and old @position is some(position)
+        and asked.first_moves.all(move => position.allows(move)))
   }
 
   // A search only outlasts a stop if it's running.
@@ -125,12 +128,13 @@ pub fn Client.obey(edit self, command: Command, running: Ticket?) {
       @go_count += 1  // One that couldn't be read is still owed a bestmove.
       ticket = Ticket { client: @outbox.owner, number: @go_count }
       match (@position, limits) {
-        (none, _) => @outbox.add(:failure(ticket, :no_position))
-        (_, none) => @outbox.add(:failure(ticket, :bad_limits))
-        (some(position), some(read_limits)) => @search = Search {
-          ticket,
-          position,
-          limits: read_limits,
+        (none, _) => @outbox.add(:failure(ticket, Failure.no_position.message))
+        (_, none) => @outbox.add(:failure(ticket, Failure.bad_limits.message))
+        (some(position), some(asked)) => {
+          match asked.first_moves.first_where(move => not position.allows(move)) {
+            some(move) => @outbox.add(:failure(ticket, Refusal.illegal_move(move).message()))
+            none => @search = Search { ticket, position, limits: asked }
+          }
         }
       }
     }
@@ -149,11 +153,11 @@ pub fn Client.obey(edit self, command: Command, running: Ticket?) {
 pub fn Client.fail_search(edit self, why: Failure) {
   claim @search is none
   claim if old @search is some(search) {
-    @outbox.history == old @outbox.history + [:failure(search.ticket, why)]
+    @outbox.history == old @outbox.history + [:failure(search.ticket, why.message)]
   }
 
   search = @search.take() else return
-  @outbox.add(:failure(search.ticket, why))
+  @outbox.add(:failure(search.ticket, why.message))
 }
 
 // Says why there's no engine. The client's search fails, unless it keeps its place in the queue.
@@ -177,7 +181,7 @@ pub spec fn Client.has_heard_of_loss(self, was: Client, why: Failure, keeps_plac
   if keeps_place {
     news is some(:warning(_)) and @search == search
   } else {
-    news == :failure(search.ticket, why) and @search is none
+    news == :failure(search.ticket, why.message) and @search is none
   }
 }
 

@@ -18,7 +18,7 @@ table Limit | lowest: Int | highest: Int {
 pub type Limits {
   numbers: List<(Limit, Int)> = [],
   is_infinite: Bool = false,
-  first_moves: List<Text> = [],
+  pub readonly first_moves: List<Text> = [],
 }
 
 // Returns the whole `go` command. Some engines take all that follows `searchmoves` for moves, so

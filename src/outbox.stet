@@ -1,6 +1,5 @@
 // What a client has yet to be sent.
 import shared_state { Queue, Visitor }
-import ./failure { Failure }
 import ./search { ClientId, Ticket }
 
 pub type Message =
@@ -10,7 +9,7 @@ pub type Message =
   | warning(Text)
   | info(Ticket, line: Text)
   | bestmove(Ticket, line: Text)
-  | failure(Ticket, Failure)
+  | failure(Ticket, why: Text)
 
 fn Message.text(self) -> Text {
   match self {
@@ -18,7 +17,7 @@ fn Message.text(self) -> Text {
     :uciok => "uciok\n"
     :readyok => "readyok\n"
     :warning(message) => error_line(message)
-    :failure(_, why) => "{error_line(why.message)}bestmove 0000\n"
+    :failure(_, why) => "{error_line(why)}bestmove 0000\n"
   }
 }
 

@@ -20,6 +20,9 @@ pub fn Position.text(self) -> Text {
   if @moves.is_empty() { @start.text } else { "{@start.text} moves {@moves.join(" ")}" }
 }
 
+// Whether the move is legal here. A pass isn't a move.
+pub fn Position.allows(self, move: Str) -> Bool { after_move(@end, move) is not none }
+
 pub type Refusal = unreadable | illegal_position(Flaw) | illegal_move(Text)
 
 pub fn Refusal.message(self) -> Text {
