@@ -880,3 +880,22 @@ test "a go with an illegal try abandons the last search" {
     expect receive("ann") == ""
   })
 }
+
+test "a word after a command that takes none makes the line an unknown command" {
+  with_bridge(() => {
+    solve_morphy()
+    name = each("uci", "isready", "ucinewgame", "stop", "quit")
+    expect_refused("ann", "{name} position startpos", "unknown command, so set the position again")
+  })
+}
+
+test "such a line leaves a running search alone" {
+  with_bridge(() => {
+    start_search("ann", morphy, "go mate 2\n")
+    name = each("stop", "ucinewgame", "quit")
+    expect send("ann", "{name} now\n") == error("unknown command, so set the position again")
+    expect receive("engine") == ""
+    expect send("engine", "bestmove a1a6\n") == ""
+    expect receive("ann") == "bestmove a1a6\n"
+  })
+}
