@@ -19,6 +19,12 @@ pub fn parse(line: Str) -> Command {
   claim (result is :go(_)) == (line.words().list().first() == "go")
   claim (result is :position(_)) == (line.words().list().first() == "position")
 
+  // No word is dropped in silence. Words after the first are either read, or the line gets an
+  // error.
+  claim if line.words().list().size > 1 {
+    result is :position(_) | :go(_) or result is :unsupported(_) | :unknown
+  }
+
   words = line.words().list()
   name = words.first() else return :blank
   match name {
