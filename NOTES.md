@@ -36,6 +36,7 @@
 - A `position` that can't be read, or an unknown command, gets an error and clears the client's
   position, where UCI would ignore it. Otherwise a typo would get the last problem's answer. An
   unknown command leaves a running search alone.
+- `uci`, `isready`, `ucinewgame`, `stop` or `quit` with any further word is an unknown command.
 - A FEN is illegal just if a side hasn't exactly one king, a pawn is on the first or eighth rank, the
   side that isn't to move is in check, a castling right lacks its king or rook on the home square, or
   that side can't have just stepped over the en passant square. No capture there need be possible.

@@ -27,14 +27,15 @@ pub fn parse(line: Str) -> Command {
 
   words = line.words().list()
   name = words.first() else return :blank
+  is_alone = words.size == 1
   match name {
-    "uci" => :uci
-    "isready" => :isready
-    "ucinewgame" => :ucinewgame
+    "uci" if is_alone => :uci
+    "isready" if is_alone => :isready
+    "ucinewgame" if is_alone => :ucinewgame
     "position" => :position(position.parse(words[1..]))
     "go" => :go(limits.parse(words[1..]))
-    "stop" => :stop
-    "quit" => :quit
+    "stop" if is_alone => :stop
+    "quit" if is_alone => :quit
     "setoption" | "debug" | "register" | "ponderhit" => :unsupported(name)
     else => :unknown
   }
