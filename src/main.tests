@@ -899,3 +899,41 @@ test "such a line leaves a running search alone" {
     expect receive("ann") == "bestmove a1a6\n"
   })
 }
+
+// An engine that takes one connection and reads nothing from it, but talks as if it did. A scene
+// can't play this part, since it reads whenever it writes.
+fn serve_deaf_engine() {
+  :ok(door) = Net.listen("127.0.0.1", 9000) else panic("the port is free")
+  :ok(connection) = Net.accept(door) else return
+  _ = Net.write(connection, "uciok\n")
+  loop {
+    for line in ["readyok\n", "bestmove e2e4\n"] {
+      if tasks.sleep(50ms) is not :woke or Net.write(connection, line) is not :sent { return }
+    }
+  }
+}
+
+test "an engine that stops reading is dropped after the reply timeout" {
+  options = "{addresses} --reply-timeout 20s"
+  scenarios.run(main, settings: options.words().list(), beside: serve_deaf_engine, () => {
+    wait(3s)
+    var answer_count = 0
+    loop {
+      told = write_bytes("ann", "position {long_game()}\ngo mate 2\n", 1s).bytes()
+      if told.is_empty() { break }  // The bridge can send no more.
+      answer_count += 1
+      expect told == "bestmove e2e4\n" and answer_count < 100
+    }
+
+    wait(18s)
+    expect receive("ann") == ""
+    wait(2s)
+    expect receive("ann") == failure("the connection to the engine was lost")
+
+    accept_wary_bridge()
+    expect send("ann", "{fools_mate}go mate 1\n") == ""
+    expect write_bytes("engine", "", 5s).bytes() == "isready\n"
+    play_engine("readyok\n")
+    expect receive("ann") == "info pv g2g4\nbestmove g2g4\n"
+  })
+}
