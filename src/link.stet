@@ -45,6 +45,10 @@ fn connect_and_relay(address: settings.Peer, timeouts: Timeouts) -> never {
   claim before listener.Connection.send(_, _) { Bridge.advance never failed }
   claim before Bridge.hear(_, _, _) { Bridge.advance never failed }
 
+  // No deadline is looked at during a write, so each write has a limit of its own.
+  claim before listener.Connection.send(link, _) { link.write_timeout == timeouts.reply }
+  claim before listener.Connection.flush(link) { link.write_timeout == timeouts.reply }
+
   socket = net.connect_within(address.host, address.port, timeouts.reply) catch _ {
     fail Failure.unreachable
   }
