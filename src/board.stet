@@ -1,5 +1,7 @@
 // The rules of chess. Draws are left out, since they make no position or move illegal.
 
+import arrays
+
 // a1 is 0, b1 is 1, and h8 is 63. Files and ranks count from 0 too.
 pub type Square = Int where 0 <= it < 64
 
@@ -81,6 +83,9 @@ pub data Move { from: Square, to: Square, promotion: Promotion? }
 
 // Returns the board that the move leads to, or none if it's illegal.
 pub fn Board.after(self, move: Move) -> Board? {
+  // No move makes a legal position illegal. So none takes a king, or leaves its own in check.
+  claim if @flaw() is none and result is some(next) { next.flaw() is none }
+
   man = try @men[move.from]
   if man.side != @turn or @men[move.to]?.side == @turn { return none }
   promotes = man.kind is :pawn and rank_of(move.to) is 0 | 7
@@ -101,16 +106,22 @@ pub fn Board.after(self, move: Move) -> Board? {
     return none
   }
 
+  next.rights = arrays.map(Castling.all, right => @rights[Int(right)] and next.is_at_home(right))
   if next.is_in_check(@turn) { return none }
-  for right in Castling.all {
-    if not next.is_at_home(right) { next.rights[Int(right)] = false }
+  prove if @flaw() is none { not @has(move.to, @turn.other(), :king) }
+  prove if @flaw() is none {
+    next.king_count(:white) == 1 and next.king_count(:black) == 1
   }
 
+  prove if @flaw() is none { not has_pawn(next.men[..8]) and not has_pawn(next.men[56..]) }
+  prove if @flaw() is none and next.passant is some(square) { next.was_stepped_over(square) }
   next
 }
 
 // Returns the board with the other side to move, or none if this one is in check.
 pub fn Board.after_pass(self) -> Board? {
+  claim if @flaw() is none and result is some(next) { next.flaw() is none }
+
   if @is_in_check(@turn) { none } else { Board { ..self, turn: @turn.other(), passant: none } }
 }
 
@@ -138,6 +149,8 @@ fn Board.is_in_check(self, side: Side) -> Bool {
 }
 
 fn Board.is_attacked(self, square: Square, attacker: Side) -> Bool {
+  claim result == any from in 0..64 { @men[from]?.side == attacker and @attacks(from, square) }
+
   for from, man in @men {
     if man?.side == attacker and @attacks(from, square) { return true }
   }
