@@ -108,7 +108,10 @@ pub fn Board.after(self, move: Move) -> Board? {
 
   next.rights = arrays.map(Castling.all, right => @rights[Int(right)] and next.is_at_home(right))
   if next.is_in_check(@turn) { return none }
-  prove if @flaw() is none { not @has(move.to, @turn.other(), :king) }
+  prove if @flaw() is none { not @has(move.to, @turn.other(), :king) } by {
+    king_is_out_of_reach(self, move.from, move.to)
+  }
+
   prove if @flaw() is none {
     next.king_count(:white) == 1 and next.king_count(:black) == 1
   }
@@ -116,6 +119,17 @@ pub fn Board.after(self, move: Move) -> Board? {
   prove if @flaw() is none { not has_pawn(next.men[..8]) and not has_pawn(next.men[56..]) }
   prove if @flaw() is none and next.passant is some(square) { next.was_stepped_over(square) }
   next
+}
+
+// In a legal position, the side to move doesn't attack the other's king.
+proof fn king_is_out_of_reach(before: Board, from: Square, to: Square) {
+  require before.flaw() is none, before.men[from]?.side == before.turn
+  claim if before.has(to, before.turn.other(), :king) { not before.attacks(from, to) }
+
+  if before.has(to, before.turn.other(), :king) {
+    prove before.men.find(Man { side: before.turn.other(), kind: :king }) == to
+    prove not before.is_attacked(to, before.turn)
+  }
 }
 
 // Returns the board with the other side to move, or none if this one is in check.
@@ -177,7 +191,12 @@ fn Board.attacks(self, from: Square, to: Square) -> Bool {
 
 fn Board.is_clear_between(self, from: Square, to: Square) -> Bool {
   var square = step_toward(from, to)
-  while square != to and @men[square] is none { square = step_toward(square, to) }
+  while square != to and @men[square] is none {
+    decreases (file_of(to) - file_of(square)).abs() + (rank_of(to) - rank_of(square)).abs()
+
+    square = step_toward(square, to)
+  }
+
   square == to
 }
 

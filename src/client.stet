@@ -133,7 +133,7 @@ pub fn Client.obey(edit self, command: Command, running: Ticket?) {
         (some(position), some(asked)) => {
           match asked.first_moves.first_where(move => not position.allows(move)) {
             some(move) => @outbox.add(:failure(ticket, Refusal.illegal_move(move).message()))
-            none => @search = Search { ticket, position, limits: asked }
+            none => @search = Search.new(ticket, position, asked)
           }
         }
       }

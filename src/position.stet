@@ -14,14 +14,28 @@ const game_start = Start {
 
 // Not all engines take a pass, so a position starts again from the board after one.
 pub type Position { start: Start, moves: List<Text>, end: Board }
+  // It's legal, has no pass, and its moves are each legal in their turn.
+  claim @start.board.flaw() is none and @end.flaw() is none
+  claim not @moves.has(pass) and reached(@start.board, @moves) == @end
+
+// The board that these moves and passes lead to, if each is legal in its turn.
+spec fn reached(start: Board, moves: [Text]) -> Board? {
+  last = moves.last() else return start
+  before = try reached(start, moves[..moves.size - 1])
+  if last == pass { before.after_pass() } else { after_move(before, last) }
+}
 
 // Returns the words that follow `position`, with one space between them.
 pub fn Position.text(self) -> Text {
   if @moves.is_empty() { @start.text } else { "{@start.text} moves {@moves.join(" ")}" }
 }
 
-// Whether the move is legal here. A pass isn't a move.
-pub fn Position.allows(self, move: Str) -> Bool { after_move(@end, move) is not none }
+// Whether the move is legal here. A pass never is.
+pub fn Position.allows(self, move: Str) -> Bool {
+  claim if result { move != pass }
+
+  after_move(@end, move) is not none
+}
 
 pub type Refusal = unreadable | illegal_position(Flaw) | illegal_move(Text)
 
@@ -50,9 +64,33 @@ pub fn parse(words: [Str]) -> Reading {
 }
 
 fn play(start: Start, moves: [Text]) -> Reading {
+  // A refusal gives the first flaw, or else the first illegal move. Nothing else is refused.
+  claim if result is :refused(why) {
+    match why {
+      :illegal_position(flaw) => start.board.flaw() == flaw
+      :illegal_move(move) => start.board.flaw() is none and any at in 0..moves.size {
+        moves[at] == move
+          and reached(start.board, moves[..at]) is not none
+          and reached(start.board, moves[..at + 1]) is none
+      }
+      :unreadable => false
+    }
+  }
+
+  // What the engine is given leads to the same board as what the client gave. With no pass, it's
+  // just what the client gave.
+  claim if result is :accepted(position) {
+    start.board.flaw() is none
+      and reached(start.board, moves) == position.end
+      and (moves.has(pass) or (position.start == start and position.moves == moves))
+  }
+
   if start.board.flaw() is some(flaw) { return :refused(:illegal_position(flaw)) }
   var position = Position { start, moves: [], end: start.board }
-  for move in moves {
+  for at, move in moves {
+    invariant reached(start.board, moves[..at]) == position.end
+    invariant moves[..at].has(pass) or (position.start == start and position.moves == moves[..at])
+
     if not position.add(move) { return :refused(:illegal_move(move)) }
   }
 

@@ -8,4 +8,16 @@ pub type ClientId = distinct Int
 // `number` is 1 for a client's first `go`, 2 for its second, and so on.
 pub data Ticket { client: ClientId, number: Int }
 
-pub data Search { ticket: Ticket, position: Position, limits: Limits }
+pub type Search {
+  pub readonly ticket: Ticket,
+  pub readonly position: Position,
+  pub readonly limits: Limits,
+}
+  // Each of its searchmoves is legal in its position.
+  claim every move in @limits.first_moves { @position.allows(move) }
+
+pub fn Search.new(ticket: Ticket, position: Position, limits: Limits) -> Search {
+  proved require every move in limits.first_moves { position.allows(move) }
+
+  Search { ticket, position, limits }
+}
