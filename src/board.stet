@@ -125,11 +125,6 @@ pub fn Board.after(self, move: Move) -> Board? {
 proof fn king_is_out_of_reach(before: Board, from: Square, to: Square) {
   require before.flaw() is none, before.men[from]?.side == before.turn
   claim if before.has(to, before.turn.other(), :king) { not before.attacks(from, to) }
-
-  if before.has(to, before.turn.other(), :king) {
-    prove before.men.find(Man { side: before.turn.other(), kind: :king }) == to
-    prove not before.is_attacked(to, before.turn)
-  }
 }
 
 // Returns the board with the other side to move, or none if this one is in check.

@@ -269,6 +269,10 @@ pub fn Bridge.advance(edit self, edit tx: Tx, now: MonotonicTime, timeouts: Time
 
   @engine.advance(@engine.holder() is some(ticket) and @is_wanted(ticket), now, timeouts)
 
+  prove every event in @engine.wire.traffic {
+    if event is :sent(:go(search), _) { is_asked_for(@clients, @joined_count, search) }
+  }
+
   prove every id: ClientId { is_placed(@clients.get(id), @queue.has(id), @engine) }
   spec queued = @queue
   if @engine.is_idle() and @queue.pop_front() is some(id) {
