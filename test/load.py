@@ -115,6 +115,16 @@ def largest_lines():
         expect(client.ask(f"{position} \n"), ["info string error: the line is too long"])
 
 
+def most_moves():
+    with Client() as client:
+        # The engine's "move" is the last counter of the FEN that it gets in place of the passes.
+        passes = "position startpos moves" + " 0000" * 3272
+        tries = "go nodes 1 searchmoves" + " g1f3" * 3271
+        expect(client.ask(f"{passes}\n{tries} e2e4\n"), ["info pv 1", "bestmove 1"])
+        told = client.ask(f"{tries} e2e5\n")
+        expect(told, ["info string error: illegal move e2e5", "bestmove 0000"])
+
+
 def flooding_engine():
     with Client() as client, Client() as deaf:
         solve(client, "e2e4", info_count=50_000)
@@ -179,8 +189,8 @@ def main():
     try:
         assert bridge.stdout.readline().startswith(b"listening")
         for check in [
-            handshake, many_clients, largest_lines, flooding_engine, flooding_client, ignored_stop,
-            half_closed,
+            handshake, many_clients, largest_lines, most_moves, flooding_engine, flooding_client,
+            ignored_stop, half_closed,
         ]:
             started = time.monotonic()
             check()
