@@ -23,7 +23,7 @@ There's no sign-in, so listen only where you trust everyone who can connect.
 
 | Option | Default | How long |
 |-|-|-|
-| `--reply-timeout` | 10s | the engine has to accept a connection, to shake hands, or to get ready for a search |
+| `--reply-timeout` | 10s | the engine has to accept a connection, to shake hands, to get ready for a search, or to read more of what it's sent |
 | `--stop-timeout` | 5s | it has to finish a stopped search, before the bridge reconnects, and again afterward |
 | `--turn` | 1m | a search may run if another is waiting |
 | `--max-search` | 1h | any search may run |
@@ -34,11 +34,14 @@ There's no sign-in, so listen only where you trust everyone who can connect.
 |-|-|
 | `uci` | You get the engine's `id` lines and `uciok`. |
 | `isready` | You get `readyok` as soon as the bridge has an engine, even during a search. If it can't get one, an error comes first. |
-| `position` | `startpos` or `fen …`, and perhaps `moves …`. Only your searches use it. |
+| `position` | `startpos` or `fen …`, and perhaps `moves …`. Only your searches use it. It has to be legal, as below. |
 | `go` | Your search joins the queue, which is first come, first served. It takes `mate`, `depth`, `nodes`, `movetime`, `infinite`, `searchmoves`, `wtime`, `btime`, `winc`, `binc` and `movestogo`. |
 | `stop` | You get the search's last lines and its `bestmove`. If it hasn't begun, it fails. |
 | `ucinewgame` | It abandons your search. Every search is a new game to the engine anyway. |
 | `quit` | It closes your connection, and the engine stays up. |
+
+`uci`, `isready`, `ucinewgame`, `stop` or `quit` with any further word is an unknown command. That
+gets an error and clears your position, and does nothing else.
 
 **Each `go` gets exactly one `bestmove`.** If the search fails, that's the null move, after a reason:
 
@@ -46,14 +49,53 @@ There's no sign-in, so listen only where you trust everyone who can connect.
     bestmove 0000
 
 A `position`, `go` or `ucinewgame` that comes before your last `go` has been answered *abandons*
-that search. It fails at once, and whatever the engine still says about it is dropped. So to check
-a list of problems, wait for each `bestmove` before you send the next. An answer that had already
-left the bridge can't be called back, so if you do interrupt, count the bestmoves. Or send `isready`
-after the new position: nothing about the old search follows that `readyok`.
+that search. It gets an error and `bestmove 0000` at once, and whatever the engine still says about
+it is dropped. So to check a list of problems, wait for each `bestmove` before you send the next. An
+answer that had already left the bridge can't be called back, so if you do interrupt, count the
+bestmoves. Or send `isready` after the new position: nothing about the old search follows that
+`readyok`.
+
+If a stopped search never ends, the bridge reconnects, and tells both that search's client and the
+queued ones. The stopped search fails, and the queued ones only do if reconnecting does.
 
 **Left out:** `setoption` and the engine's `option` lines (so MultiPV too: look for cooks with
 `searchmoves`), pondering, `debug`, `register`, copy protection, Chess960, fairy pieces, and commands
-that only some engines have. A position's form is checked, but not whether it or its moves are legal.
+that only some engines have.
+
+## Illegal positions and moves
+
+A FEN gets `info string error: illegal position: ` and the first of these reasons that holds:
+- A side hasn't exactly one king.
+- A pawn is on the first or eighth rank.
+- The side that isn't to move is in check.
+- A castling right lacks its king or its rook on the home square.
+- No pawn of the side that isn't to move can have just stepped over the en passant square. That
+  takes the right rank, the pawn on the square beyond, and both this square and the pawn's starting
+  square empty. No capture need be possible.
+
+Any other position is welcome, even mate, stalemate, or one with nine pawns or no game behind it.
+
+Each of `moves` has to be legal in its turn, and the first that isn't gets an error such as
+`illegal move b7b5`. Castling is the king's two-square move, a promotion letter comes just when a
+pawn promotes, and draws make no move illegal. After either error, you have no position set.
+
+**To pass,** for a threat or set play, give the move `0000`. That's illegal in check, and ends any en
+passant right. Not all engines take it, so the engine gets the diagram after your last pass, as a FEN
+with the counters `0 1`, and then any later moves.
+
+Each of `searchmoves` has to be legal in your position, and a pass never is. Otherwise that `go`
+fails with the same `illegal move` error, and your position stays set.
+
+## Limits
+
+- Only a new engine process for each connection is promised to be safe. One that outlives its
+  connection can give the next client an old search's move, as the next section says.
+- An engine that opens with a line such as `info hashfull 0` can't be used, since it seems to be on
+  a search that never ends.
+- An engine may refuse a strange position that the bridge accepts, such as one with nine pawns. It
+  may then answer for its last position, and you're only warned if it sends an `info` line about it.
+- An address may hold any number of connections, so one client's idle ones can keep newcomers out.
+  Only clients that are connected are sure of a turn.
 
 ## How it tells searches apart
 
@@ -64,7 +106,7 @@ drops all that arrives up to the `readyok`. The next position goes out together 
 
 That takes three things on trust. **If the engine breaks one, a client can get another position's
 answer,** and no proof below rules that out.
-- It searches the position that it was just given. With an illegal position or move, it may not.
+- It searches the position that it was just given. With a strange one, it may not.
 - It says no more about a search once it has sent that search's `bestmove` and a later `readyok`.
 - If it's still on a search from an earlier connection, it shows that, or stops, before the first
   `go` on the new one. It has `--stop-timeout` for that if this run of the bridge left it searching,
@@ -87,19 +129,21 @@ standard library's claims as given. `stet prove --list-claims` prints them.
 
 **Which position it's for (2).**
 - While a client is connected, a search that's given to the engine as its nth has the limits of its
-  nth `go`, and the position that it had set then. After an unreadable position or an unknown
+  nth `go`, and the position that it had set then. After a refused position or an unknown
   command, it has none until it sets another.
 - A `go` is only ordered straight after that search's own position, and that straight after an
   `isready` that has been answered. If the engine has shown any sign of a search from an earlier
   connection, a `bestmove` came before that `isready` was sent.
+- A line of several words is read as a `position` or a `go`, or else as a command that's unknown or
+  left out. So it's never taken for one of the commands that have no more words.
 
 **One `bestmove` for each `go` (3).**
 - Each line that's read from a client is obeyed before the next is read, and one whose first word is
   `go` counts as a `go`, even if the rest can't be read. That it's obeyed just once is only tested.
 - Each `go` has had one `bestmove` queued, apart from the latest if it's still being waited for. The
   search lines that are queued after a client's nth `bestmove` are all from its own `go` number n + 1.
-- A readable `go` with a position set is accepted, and its search is in the queue or has the engine
-  until it ends.
+- A readable `go` with a position set and no illegal move is accepted, and its search is in the queue
+  or has the engine until it ends.
 - Before a connection ends, the client's last `go` has had its `bestmove` queued, unless the socket
   broke. That those last lines arrive is only tested.
 
@@ -120,10 +164,22 @@ standard library's claims as given. `stet prove --list-claims` prints them.
 - The timer for a running search is set for `--max-search` after its `go`, or for `--turn` if that's
   less and anyone is queued. The search is stopped when the bridge next looks at or after that time.
 - The bridge only waits with no timer if the engine is idle and nobody is first in the queue.
+- Each write to the engine has `--reply-timeout` as its time limit. That the bridge then reconnects is
+  only tested.
 - That a turn does come is only tested. It also needs the queue to keep its order, and the bridge to
   be woken by its timer and by its clients.
 - So is that a search runs to its answer when nothing is wrong. The proofs would allow a bridge that
   cut every search short, or dropped its `info` lines.
+
+**Legal positions (7, 8 and 9).** "Legal" here means by the rules in src/board.stet. **That those are
+the rules of chess is only tested,** against a separate model and against published counts of moves.
+- Each position that the engine is given is legal and has no pass, and each of its moves is legal in
+  its turn. Each of a search's `searchmoves` is legal in that search's position, and isn't a pass.
+- No legal move or pass leads to a position that has one of the five flaws.
+- Once a `position` has been read, it's only refused for its first flaw or its first illegal move.
+- The board and moves that the engine is given lead to the same board as the client's moves and
+  passes do. With no pass, they're just what the client gave. Reading a FEN into a board, and writing
+  the one after a pass, are only tested.
 
 No index or conversion in the bridge's own code can fail. It can still panic at a few stated
 assumptions, such as that a queued client has a search, which are **checked as it runs**.
@@ -134,5 +190,5 @@ limits and replies as text, and passing that to the sockets; `uci` and `isready`
 lengths of the other time limits; the limits on slow clients and long lines; and shutting down.
 src/main.tests runs the whole program on a simulated network. src/bridge.tests tries generated orders
 of events, with clients that send every kind of command but `quit`, and engines that are fresh on
-each connection or outlive it. test/load.py runs the built program with 200 clients, the longest
-lines and floods.
+each connection or outlive it. src/client.tests holds drawn positions, moves and passes against the
+model of chess. test/load.py runs the built program with 200 clients, the longest lines and floods.

@@ -1,4 +1,4 @@
-// The ticket's rules of chess, written slowly and plainly, for tests to hold the bridge against.
+// The rules of chess, written slowly and plainly, for tests to hold the bridge against.
 // It shares nothing with the bridge's code, and names squares and men as a FEN does.
 import random { Rng }
 
@@ -105,7 +105,7 @@ fn Diagram.can_have_stepped_over(self, square: Str) -> Bool {
   }
 }
 
-// Returns every reason why the diagram is illegal, in the ticket's order.
+// Returns every reason why the diagram is illegal, in README.md's order.
 pub fn Diagram.flaws(self) -> List<Text> {
   var flaws = List<Text>()
   if "Kk".bytes.any(king => @men.count((_, man) => man == king) != 1) {
