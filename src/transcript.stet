@@ -7,11 +7,11 @@ import ./search { Search }
 // This counts a `go` that can't be read too.
 pub spec fn go_count(commands: [Command]) -> Int { commands.count(command => command is :go(_)) }
 
-// The last position that was set, unless an unknown command has come since.
+// The last position that was set, unless a refused one or an unknown command has come since.
 pub spec fn position_after(commands: [Command]) -> Position? {
   match try commands.last() {
-    :position(reading) => reading.position()
-    :unknown => none
+    :position(:accepted(position)) => position
+    :position(:refused(_)) | :unknown => none
     else => position_after(commands[..commands.size - 1])
   }
 }
