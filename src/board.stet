@@ -1,7 +1,5 @@
 // The rules of chess. Draws are left out, since they make no position or move illegal.
 
-import arrays
-
 // a1 is 0, b1 is 1, and h8 is 63. Files and ranks count from 0 too.
 pub type Square = Int where 0 <= it < 64
 
@@ -106,7 +104,7 @@ pub fn Board.after(self, move: Move) -> Board? {
     return none
   }
 
-  next.rights = arrays.map(Castling.all, right => @rights[Int(right)] and next.is_at_home(right))
+  next.rights = next.rights_at_home()
   if next.is_in_check(@turn) { return none }
   prove if @flaw() is none { not @has(move.to, @turn.other(), :king) } by {
     king_is_out_of_reach(self, move.from, move.to)
@@ -132,6 +130,16 @@ pub fn Board.after_pass(self) -> Board? {
   claim if @flaw() is none and result is some(next) { next.flaw() is none }
 
   if @is_in_check(@turn) { none } else { Board { ..self, turn: @turn.other(), passant: none } }
+}
+
+// Returns the castling rights whose king and rook are still at home.
+fn Board.rights_at_home(self) -> [Bool; 4] {
+  var kept = @rights
+  for at in 0..4 {
+    if not @is_at_home(Castling.all[at]) { kept[at] = false }
+  }
+
+  kept
 }
 
 fn Board.allows_pawn(self, move: Move) -> Bool {
