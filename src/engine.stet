@@ -158,6 +158,13 @@ pub fn Engine.advance(edit self, is_wanted: Bool, now: MonotonicTime, timeouts: 
   claim @holder() == (old self).holder() or (@is_idle() and not is_wanted)
   claim @phase is not :new and (@phase is not :prepared(_) or @leftover is :running)
 
+  // The only go that it gives is for the search that was being set up.
+  claim every event in @wire.traffic {
+    if event is :sent(:go(search), _) {
+      (old @wire.traffic).has(event) or (old self).upcoming() == search
+    }
+  }
+
   // A running search keeps the engine, and is stopped as soon as it isn't wanted.
   claim if (old self).running() is some(ticket) { @running() == ticket }
   claim stopped_at(@wire.traffic)
