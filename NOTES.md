@@ -1,16 +1,10 @@
 # Notes
 
 ## Open questions about the spec
-- **Should a command that's left out clear the position if more words follow it?** After a lost
-  newline, as in `debug on position …`, the client is told that `debug` isn't supported, but its next
-  `go` searches its old position. The alternative is to treat such a line as unknown, though
-  `setoption` and `register` take any words, so it can't always be told from a whole one.
-- **Is a move or an en passant square that no board allows illegal, or unreadable?** A promotion
-  letter off the first and eighth ranks, as in `e2e4q`, and an en passant square off the third and
-  sixth, count as words that can't be read. They're refused either way, and only the error differs.
+None.
 
 ## Rules that must always hold
-Rules 1, 2 and 9 need an engine that keeps to the limits in README.md.
+Rules 1, 2, 9 and 10 need an engine that keeps to the limits in README.md.
 1. I never get a line from someone else's search, or from one of mine that I've abandoned.
 2. The answer that I get is for the position that I set, whoever used the engine before me.
 3. Each `go` of mine gets exactly one `bestmove`, in the order that I sent them.
@@ -21,6 +15,8 @@ Rules 1, 2 and 9 need an engine that keeps to the limits in README.md.
 7. The engine is never sent an illegal position, an illegal move or a pass.
 8. A legal position or move is never refused as illegal.
 9. The engine searches the very position that my FEN and moves lead to.
+10. In a solve, a move's verdict comes only from that move's own try in this solve.
+11. I'm only told `sound`, `short` or `no solution` if every legal move was tried and decided.
 
 ## Other rules that a user would notice
 - A `go` fails if the client has set no position. It doesn't fall back on the starting position.
@@ -29,12 +25,20 @@ Rules 1, 2 and 9 need an engine that keeps to the limits in README.md.
   unknown command leaves a running search alone.
 - A `position` with a word that can't be read gets that error, even if it's illegal too. A `go` fails
   for want of a position first, then for its limits, and then for an illegal move.
+- A promotion letter off the first and eighth ranks, as in `e2e4q`, and an en passant square off the
+  third and sixth, count as words that can't be read, and not as illegal.
 - The FEN that the engine gets after a pass has its castling rights in the order `KQkq`.
 - A `go` fails if it has an unknown word, a number that's too large for an engine, or 0 for `mate`,
   `depth`, `nodes` or `movetime`.
 - A FEN has four fields or six. With four, the engine is given the move counters `0 1`.
-- A search that's cut short by `--turn` or `--max-search` fails, even if it's infinite. The engine's
-  best move so far isn't passed on. A turn counts from the search's start.
+- A search that's cut short by `--turn` or `--max-search` fails, even if it's infinite. In a solve,
+  only that try is lost. The engine's best move so far isn't passed on. A turn counts from the start
+  of the search or try.
+- A solve may repeat `solve`, or any of its limits but `mate`.
+- A try's score is unreadable unless the line's first `score` is followed by `cp` or `mate` and a
+  whole number that fits in 64 bits. An earlier line's score doesn't stand in for it.
+- A verdict's `pv` ends at the first word that's neither a move nor `0000`. Its moves aren't checked
+  against the rules of chess.
 - A client that closes its connection, or only its sending side, abandons its search. So does one
   that quits or is disconnected. If it's still reading, it gets that search's failure first.
 - A search that has the engine when the connection is lost fails, and isn't tried again. Queued
@@ -48,8 +52,8 @@ Rules 1, 2 and 9 need an engine that keeps to the limits in README.md.
 - While a `uci` or an `isready` waits for the engine, the client's later commands wait too.
 - A client's line may be 16 KiB, and may pause for a minute partway. Past either, the client is told
   and disconnected. Between lines, it may be silent for as long as it likes.
-- A client that has over 1 MiB of lines waiting loses its search. One that reads none of them for a
-  minute is disconnected.
+- A client that has over 1 MiB of lines waiting loses its search, or its whole solve. One that reads
+  none of them for a minute is disconnected.
 - An engine's line may be 64 KiB, and a longer one ends that connection. Its words are passed on
   with single spaces between them.
 - At SIGTERM, searches fail, and each client that's reading is told before it's disconnected. That's

@@ -94,6 +94,9 @@ fails with the same `illegal move` error, and your position stays set.
   a search that never ends.
 - An engine may refuse a strange position that the bridge accepts, such as one with nine pawns. It
   may then answer for its last position, and you're only warned if it sends an `info` line about it.
+- A command that's left out takes the rest of its line with it. After a lost newline, as in
+  `debug on position …`, you're told that `debug` isn't supported, and your next `go` searches your
+  old position.
 - An address may hold any number of connections, so one client's idle ones can keep newcomers out.
   Only clients that are connected are sure of a turn.
 
