@@ -77,6 +77,8 @@ fn Board.was_stepped_over(self, square: Square) -> Bool {
 
 pub type Promotion = Kind where it is :queen | :rook | :bishop | :knight
 
+const promotions: List<Promotion?> = [none, :queen, :rook, :bishop, :knight]
+
 pub data Move { from: Square, to: Square, promotion: Promotion? }
 
 // Returns the board that the move leads to, or none if it's illegal.
@@ -123,6 +125,21 @@ pub fn Board.after(self, move: Move) -> Board? {
 proof fn king_is_out_of_reach(before: Board, from: Square, to: Square) {
   require before.flaw() is none, before.men[from]?.side == before.turn
   claim if before.has(to, before.turn.other(), :king) { not before.attacks(from, to) }
+}
+
+pub fn Board.legal_moves(self) -> List<Move> {
+  var moves = List<Move>()
+  for from in 0..64 {
+    if @men[from]?.side != @turn { continue }
+    for to in 0..64 {
+      for promotion in promotions {
+        move = Move { from, to, promotion }
+        if @after(move) is not none { moves.push(move) }
+      }
+    }
+  }
+
+  moves
 }
 
 // Returns the board with the other side to move, or none if this one is in check.

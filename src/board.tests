@@ -1,7 +1,5 @@
 import ./notation
 
-const promotions: List<Promotion?> = [none, :queen, :rook, :bishop, :knight]
-
 // Counts the sequences of this many legal moves, which chess programmers call perft.
 fn sequence_count(start: Board, depth: Int) -> Int {
   if depth == 0 { return 1 }
@@ -15,6 +13,8 @@ fn sequence_count(start: Board, depth: Int) -> Int {
       }
     }
   }
+
+  if depth == 1 { expect start.legal_moves().size == count }
 
   count
 }

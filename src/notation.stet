@@ -122,3 +122,14 @@ fn parse_square(file: u8, rank: u8) -> Square? {
   if (file, rank) is not ('a'..='h', '1'..='8') { return none }
   8 * Int(rank - '1') + Int(file - 'a')
 }
+
+pub fn move_text(move: Move) -> Text {
+  var text = ""
+  for square in [move.from, move.to] {
+    text.push('a' + u8(square % 8))
+    text.push('1' + u8(square / 8))
+  }
+
+  if move.promotion is some(kind) { text.push_char(Char(kind_letters[Int(kind)])) }
+  text
+}

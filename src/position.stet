@@ -37,6 +37,10 @@ pub fn Position.allows(self, move: Str) -> Bool {
   after_move(@end, move) is not none
 }
 
+pub fn Position.legal_moves(self) -> List<Text> {
+  @end.legal_moves().map(move => notation.move_text(move))
+}
+
 pub type Refusal = unreadable | illegal_position(Flaw) | illegal_move(Text)
 
 pub fn Refusal.message(self) -> Text {

@@ -67,3 +67,13 @@ test "so is every move of the longest position that a client can send" {
   text = "startpos moves{" g1f3 g8f6 f3g1 f6g8".repeat(817)} g1f3 g8f6 f3g1 e7e5"
   expect reread(text) == text
 }
+
+test "a position's legal moves are the model's, once each" (seed: u64) {
+  var rng = random.new(seed)
+  for _ in 0..5 {
+    game = draw_game(edit rng)
+    line = "fen {game.start.fen()} moves {game.moves.join(" ")}"
+    listed = parse(line.words().list()).position().map(position => position.legal_moves().sorted())
+    expect (line, listed) == (line, game.end.moves().keys().sorted())
+  }
+}
