@@ -9,6 +9,7 @@ pub table Failure | message: Literal {
   turn_over       | "the search was cut short, since others are waiting"
   took_too_long   | "the search was cut short at the bridge's time limit"
   fell_behind     | "the search was cut short, since its lines aren't being read"
+  no_verdict      | "the engine gave no verdict"
   shutting_down   | "the bridge is shutting down"
 
   // These also end the connection to the engine.
