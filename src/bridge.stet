@@ -172,7 +172,11 @@ pub fn Bridge.hear(edit self, edit tx: Tx, replies: [Reply]) {
   for reply in replies {
     ticket = @engine.hear(reply) else continue
     edit client = @clients.get_to_edit(ticket.client) else continue
+    ends_search = reply is :bestmove(_) and client.awaits(ticket)
     client.relay(ticket, reply)
+
+    // A solve's next try goes to the back of the queue.
+    if ends_search and client.search is not none { @queue.push_back(ticket.client) }
     tx.wake_all(news_for(ticket.client))
   }
 

@@ -6,7 +6,9 @@ import ./outbox { Message, Outbox, bestmove_count }
 import ./position { Position, Refusal }
 import ./reply { Reply }
 import ./search { ClientId, Search, Ticket }
+import ./solve { Solve }
 import ./transcript { asks_for, go_count, has_moved_on, has_stopped, position_after }
+import ./verdict { Verdict }
 
 pub const max_outbox_size = 1 << 20  // A client that falls further behind loses its search.
 
@@ -18,6 +20,7 @@ pub type Client {
   position: Position? = none,
   go_count: Int = 0,
   pub readonly search: Search? = none,  // the one that's still owed a bestmove
+  pub readonly solve: Solve? = none,    // if `search` is its current try
   stopped_number: Int? = none,          // of the latest search that it asked to stop
   pub readonly question: Question? = none,
   pub readonly commands: ProofOnly<List<Command>> = proof_only([]),  // all that it has sent
@@ -40,9 +43,10 @@ pub type Client {
   // It's just what that go asked for, and the client hasn't abandoned it.
   claim if @search is some(search) { asks_for(@commands, search) and not has_moved_on(@commands) }
 
-  // Only a command adds to `commands`, or starts a search.
+  // Only a command adds to `commands`, or starts a search that isn't a solve's next try.
   claim every method except [obey] {
-    @commands == old @commands and (@search is none or @search == old @search)
+    @commands == old @commands
+      and (@search is none or @search == old @search or @has_gone_on(old self))
   }
 
   // What it has been told stays told.
@@ -51,8 +55,20 @@ pub type Client {
   // So a search that has ended or been abandoned is never waited for again.
   claim every method {
     @go_count >= old @go_count
-      and (@search is none or @search == old @search or @go_count > old @go_count)
+      and (@search is none
+        or @search == old @search
+        or @go_count > old @go_count
+        or @has_gone_on(old self))
   }
+
+// Whether the client is on the same solve as it was, and one try further.
+pub spec fn Client.has_gone_on(self, was: Client) -> Bool {
+  @solve is some(now)
+    and was.solve is some(before)
+    and now.ticket == before.ticket
+    and now.moves == before.moves
+    and now.tries.size == before.tries.size + 1
+}
 
 pub fn Client.new(id: ClientId) -> Client { Client { outbox: Outbox.new(id) } }
 
@@ -93,12 +109,14 @@ pub fn Client.wants_more_of(self, ticket: Ticket) -> Bool {
 pub fn Client.obey(edit self, command: Command, running: Ticket?) {
   claim @commands == old @commands + [command]
 
-  // A go is only refused for want of a position or limits, or for an illegal move.
+  // A go is only refused for want of a position or limits, or for an illegal move. A solve needs
+  // no search if there's no move to try.
   claim if command is :go(limits) {
     (@search is not none)
       == (limits is some(asked)
         and old @position is some(position)
-        and asked.first_moves.all(move => position.allows(move)))
+        and asked.first_moves.all(move => position.allows(move))
+        and (asked.goal is none or not position.legal_moves().is_empty()))
   }
 
   // A search only outlasts a stop if it's running.
@@ -114,6 +132,11 @@ pub fn Client.obey(edit self, command: Command, running: Ticket?) {
   claim if command is not :ucinewgame | :position(_) | :go(_) | :stop { @search == old @search }
 
   if command is :ucinewgame | :position(_) | :go(_) { @fail_search(:abandoned) }
+  if command is :stop and @solve is not none {
+    end_solve(edit @solve, edit @outbox)
+    @search = none
+  }
+
   if command is :stop and @search?.ticket != running { @fail_search(:stopped_early) }
 
   @commands = proof_only(@commands + [command])
@@ -133,6 +156,10 @@ pub fn Client.obey(edit self, command: Command, running: Ticket?) {
         (some(position), some(asked)) => {
           match asked.first_moves.first_where(move => not position.allows(move)) {
             some(move) => @outbox.add(:failure(ticket, Refusal.illegal_move(move).message()))
+            none if asked.goal is some(goal) => {
+              @solve = Solve.new(ticket, position, asked, goal)
+              @search = try_or_end(edit @solve, edit @outbox)
+            }
             none => @search = Search.new(ticket, position, asked)
           }
         }
@@ -156,6 +183,7 @@ pub fn Client.fail_search(edit self, why: Failure) {
     @outbox.history == old @outbox.history + [:failure(search.ticket, why.message)]
   }
 
+  @solve = none
   search = @search.take() else return
   @outbox.add(:failure(search.ticket, why.message))
 }
@@ -186,20 +214,41 @@ pub spec fn Client.has_heard_of_loss(self, was: Client, why: Failure, keeps_plac
 }
 
 // Passes on a line from the search with this ticket, unless the client has stopped waiting for it.
+// A solve keeps its lines, and gives a verdict instead.
 pub fn Client.relay(edit self, ticket: Ticket, reply: Reply) {
   claim if old @search?.ticket != ticket { identical(self, old self) }
-  claim if old @search?.ticket == ticket and reply is :bestmove(line) {
+  claim if old @search?.ticket == ticket and old @solve is none and reply is :bestmove(line) {
     @outbox.history == old @outbox.history + [:bestmove(ticket, line)]
   }
 
   if not @awaits(ticket) { return }
   match reply {
     :info(_) if @outbox.size > max_outbox_size => @fail_search(:fell_behind)
+    :info(line) if edit @solve is some(solve) => solve.hear(line)
     :info(line) => @outbox.add(:info(ticket, line))
+    :bestmove(line) if @solve is some(solve) => @end_try(ticket, solve.judge(line))
     :bestmove(line) => {
       @outbox.add(:bestmove(ticket, line))
       @search = none
     }
     :name(_) | :author(_) | :uciok | :readyok => {}
   }
+}
+
+fn Client.end_try(edit self, ticket: Ticket, verdict: Verdict) {
+  edit solve = @solve else panic("only a solve has tries")
+  solve.record(verdict.finding)
+  @outbox.add(:verdict(ticket, verdict))
+  @search = try_or_end(edit @solve, edit @outbox)
+}
+
+// Returns the solve's current try, or ends the solve if none is left.
+fn try_or_end(edit solve: Solve?, edit outbox: Outbox) -> Search? {
+  current = solve?.current_try()
+  if current is none { end_solve(edit solve, edit outbox) }
+  current
+}
+
+fn end_solve(edit solve: Solve?, edit outbox: Outbox) {
+  if solve.take() is some(ended) { outbox.add(:outcome(ended.ticket, ended.outcome())) }
 }

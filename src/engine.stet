@@ -142,8 +142,9 @@ pub fn Engine.hear(edit self, reply: Reply) -> Ticket? {
     :checking if reply is :readyok => @phase = :idle
     :preparing(search) if reply is :readyok => @phase = :prepared(search)
     :searching(ticket) | :stopping(ticket) => {
+      owner = copy ticket
       if reply is :bestmove(_) { @phase = :idle }
-      return ticket
+      return owner
     }
     else => {}
   }

@@ -19,6 +19,12 @@ pub type Limits {
   numbers: List<(Limit, Int)> = [],
   is_infinite: Bool = false,
   pub readonly first_moves: List<Text> = [],
+  pub readonly goal: Int? = none,  // the N of a solve's `mate N`, or none for a plain search
+}
+
+// Returns the limits for a solve's try of this move.
+pub fn Limits.for_try(self, move: Str) -> Limits {
+  Limits { numbers: @numbers, first_moves: [move] }
 }
 
 // Returns the whole `go` command. Some engines take all that follows `searchmoves` for moves, so
@@ -39,6 +45,7 @@ pub fn parse(words: [Str]) -> Limits? {
     rest = rest[1..]
     match word {
       "infinite" => limits.is_infinite = true
+      "solve" => {}
       "searchmoves" => {
         count = rest.find_where(move => not is_move_or_pass(move)) else rest.size
         if count == 0 { return none }
@@ -55,5 +62,14 @@ pub fn parse(words: [Str]) -> Limits? {
     }
   }
 
+  if words.has("solve") { limits.goal = try limits.solve_goal() }
   limits
+}
+
+// Returns none if a solve can't have these limits.
+fn Limits.solve_goal(self) -> Int? {
+  is_allowed = @numbers.all(((limit, _)) => limit is :mate | :depth | :nodes | :movetime)
+  if @is_infinite or not is_allowed { return none }
+  [(_, goal)] = @numbers.filter(((limit, _)) => limit is :mate) else return none
+  goal
 }

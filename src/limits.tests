@@ -57,3 +57,21 @@ test "any number of limits are all passed on, in order" (numbers: List<(Limit, u
   text = numbers.map(((limit, number)) => " {limit.name} {Int(number) + 1}").join("")
   expect reread("{text} infinite searchmoves a1a6") == "go{text} infinite searchmoves a1a6"
 }
+
+test "a solve's try has its numbered limits in order, and one move" {
+  (text, goal, sent) = each(
+    ("solve mate 2", 2, "mate 2"),
+    ("nodes 7 mate 3 solve movetime 9 depth 20", 3, "nodes 7 mate 3 movetime 9 depth 20"),
+    ("searchmoves a1a2 a1a3 solve depth 1 mate 4 solve depth 2", 4, "depth 1 mate 4 depth 2"),
+  )
+  limits = parse(text.words().list()) else panic("these can be read")
+  expect limits.goal == goal
+  expect limits.for_try("a1a3").command() == "go {sent} searchmoves a1a3"
+}
+
+test "a solve needs one mate, and takes no clock and no infinite" {
+  expect reread(each("solve", "solve depth 2", "solve mate 0", "mate solve 2")) is none
+  extra = each("mate 2", "infinite", "wtime 1", "btime 1", "winc 1", "binc 1", "movestogo 1")
+  expect reread("solve mate 2 {extra}") is none
+  expect reread("{extra} mate 2 solve") is none
+}

@@ -937,3 +937,238 @@ test "an engine that stops reading is dropped after the reply timeout" {
     expect receive("ann") == "info pv g2g4\nbestmove g2g4\n"
   })
 }
+
+// Solves
+
+const morphy_moves =
+  "a1a2 a1a3 a1a4 a1a5 a1a6 a1a7 a1b1 a1c1 a1d1 a1e1 a1f1 a1g1 a1h1 b6a7 c8d7 c8d8"
+
+const morphy_key = "info string key a1a6 mate 2 pv a1a6 b7a6 b6b7\n"
+
+// Morphy's legal moves from `first` on.
+fn moves_from(first: Str) -> Text {
+  morphy_moves[morphy_moves.find_bytes(first) else panic("it's a legal move")..]
+}
+
+fn scored(move: Str, score: Str) -> Text { "info depth 3 score {score}\nbestmove {move}\n" }
+
+fn usual_answer(move: Str) -> Text {
+  scored(move, if move == "a1a6" { "mate 2 pv a1a6 b7a6 b6b7" } else { "cp 0" })
+}
+
+fn usual_verdicts(moves: Str) -> Text {
+  moves.words()
+    .map(move => if move == "a1a6" { Text(morphy_key) } else { "info string no mate {move}\n" })
+    .join("")
+}
+
+fn ending(name: Str, move: Str) -> Text { "info string result: {name}\nbestmove {move}\n" }
+
+// Expects a try of each move in turn, and returns the answer to the last, which is left running.
+fn start_tries(position: Str, go: Str, moves: Str, answer: fn(Str) -> Text) -> Text {
+  var last_words = ""
+  for move in moves.words() {
+    expect_search(last_words, position, "{go} searchmoves {move}\n")
+    last_words = answer(move)
+  }
+
+  last_words
+}
+
+// Answers a try of each move in turn, and expects no more.
+fn play_tries(position: Str, go: Str, moves: Str, answer: fn(Str) -> Text) {
+  expect send("engine", start_tries(position, go, moves, answer)) == ""
+}
+
+fn expect_sound_solve(client: Str) {
+  expect send(client, "{morphy}go solve mate 2\n") == ""
+  play_tries(morphy, "go mate 2", morphy_moves, usual_answer)
+  expect receive(client) == usual_verdicts(morphy_moves) + ending("sound", "a1a6")
+}
+
+test "a solve tries each legal move, and says whether the problem is sound" {
+  with_bridge(() => {
+    (asked, go, fifth, end) = each(
+      ("go solve mate 2 depth 20", "go mate 2 depth 20", morphy_key, ending("sound", "a1a6")),
+      ("go mate 3 solve", "go mate 3", morphy_key, ending("short", "a1a6")),
+      (
+        "go solve mate 1",
+        "go mate 1",
+        "info string no mate a1a6 pv a1a6 b7a6 b6b7\n",
+        ending("no solution", "(none)"),
+      ),
+    )
+    expect send("ann", "position fen {morphy_fen}\n{asked}\n") == ""
+    play_tries(morphy, go, morphy_moves, usual_answer)
+    expect receive("ann") == usual_verdicts(morphy_moves).replace(morphy_key, fifth) + end
+
+    // A plain search is passed on as ever.
+    solve_morphy()
+  })
+}
+
+test "two promotions that mate are a cook" {
+  with_bridge(() => {
+    position = "position fen k7/2P5/1K6/8/8/8/8/8 w - - 0 1\n"
+    others = "b6a5 b6a6 b6b5 b6c5 b6c6 c7c8b c7c8n"
+    expect send("ann", "{position}go solve mate 2\n") == ""
+    play_tries(
+      position,
+      "go mate 2",
+      "{others} c7c8q c7c8r",
+      move => scored(move, if others.contains(move) { "cp 0" } else { "mate 1" }),
+    )
+    expect receive("ann")
+      == usual_verdicts(others)
+        + "info string key c7c8q mate 1\ninfo string key c7c8r mate 1\n"
+        + ending("cooked", "c7c8q")
+  })
+}
+
+test "a solve tries its searchmoves once each, in alphabetical order" {
+  with_bridge(() => {
+    position = "position fen k7/8/1K6/8/8/8/8/7R w - - 0 1\n"
+    expect send("ann", "{position}go solve mate 2 searchmoves h1h8 h1d1 h1h8\n") == ""
+    play_tries(
+      position,
+      "go mate 2",
+      "h1d1 h1h8",
+      move => scored(move, if move == "h1d1" { "mate 2" } else { "mate 1" }),
+    )
+    expect receive("ann")
+      == "info string key h1d1 mate 2\ninfo string key h1h8 mate 1\n" + ending("cooked", "h1h8")
+  })
+}
+
+test "searchmoves only leave a solve incomplete if they leave out a legal move" {
+  with_bridge(() => {
+    (moves, end) = each(
+      ("a1a6", ending("incomplete", "0000")),
+      (moves_from("a1a3"), ending("incomplete", "0000")),
+      (morphy_moves, ending("sound", "a1a6")),
+    )
+    expect send("ann", "{morphy}go solve mate 2 searchmoves a1a6 {moves}\n") == ""
+    play_tries(morphy, "go mate 2", moves, usual_answer)
+    expect receive("ann") == usual_verdicts(moves) + end
+  })
+}
+
+test "a solve tries en passant and castling just where they're legal" {
+  with_bridge(() => {
+    (fen, moves) = each(
+      ("4k3/8/8/K2pP3/8/8/8/8 w - d6", "a5a4 a5a6 a5b4 a5b5 a5b6 e5d6 e5e6"),
+      (
+        "4k3/8/8/8/8/8/5r2/R3K2R w KQ -",
+        "a1a2 a1a3 a1a4 a1a5 a1a6 a1a7 a1a8 a1b1 a1c1 a1d1 e1c1 e1d1 e1f2 "
+          + "h1f1 h1g1 h1h2 h1h3 h1h4 h1h5 h1h6 h1h7 h1h8",
+      ),
+    )
+    expect send("ann", "position fen {fen}\ngo solve mate 1\n") == ""
+    play_tries("position fen {fen} 0 1\n", "go mate 1", moves, move => scored(move, "cp 0"))
+    expect receive("ann").ends_with(ending("no solution", "(none)"))
+  })
+}
+
+test "a position with no legal move has no solution, even with the engine down" {
+  with_bridge_alone(() => {
+    start = each("{morphy_fen} moves a1a6 b7a6 b6b7", "k7/2Q5/8/8/8/8/8/4K3 b - -")
+    expect send("ann", "position fen {start}\ngo solve mate 1\n") == ending("no solution", "(none)")
+    start_engine()
+    expect receive("engine") == "" and receive("ann") == ""
+  })
+}
+
+test "a solve is refused as any go is" {
+  with_bridge(() => {
+    expect send("ann", "go solve\n{morphy}") == failure("no position is set")
+    for limits in ["", " mate 2 mate 3", " mate 2 infinite", " mate 2 wtime 100"] {
+      expect send("ann", "go solve{limits}\n") == failure("the search's limits can't be read")
+    }
+
+    expect send("ann", "go solve mate 2 searchmoves a1b2\n") == failure("illegal move a1b2")
+    expect receive("engine") == ""
+  })
+}
+
+test "a try is judged by its own last exact score, and the solve goes on without one" {
+  with_bridge(() => {
+    expect send("ann", "{morphy}go solve mate 2\n") == ""
+    play_tries(morphy, "go mate 2", morphy_moves, move => match move {
+      "a1a2" => "info score mate 2\ninfo score mate -3 pv a1a2 b8f4 nodes 9\n"
+        + "info score mate 2 lowerbound\ninfo multipv 2 score mate 1\n"
+        + "info string score mate 1\nbestmove a1a2\ninfo score mate 1\n"
+      "a1a3" => "info depth 3\nbestmove a1a3\n"
+      "a1a4" => "info score mate 2\nbestmove a1a6\n"
+      else => usual_answer(move)
+    })
+
+    expect receive("ann")
+      == "info string no mate a1a2 pv a1a2 b8f4\n"
+        + "info string undecided a1a3: the engine gave no verdict\n"
+        + "info string undecided a1a4: the engine gave no verdict\n"
+        + usual_verdicts(moves_from("a1a5"))
+        + ending("incomplete", "0000")
+  })
+}
+
+test "solves alternate, and a plain search needn't wait for a whole one" {
+  with_bridge(() => {
+    expect send("ann", "{morphy}go solve mate 2\n") == ""
+    var last_words = ""
+    for move in morphy_moves.words() {
+      expect_search(last_words, morphy, "go mate 2 searchmoves {move}\n")
+      if move == "a1a2" {
+        expect send("bo", "{morphy}go solve mate 2\n") == ""
+        expect send("cy", "{morphy}go depth 1\n") == ""
+      }
+
+      last_words = usual_answer(move)
+      expect_search(last_words, morphy, "go mate 2 searchmoves {move}\n")
+      if move == "a1a2" {
+        expect_search(last_words, morphy, "go depth 1\n")
+        last_words = "info score mate 1\nbestmove a1a3\n"
+      }
+    }
+
+    expect send("engine", last_words) == ""
+    expect receive("cy") == "info score mate 1\nbestmove a1a3\n"
+    for client in ["ann", "bo"] {
+      expect receive(client) == usual_verdicts(morphy_moves) + ending("sound", "a1a6")
+    }
+  })
+}
+
+// Leaves Ann's try of a1a7 running, with a score that would make it a second key.
+fn start_sixth_try() {
+  expect send("ann", "{morphy}go solve mate 2\n") == ""
+  _ = start_tries(morphy, "go mate 2", "a1a2 a1a3 a1a4 a1a5 a1a6 a1a7", usual_answer)
+  expect send("engine", "info score mate 1\n") == ""
+  expect receive("ann") == usual_verdicts("a1a2 a1a3 a1a4 a1a5 a1a6")
+}
+
+test "a stop ends a solve at once with its result, and abandoning it gives none" {
+  with_bridge(() => {
+    start_sixth_try()
+    (line, told) = each(
+      ("stop\n", ending("incomplete", "0000")),
+      (morphy, failure("the search was abandoned")),
+      ("ucinewgame\n", failure("the search was abandoned")),
+    )
+    expect send("ann", line) == told
+    expect receive("engine") == "stop\n"
+    expect send("engine", "info score mate 1\nbestmove a1a7\n") == ""
+    expect send("ann", "stop\n") == ""
+    expect_sound_solve("ann")
+  })
+}
+
+test "a stop also ends a solve that's queued, with the keys so far" {
+  with_bridge(() => {
+    start_sixth_try()
+    expect send("bo", "{morphy}go infinite\n") == ""
+    expect send("cy", "{morphy}go solve mate 2\nstop\n") == ending("incomplete", "0000")
+    expect_search("bestmove a1a7\n", morphy, "go infinite\n")
+    expect send("ann", "stop\n") == "info string key a1a7 mate 1\n" + ending("cooked", "a1a7")
+    expect send("engine", "bestmove a1a6\n") == ""
+  })
+}

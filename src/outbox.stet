@@ -1,6 +1,8 @@
 // What a client has yet to be sent.
 import shared_state { Queue, Visitor }
+import ./outcome { Outcome }
 import ./search { ClientId, Ticket }
+import ./verdict { Verdict }
 
 pub type Message =
   | id(line: Text)
@@ -10,6 +12,8 @@ pub type Message =
   | info(Ticket, line: Text)
   | bestmove(Ticket, line: Text)
   | failure(Ticket, why: Text)
+  | verdict(Ticket, Verdict)
+  | outcome(Ticket, Outcome)  // with its bestmove
 
 fn Message.text(self) -> Text {
   match self {
@@ -18,6 +22,8 @@ fn Message.text(self) -> Text {
     :readyok => "readyok\n"
     :warning(message) => error_line(message)
     :failure(_, why) => "{error_line(why)}bestmove 0000\n"
+    :verdict(_, verdict) => "{verdict.line()}\n"
+    :outcome(_, outcome) => outcome.text()
   }
 }
 
@@ -26,15 +32,15 @@ pub fn error_line(message: Str) -> Text { "info string error: {message}\n" }
 
 // The search that a message is about.
 pub spec fn subject(message: Message) -> Ticket? {
-  if message is :info(ticket, _) | :bestmove(ticket, _) | :failure(ticket, _) {
-    ticket
-  } else {
-    none
+  match message {
+    :info(ticket, _) | :bestmove(ticket, _) | :failure(ticket, _) => ticket
+    :verdict(ticket, _) | :outcome(ticket, _) => ticket
+    :id(_) | :uciok | :readyok | :warning(_) => none
   }
 }
 
 pub spec fn bestmove_count(history: [Message]) -> Int {
-  history.count(message => message is :bestmove(_, _) | :failure(_, _))
+  history.count(message => message is :bestmove(_, _) | :failure(_, _) | :outcome(_, _))
 }
 
 pub type Outbox {

@@ -5,8 +5,9 @@ import ./position { Position }
 // No two connections have the same id, however long apart they are.
 pub type ClientId = distinct Int
 
-// `number` is 1 for a client's first `go`, 2 for its second, and so on.
-pub data Ticket { client: ClientId, number: Int }
+// `number` is 1 for a client's first `go`, 2 for its second, and so on. The tries of a solve share
+// its number, and each has its own `move`.
+pub data Ticket { client: ClientId, number: Int, move: Text? = none }
 
 pub type Search {
   pub readonly ticket: Ticket,
