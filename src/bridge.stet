@@ -302,11 +302,15 @@ fn Bridge.search_deadline(self, timeouts: Timeouts) -> Deadline? {
 // The engine's move isn't passed on, since it would look like the result of the whole search. But a
 // client that has asked for a stop itself still gets it.
 fn Bridge.cut_short(edit self, edit tx: Tx, why: Failure) {
-  claim identical(@engine, old @engine) and identical(@queue, old @queue)
+  claim identical(@engine, old @engine)
+  claim identical(@queue, old @queue)
+    or (@engine.running() is some(ticket) and ticket.move is not none)
   claim if @engine.running() is some(ticket) { not @is_wanted(ticket) }
 
   if @engine.running() is some(ticket) and @is_wanted(ticket) {
-    @clients.at_to_edit(ticket.client).fail_search(why)
+    edit client = @clients.at_to_edit(ticket.client)
+    client.cut_short(why)
+    if client.search is not none { @queue.push_back(ticket.client) }  // for a solve's next try
     tx.wake_all(news_for(ticket.client))
   }
 }

@@ -188,6 +188,11 @@ pub fn Client.fail_search(edit self, why: Failure) {
   @outbox.add(:failure(search.ticket, why.message))
 }
 
+// The search has had its time. It fails, but a solve only loses its current try.
+pub fn Client.cut_short(edit self, why: Failure) {
+  if @solve is some(solve) { @end_try(solve.give_up(why)) } else { @fail_search(why) }
+}
+
 // Says why there's no engine. The client's search fails, unless it keeps its place in the queue.
 pub fn Client.lose_engine(edit self, why: Failure, keeps_place: Bool) {
   claim @has_heard_of_loss(old self, why, keeps_place)
@@ -226,7 +231,7 @@ pub fn Client.relay(edit self, ticket: Ticket, reply: Reply) {
     :info(_) if @outbox.size > max_outbox_size => @fail_search(:fell_behind)
     :info(line) if edit @solve is some(solve) => solve.hear(line)
     :info(line) => @outbox.add(:info(ticket, line))
-    :bestmove(line) if @solve is some(solve) => @end_try(ticket, solve.judge(line))
+    :bestmove(line) if @solve is some(solve) => @end_try(solve.judge(line))
     :bestmove(line) => {
       @outbox.add(:bestmove(ticket, line))
       @search = none
@@ -235,10 +240,11 @@ pub fn Client.relay(edit self, ticket: Ticket, reply: Reply) {
   }
 }
 
-fn Client.end_try(edit self, ticket: Ticket, verdict: Verdict) {
+fn Client.end_try(edit self, verdict: Verdict) {
+  if @outbox.size > max_outbox_size { return @fail_search(:fell_behind) }
   edit solve = @solve else panic("only a solve has tries")
   solve.record(verdict.finding)
-  @outbox.add(:verdict(ticket, verdict))
+  @outbox.add(:verdict(solve.ticket, verdict))
   @search = try_or_end(edit @solve, edit @outbox)
 }
 

@@ -965,8 +965,14 @@ fn usual_verdicts(moves: Str) -> Text {
 fn ending(name: Str, move: Str) -> Text { "info string result: {name}\nbestmove {move}\n" }
 
 // Expects a try of each move in turn, and returns the answer to the last, which is left running.
-fn start_tries(position: Str, go: Str, moves: Str, answer: fn(Str) -> Text) -> Text {
-  var last_words = ""
+fn start_tries(
+  position: Str,
+  go: Str,
+  moves: Str,
+  answer: fn(Str) -> Text,
+  first_words: Str = "",
+) -> Text {
+  var last_words = Text(first_words)
   for move in moves.words() {
     expect_search(last_words, position, "{go} searchmoves {move}\n")
     last_words = answer(move)
@@ -1170,5 +1176,134 @@ test "a stop also ends a solve that's queued, with the keys so far" {
     expect_search("bestmove a1a7\n", morphy, "go infinite\n")
     expect send("ann", "stop\n") == "info string key a1a7 mate 1\n" + ending("cooked", "a1a7")
     expect send("engine", "bestmove a1a6\n") == ""
+  })
+}
+
+test "losing the engine fails a solve whose try has it, even before that try's go" {
+  with_bridge(() => {
+    start_sixth_try()
+    is_running = each(true, false)
+    if not is_running {
+      expect send("engine", "info score cp 0\nbestmove a1a7\n") == new_game
+      expect receive("ann") == usual_verdicts("a1a7")
+    }
+
+    close("engine")
+    expect receive("ann") == failure("the connection to the engine was lost")
+    if is_running {
+      accept_wary_bridge()
+      expect write_bytes("engine", "", 5s).bytes() == "isready\n"
+      expect send("engine", "readyok\n") == ""
+    } else {
+      start_engine()
+    }
+
+    expect_sound_solve("ann")
+  })
+}
+
+test "a queued solve goes on from its next move after a reconnect, or fails if that does" {
+  with_bridge(() => {
+    start_sixth_try()
+    expect send("bo", "{morphy}go infinite\n") == ""
+    expect_search(usual_answer("a1a7"), morphy, "go infinite\n")
+    accept_wary_bridge()
+    lost = "the connection to the engine was lost"
+    expect receive("ann") == usual_verdicts("a1a7") + reconnecting(lost)
+    if each(true, false) {
+      expect write_bytes("engine", "", 5s).bytes() == "isready\n"
+      finish_morphy("readyok\n", "a1b1")
+      expect receive("ann") == usual_verdicts(moves_from("a1b1")) + ending("sound", "a1a6")
+    } else {
+      close("engine")
+      expect receive("ann") == failure(lost)
+    }
+  })
+}
+
+// The engine says `last_words`, and then answers the tries of Morphy's moves from `first` on.
+fn finish_morphy(last_words: Str, first: Str) {
+  last_answer = start_tries(morphy, "go mate 2", moves_from(first), usual_answer, last_words)
+  expect send("engine", last_answer) == ""
+}
+
+fn cut_short(move: Str, why: Str) -> Text {
+  "info string undecided {move}: the search was cut short{why}\n"
+}
+
+test "a try that's out of time is undecided at once, and the solve goes on" {
+  scenarios.run(main, settings: "{addresses} --max-search 1s".words().list(), () => {
+    start_engine()
+    expect send("ann", "{morphy}go solve mate 2\n") == ""
+    expect_search("", morphy, "go mate 2 searchmoves a1a2\n")
+    expect write_bytes("engine", each("", "info score mate 2\n"), 1s).bytes() == "stop\n"
+    expect receive("ann") == cut_short("a1a2", " at the bridge's time limit")
+    if each(true, false) {
+      finish_morphy("info score mate 2\nbestmove a1a2\n", "a1a3")
+    } else {
+      wait(5s)
+      expect receive("ann") == reconnecting("the engine didn't finish a stopped search")
+      accept_wary_bridge()
+      expect write_bytes("engine", "", 5s).bytes() == "isready\n"
+      finish_morphy("readyok\n", "a1a3")
+    }
+
+    expect receive("ann") == usual_verdicts(moves_from("a1a3")) + ending("incomplete", "0000")
+  })
+}
+
+test "each try has a whole turn, and nothing of one that's cut short counts for the next" {
+  with_bridge(() => {
+    expect send("ann", "{morphy}go solve mate 2 searchmoves a1a2 a1a3 a1a4\n") == ""
+    expect_search("", morphy, "go mate 2 searchmoves a1a2\n")
+    expect send("bo", "{morphy}go depth 1\n") == ""
+    expect send("engine", "info score mate 2\n") == ""
+    wait(1m)
+    expect receive("engine") == "stop\n"
+    expect receive("ann") == cut_short("a1a2", ", since others are waiting")
+    expect_search("info score mate 1\nbestmove a1a3\n", morphy, "go depth 1\n")
+    expect_search("bestmove a1a6\n", morphy, "go mate 2 searchmoves a1a3\n")
+
+    expect send("bo", "go depth 2\n") == "bestmove a1a6\n"
+    wait(58s)
+    expect_search("bestmove a1a3\n", morphy, "go depth 2\n")
+    expect_search("bestmove a1a6\n", morphy, "go mate 2 searchmoves a1a4\n")
+    expect receive("ann") == "info string undecided a1a3: the engine gave no verdict\n"
+
+    // The result doesn't wait for the engine to finish the last try.
+    expect send("bo", "go depth 3\n") == "bestmove a1a6\n"
+    wait(1m)
+    expect receive("ann")
+      == cut_short("a1a4", ", since others are waiting") + ending("incomplete", "0000")
+  })
+}
+
+test "an unknown command or an isready leaves a solve alone, and a shutdown fails it" {
+  with_bridge(() => {
+    start_sixth_try()
+    expect send("ann", "stop now\nisready\n")
+      == error("unknown command, so set the position again") + "readyok\n"
+    expect_search(usual_answer("a1a7"), morphy, "go mate 2 searchmoves a1b1\n")
+    send_sigterm()
+    expect receive("ann") == usual_verdicts("a1a7") + failure("the bridge is shutting down")
+  })
+}
+
+test "a client that stops reading its verdicts loses its solve" {
+  with_bridge(() => {
+    queens = "position fen 6nk/6pp/8/8/2Q5/1Q6/Q7/K7 w - - 0 1\n"
+    expect send("ann", "{queens}go solve mate 2\n") == ""
+    pv = " a1b1".repeat(13_000)
+    var heard = receive("engine")
+    while heard == new_game {
+      move = send("engine", "readyok\n").words().last() else panic("it's a try")
+      heard = send("engine", scored(move, "cp 0 pv{pv}"))
+    }
+
+    told = receive("ann")
+    expect 1 << 20 < told.size < (1 << 20) + (256 << 10)
+    expect told.ends_with(
+      "{pv}\n" + failure("the search was cut short, since its lines aren't being read")
+    )
   })
 }

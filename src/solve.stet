@@ -1,4 +1,5 @@
 // One `go solve`, and how far it has got. Each of its tries is an ordinary search of one move.
+import ./failure { Failure }
 import ./limits { Limits }
 import ./outcome { Outcome, Tried }
 import ./position { Position }
@@ -43,6 +44,11 @@ pub fn Solve.hear(edit self, line: Str) {
 // Returns the verdict on the current try, which has ended with this line.
 pub fn Solve.judge(self, bestmove: Str) -> Verdict {
   verdict.judge(@current_move(), @goal, @report, bestmove)
+}
+
+// Returns the verdict on the current try if it's cut short, whatever the engine has said.
+pub fn Solve.give_up(self, why: Failure) -> Verdict {
+  Verdict { move: @current_move(), finding: :undecided(why) }
 }
 
 // Ends the current try.
