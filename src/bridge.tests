@@ -51,11 +51,37 @@ fn ScriptedEngine.read_line(edit self, is_overdue: Bool) {
 }
 
 fn ScriptedEngine.think(edit self) {
-  if @search is some(search) { @output.push_back("info {search}") }
+  search = @search else return
+  if tried_move(search) is none { return @output.push_back("info {search}") }
+  (score, pv) = analysis(search)
+  @output.push_back(
+    if score is some(words) { "info score {words} pv {pv}" } else { "info pv {pv}" }
+  )
+}
+
+fn tried_move(search: Str) -> Str? { search.cut_text(" searchmoves ").1 }
+
+// A verdict has no room for the search's text, so a try's score and pv are a hash of that.
+fn analysis(search: Str) -> (Text?, Text) {
+  var hash = 0
+  for byte in search.bytes { hash = (hash * 257 + Int(byte)) % 1_000_003 }
+  scores: List<Text?> = [none, "mate 1", "mate 2", "mate 3", "cp 0", "cp 0", "cp 0"]
+  pv = hash.to_radix(8, 7).bytes.map(digit => "a1b{Char(digit + 1)}").join(" ")
+  (scores[hash % 7], pv)
 }
 
 // A sloppy engine says more after its bestmove.
 fn ScriptedEngine.finish(edit self, is_sloppy: Bool) {
+  if @search is some(search) and tried_move(search) is some(move) {
+    bestmove = "bestmove {move}"
+    for _ in 0..if is_sloppy { 2 } else { 1 } {
+      @think()
+      @output.push_back(bestmove)
+    }
+
+    @search = none
+  }
+
   search = @search.take() else return
   @output.push_back(if @is_stopped { "bestmove {search} stopped" } else { "bestmove {search}" })
   if is_sloppy {
@@ -74,14 +100,61 @@ type Composer {
   remark: Text? = none,       // the position that the engine says it read, since the last bestmove
   last_line: Text = "",
   answer_count: Int = 0,
+  verdicts: List<Text> = [],  // since the last bestmove
+  queued_at: Int = 0,         // the serial of its last go or verdict
+}
+
+const legal_moves: List<Text> = ["a1a2", "a1b1", "a1b2"]  // in each of the composers' positions
+
+fn Composer.is_solving(self) -> Bool {
+  @owed.first() is some(some(asked)) and asked.ends_with(" solve")
+}
+
+// Each verdict has to be on the next move, and to come from that move's own try.
+fn Composer.read_verdict(edit self, verdict: Str) {
+  expect @is_solving()
+  some(some(asked)) = @owed.first() else panic("it's solving")
+  move = legal_moves[@verdicts.size]
+  expected = match analysis("{asked.trim_suffix(" solve")} searchmoves {move}") {
+    (none, _) => "undecided {move}: the engine gave no verdict"
+    (some(score), pv) if score is "mate 1" | "mate 2" => "key {move} {score} pv {pv}"
+    (_, pv) => "no mate {move} pv {pv}"
+  }
+
+  expect verdict == expected or verdict.starts_with("undecided {move}: the search was cut short")
+  @verdicts.push(verdict)
+}
+
+// The result and the bestmove that its verdicts call for.
+fn Composer.ending(self) -> (Text, Text) {
+  keys = @verdicts.filter(verdict => verdict.starts_with("key"))
+  short = keys.filter(key => key.contains("mate 1"))
+  best = (short.first() else keys.first()).map(key => Text(key[4..8])) else "(none)"
+  if keys.size >= 2 { return ("cooked", best) }
+  if @verdicts.count(verdict => not verdict.starts_with("undecided")) < 3 {
+    return ("incomplete", "0000")
+  }
+
+  (if keys.is_empty() { "no solution" } else if short.is_empty() { "sound" } else { "short" }, best)
 }
 
 fn Composer.abandon(edit self) {
   for at in 0..@owed.size { @owed[at] = none }
 }
 
-fn Composer.read_line(edit self, line: Str) {
-  if line == "bestmove 0000" {
+fn Composer.read_line(edit self, line: Str, serial: Int) {
+  if @last_line.strip_prefix("info string result: ") is some(name) {
+    expect @is_solving() and (@has_stopped or @verdicts.size == 3)
+    expect (name, line) == (@ending().0, "bestmove {@ending().1}")
+    @owed.pop_front()
+    @answer_count += 1
+  } else if line.starts_with("info string result: ") {
+    // It's checked along with its bestmove.
+  } else if line.strip_prefix("info string ") is some(verdict)
+      and verdict.words().first() is some("key" | "no" | "undecided") {
+    @read_verdict(verdict)
+    @queued_at = serial
+  } else if line == "bestmove 0000" {
     expect @last_line.starts_with("info string error: ")
     expect @owed.pop_front() is not none
   } else if line.strip_prefix("bestmove ") is some(search) {
@@ -91,6 +164,7 @@ fn Composer.read_line(edit self, line: Str) {
     @answer_count += 1
   } else if line.strip_prefix("info string read ") is some(position) {
     expect @owed.first() is some(some(asked)) and asked.starts_with("{position} go")
+    expect not @is_solving()
     @remark = position
   } else if line.strip_prefix("info ") is some(search) and not search.starts_with("string error") {
     expect @owed.first() is some(some(asked)) and asked == search
@@ -98,7 +172,7 @@ fn Composer.read_line(edit self, line: Str) {
     expect @awaited.take() == line
   }
 
-  if line.starts_with("bestmove") { @remark = none }
+  if line.starts_with("bestmove") { (@remark, @verdicts) = (none, []) }
   @last_line = line
 }
 
@@ -107,6 +181,7 @@ type Line =
   | position
   | mistyped_position
   | go
+  | go_solve
   | mistyped_go
   | stop
   | ucinewgame
@@ -122,17 +197,22 @@ fn Composer.write(edit self, line: Line, serial: Int) -> Text {
     :position => "position fen 8/8/8/8/8/8/8/K6k w - - 0 {serial}"
     :mistyped_position => "position fen 8/8"
     :go => "go nodes {serial}"
+    :go_solve => "go mate 2 nodes {serial} solve"
     :mistyped_go => "go mate x"
     :unsupported => "debug on"
     :unknown => "positon startpos"
     :stop | :ucinewgame | :uci | :isready => line.name
   }
 
-  if line is :position | :mistyped_position | :go | :mistyped_go | :ucinewgame { @abandon() }
+  if line is :position | :mistyped_position | :go | :go_solve | :mistyped_go | :ucinewgame {
+    @abandon()
+  }
+
   match line {
     :position => @position = text
     :mistyped_position | :unknown => @position = none
-    :go => {
+    :go | :go_solve => {
+      @queued_at = serial
       @owed.push_back(@position.map(position => "{position} {text}"))
       @has_stopped = false
     }
@@ -163,6 +243,8 @@ fn Referee.see_order(edit self, line: Str, now: MonotonicTime) {
     serial = digits.to_int() else panic("a composer wrote this number")
     expect serial > @serial  // Nobody jumps the queue.
     (@started_at, @serial) = (now, serial)
+  } else if line.starts_with("go mate ") {
+    @started_at = now
   }
 }
 
@@ -180,7 +262,8 @@ type Who = Int where 0 <= it < 3
 type Few = Int where 1 <= it <= 4
 
 type Act =
-  | solve(Who)  // a position and a go
+  | search(Who)  // a position and a go
+  | solve(Who)   // a position and a go solve
   | send(Who, Line)
   | go(Who)  // `send` alone would seldom choose these two.
   | stop(Who)
@@ -228,9 +311,13 @@ fn World.break_connection(edit self, why: Failure) {
 fn World.act(edit self, act: Act) {
   @serial += 1
   match act {
-    :solve(who) => {
+    :search(who) => {
       @act(:send(who, :position))
       @act(:go(who))
+    }
+    :solve(who) => {
+      @act(:send(who, :position))
+      @act(:send(who, :go_solve))
     }
     :send(who, line) => @send(who, line)
     :go(who) => @send(who, :go)
@@ -267,11 +354,12 @@ fn World.act(edit self, act: Act) {
 
 fn World.deliver(edit self) {
   for edit composer in @composers {
-    for line in @bridge.take_output(composer.id).lines() { composer.read_line(line) }
+    for line in @bridge.take_output(composer.id).lines() { composer.read_line(line, @serial) }
 
     // A search that can't be answered fails at once, and a question only waits for a handshake.
     expect composer.owed.all(asked => asked is not none)
     expect composer.awaited is none or not @bridge.is_engine_up()
+    expect not (composer.is_solving() and composer.has_stopped)
   }
 }
 
@@ -280,6 +368,15 @@ fn World.advance(edit self) {
   for order in step.orders {
     @referee.see_order(order.line(), @now)
     @engine.input.push_back(order.line())
+
+    // Whoever has waited longest goes next, and a solve waits anew after each verdict.
+    if order is :go(search) {
+      waiting = @composers.filter(composer => not composer.owed.is_empty())
+      expect waiting.any(
+        next => next.id == search.ticket.client
+          and waiting.all(other => next.queued_at <= other.queued_at)
+      )
+    }
   }
 
   waiting_count = @composers.count(composer => not composer.owed.is_empty())
@@ -297,11 +394,11 @@ fn World.catch_up(edit self) {
   }
 }
 
-// The engine behaves for longer than the stop timeout, and then for long enough to finish a search
-// for each client and one more.
+// The engine behaves for longer than the stop timeout, and then for long enough to finish a solve
+// for each client and one more search.
 fn World.finish_searches(edit self) {
   for act in [Act.catch_up, :engine_finishes(false), :catch_up, :seconds_pass(3)] { @act(act) }
-  for _ in 0..4 {
+  for _ in 0..10 {
     @act(:catch_up)
     @act(:engine_finishes(false))
   }
@@ -313,12 +410,29 @@ test "whatever happens, no client is misled or left waiting" (restart: Restart, 
   var world = World.new(restart)
 
   // Short runs would seldom get as far as a search.
-  for act in [Act.solve(0), :solve(1), :catch_up] { world.act(act) }
+  for act in [Act.search(0), :search(1), :catch_up] { world.act(act) }
   for act in acts { world.act(act) }
   world.finish_searches()
   expect world.composers.all(composer => composer.owed.is_empty() and composer.awaited is none)
 
   // After all that, each client still gets a real answer.
+  before = world.composers.map(composer => composer.answer_count)
+  for who in 0..3 { world.act(:search(who)) }
+  world.finish_searches()
+  expect world.composers.map(composer => composer.answer_count - 1) == before
+}
+
+test "whatever happens, a solve's verdicts and result are its own" (
+  restart: Restart,
+  acts: List<Act>,
+) {
+  var world = World.new(restart)
+  for act in [Act.solve(0), :solve(1), :catch_up] { world.act(act) }
+  for act in acts { world.act(act) }
+  world.finish_searches()
+  expect world.composers.all(composer => composer.owed.is_empty() and composer.awaited is none)
+
+  // After all that, each client still gets a result.
   before = world.composers.map(composer => composer.answer_count)
   for who in 0..3 { world.act(:solve(who)) }
   world.finish_searches()
