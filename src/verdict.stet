@@ -4,8 +4,8 @@ import ./notation { is_move_or_pass }
 
 pub type Score = mate(Int) | cp | unreadable
 
-// What an `info` line says of the move that's being tried.
-pub data Report { score: Score, pv: List<Text> }
+// What an `info` line says of the move that's being tried. `pv` is moves with spaces between them.
+pub data Report { score: Score, pv: Text }
 
 // Returns none if the line doesn't count, since it has no exact score for the engine's best line.
 pub fn read_report(line: Str) -> Report? {
@@ -19,7 +19,7 @@ pub fn read_report(line: Str) -> Report? {
 
   pv = words_after(words, "pv") else []
   pv_size = pv.find_where(word => not is_move_or_pass(word)) else pv.size
-  Report { score: read_score(score), pv: pv[..pv_size].map(move => Text(move)) }
+  Report { score: read_score(score), pv: pv[..pv_size].join(" ") }
 }
 
 fn words_after(words: [Str], name: Str) -> [Str]? { words[(try words.find(name)) + 1..] }
@@ -34,7 +34,7 @@ fn read_score(words: [Str]) -> Score {
 
 pub type Finding = key(length: Int) | no_mate | undecided(Failure)
 
-pub data Verdict { move: Text, finding: Finding, pv: List<Text> = [] }
+pub data Verdict { move: Text, finding: Finding, pv: Text = "" }
 
 // Judges a try in a mate in `goal`, by its last report and its `bestmove` line.
 pub fn judge(move: Str, goal: Int, last: Report?, bestmove: Str) -> Verdict {
@@ -51,7 +51,7 @@ pub fn judge(move: Str, goal: Int, last: Report?, bestmove: Str) -> Verdict {
 }
 
 pub fn Verdict.line(self) -> Text {
-  pv = if @pv.is_empty() { "" } else { " pv {@pv.join(" ")}" }
+  pv = if @pv.is_empty() { "" } else { " pv {@pv}" }
   match @finding {
     :key(length) => "info string key {@move} mate {length}{pv}"
     :no_mate => "info string no mate {@move}{pv}"

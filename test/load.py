@@ -1,7 +1,7 @@
 #!/usr/bin/env python3
 """Runs the built bridge on real sockets, against a scripted engine: many clients at once, the
-largest lines, floods from either side, an engine that ignores a stop, a client that closes its
-sending side, and a shutdown."""
+largest lines and solves, floods from either side, an engine that ignores a stop, a client that
+closes its sending side, and a shutdown."""
 import contextlib
 import os
 import socket
@@ -20,7 +20,8 @@ ABANDONED = ["info string error: the search was abandoned", "bestmove 0000"]
 
 class ScriptedEngine(socketserver.StreamRequestHandler):
     """Its "move" is the last word of the position. `go nodes N` makes it send N info lines,
-    `go depth N` one of N bytes, `go infinite` waits for a stop, and `go movetime N` never ends."""
+    `go depth N` one of N bytes, `go infinite` waits for a stop, and `go movetime N` never ends.
+    For `go mate N depth D`, each searchmove mates in N, with a pv of D moves."""
 
     disable_nagle_algorithm = True
 
@@ -51,6 +52,9 @@ class ScriptedEngine(socketserver.StreamRequestHandler):
                 self.say(f"info pv {move}\n" * int(words[2]) + f"bestmove {move}\n")
             elif words[:2] == ["go", "depth"]:
                 self.say("info string ".ljust(int(words[2]), "x") + f"\nbestmove {move}\n")
+            elif words[:2] == ["go", "mate"]:
+                pv = f" {words[-1]}" * int(words[4])
+                self.say(f"info score mate {words[2]} pv{pv}\nbestmove {words[-1]}\n")
             elif words[:2] == ["go", "movetime"]:
                 self.say("info depth 1\n")
 
@@ -125,6 +129,35 @@ def most_moves():
         expect(told, ["info string error: illegal move e2e5", "bestmove 0000"])
 
 
+def expect_cooked(told, move_count, goal, pv_size):
+    moves = sorted({line.split()[3] for line in told[:-2]})
+    expect(len(moves), move_count)
+    keys = [f"info string key {move} mate {goal} pv" + f" {move}" * pv_size for move in moves]
+    expect(told, keys + ["info string result: cooked", f"bestmove {moves[0]}"])
+
+
+def largest_solves():
+    with Client() as client:
+        # This has the most legal moves that a game is known to reach, and each pv fills a line.
+        position = "position fen R6R/3Q4/1Q4Q1/4Q3/2Q4Q/Q4Q2/pp1Q4/kBNN1KB1 w - -"
+        expect_cooked(client.ask(f"{position}\ngo solve mate 1 depth 13103\n"), 218, 1, 13103)
+
+        position = f"position startpos moves{OUT_AND_BACK * 818}"
+        expect_cooked(client.ask(f"{position}\ngo solve mate 1 depth 1\n"), 20, 1, 1)
+        tries = "go solve mate 1 depth 1 searchmoves" + " g1f3 e2e4" * 1634
+        expect_cooked(client.ask(f"{tries}\n"), 2, 1, 1)
+
+
+def many_solves():
+    def ask(number):
+        with Client() as client:
+            told = client.ask(f"position startpos\ngo solve mate {number} depth 1\n")
+            expect_cooked(told, 20, number, 1)
+
+    with ThreadPoolExecutor(200) as pool:
+        list(pool.map(ask, range(1, 201)))
+
+
 def flooding_engine():
     with Client() as client, Client() as deaf:
         solve(client, "e2e4", info_count=50_000)
@@ -189,8 +222,8 @@ def main():
     try:
         assert bridge.stdout.readline().startswith(b"listening")
         for check in [
-            handshake, many_clients, largest_lines, most_moves, flooding_engine, flooding_client,
-            ignored_stop, half_closed,
+            handshake, many_clients, largest_lines, most_moves, largest_solves, many_solves,
+            flooding_engine, flooding_client, ignored_stop, half_closed,
         ]:
             started = time.monotonic()
             check()
