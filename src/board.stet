@@ -128,11 +128,31 @@ proof fn king_is_out_of_reach(before: Board, from: Square, to: Square) {
 }
 
 pub fn Board.legal_moves(self) -> List<Move> {
+  claim every move: Move { result.has(move) == (@after(move) is not none) }
+
   var moves = List<Move>()
   for from in 0..64 {
+    invariant every move: Move {
+      moves.has(move) == (move.from < from and @after(move) is not none)
+    }
+
     if @men[from]?.side != @turn { continue }
     for to in 0..64 {
-      for promotion in promotions {
+      invariant every move: Move {
+        moves.has(move)
+          == ((move.from < from or (move.from == from and move.to < to))
+            and @after(move) is not none)
+      }
+
+      for at, promotion in promotions {
+        invariant every move: Move {
+          moves.has(move)
+            == ((move.from < from
+                or (move.from == from
+                  and (move.to < to or (move.to == to and promotions[..at].has(move.promotion)))))
+              and @after(move) is not none)
+        }
+
         move = Move { from, to, promotion }
         if @after(move) is not none { moves.push(move) }
       }

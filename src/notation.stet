@@ -123,7 +123,14 @@ fn parse_square(file: u8, rank: u8) -> Square? {
   8 * Int(rank - '1') + Int(file - 'a')
 }
 
+// No move can be written in two ways.
+pub proof fn has_one_spelling(a: Str, b: Str) {
+  claim if parse_move(a) is not none and parse_move(a) == parse_move(b) { a == b }
+}
+
 pub fn move_text(move: Move) -> Text {
+  claim if move.promotion is none or move.to / 8 is 0 | 7 { parse_move(result) == move }
+
   var text = ""
   for square in [move.from, move.to] {
     text.push('a' + u8(square % 8))

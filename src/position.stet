@@ -38,6 +38,11 @@ pub fn Position.allows(self, move: Str) -> Bool {
 }
 
 pub fn Position.legal_moves(self) -> List<Text> {
+  claim every move in result { @allows(move) }
+  claim every move: Text {
+    if @allows(move) { result.has(move) }
+  }
+
   @end.legal_moves().map(move => notation.move_text(move))
 }
 
