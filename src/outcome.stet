@@ -11,10 +11,46 @@ pub type Outcome =
   | short(key: Text)
   | sound(key: Text)
 
+spec fn key_count(tries: [Tried]) -> Int { tries.count(tried => tried.finding is :key(_)) }
+
+// Whether every legal move was tried and decided.
+pub spec fn covers_every_move(position: Position, tries: [Tried]) -> Bool {
+  every move: Text {
+    if position.allows(move) {
+      any tried in tries { tried.move == move and tried.finding is :key(_) | :no_mate }
+    }
+  }
+}
+
 // Sums up the tries of a mate in `goal`. No move is in `tries` twice.
 pub fn conclude(position: Position, goal: Int, tries: [Tried]) -> Outcome {
+  claim match result {
+    :cooked(_) => key_count(tries) >= 2
+    :incomplete => key_count(tries) < 2 and not covers_every_move(position, tries)
+    :no_solution => key_count(tries) == 0 and covers_every_move(position, tries)
+    :short(_) | :sound(_) => key_count(tries) == 1 and covers_every_move(position, tries)
+  }
+
+  // The move that's given is a key, and none is shorter.
+  claim if result is :cooked(key) | :short(key) | :sound(key) {
+    any best in tries {
+      best.move == key
+        and best.finding is :key(length)
+        and (result is :cooked(_) or (result is :short(_)) == (length < goal))
+        and every other in tries {
+          if other.finding is :key(rival) { length <= rival }
+        }
+    }
+  }
+
   var keys = List<(Int, Text)>()
-  for tried in tries {
+  for at, tried in tries {
+    invariant keys.size == key_count(tries[..at])
+    invariant every key in keys { tries[..at].has(Tried { move: key.1, finding: :key(key.0) }) }
+    invariant every done in tries[..at] {
+      if done.finding is :key(length) { keys.has((length, done.move)) }
+    }
+
     if tried.finding is :key(length) { keys.push((length, tried.move)) }
   }
 

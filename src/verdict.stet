@@ -38,6 +38,18 @@ pub data Verdict { move: Text, finding: Finding, pv: Text = "" }
 
 // Judges a try in a mate in `goal`, by its last report and its `bestmove` line.
 pub fn judge(move: Str, goal: Int, last: Report?, bestmove: Str) -> Verdict {
+  claim result.move == move
+
+  // A move is decided just if the engine scored it and then chose it.
+  claim (result.finding is not :undecided(_))
+    == (last?.score is some(:mate(_) | :cp) and bestmove.words().get(1) == move)
+
+  // Then it's a key just if it mates in 1 to `goal`.
+  claim if result.finding is :key(length) { last?.score == :mate(length) and 1 <= length <= goal }
+  claim if result.finding is :no_mate and last?.score is some(:mate(length)) {
+    length < 1 or length > goal
+  }
+
   if last is some(report) and report.score is not :unreadable and bestmove.words().get(1) == move {
     finding: Finding = match report.score {
       :mate(length) if 1 <= length <= goal => :key(length)
