@@ -169,16 +169,7 @@ fn Bridge.wake_link(edit self, edit tx: Tx) {
 
 pub fn Bridge.hear(edit self, edit tx: Tx, replies: [Reply]) {
   was_up = @is_engine_up()
-  for reply in replies {
-    ticket = @engine.hear(reply) else continue
-    edit client = @clients.get_to_edit(ticket.client) else continue
-    ends_search = reply is :bestmove(_) and client.awaits(ticket)
-    client.relay(ticket, reply)
-
-    // A solve's next try goes to the back of the queue.
-    if ends_search and client.search is not none { @queue.push_back(ticket.client) }
-    tx.wake_all(news_for(ticket.client))
-  }
+  for reply in replies { @hear_one(edit tx, reply) }
 
   if @is_engine_up() and not was_up {
     for id in @clients.keys_where((_, client) => client.question is not none) {
@@ -186,6 +177,25 @@ pub fn Bridge.hear(edit self, edit tx: Tx, replies: [Reply]) {
       tx.wake_all(news_for(id))
     }
   }
+}
+
+fn Bridge.hear_one(edit self, edit tx: Tx, reply: Reply) {
+  ticket = @engine.hear(reply) else return
+  id = ticket.client
+  edit client = @clients.get_to_edit(id) else return
+  ends_search = reply is :bestmove(_) and client.awaits(ticket)
+  client.relay(ticket, reply)
+
+  // A solve's next try goes to the back of the queue.
+  if ends_search and client.search is not none { @queue.push_back(id) }
+  prove every other: ClientId {
+    other == id or identical(@clients.get(other), (old @clients).get(other))
+  }
+
+  prove every other: ClientId { other == id or @queue.has(other) == (old @queue).has(other) }
+  prove is_placed((old @clients).get(id), (old @queue).has(id), old @engine)
+  prove is_placed(@clients.get(id), @queue.has(id), @engine)
+  tx.wake_all(news_for(id))
 }
 
 // Call this when a connection to the engine has ended, or couldn't be made. A search that had the

@@ -43,11 +43,21 @@ pub type Client {
   // It's just what that go asked for, and the client hasn't abandoned it.
   claim if @search is some(search) { asks_for(@commands, search) and not has_moved_on(@commands) }
 
+  // A solve is always on its current try, and doesn't outlast a stop.
+  claim if @solve is some(solve) {
+    @search is some(search) and solve.is_on(search) and not has_stopped(@commands)
+  } else {
+    @search?.ticket.move is none
+  }
+
   // Only a command adds to `commands`, or starts a search that isn't a solve's next try.
   claim every method except [obey] {
     @commands == old @commands
       and (@search is none or @search == old @search or @has_gone_on(old self))
   }
+
+  // A solve only learns of the engine's lines through `relay`, and so from its current try.
+  claim every method except [relay] { @solve?.report is none or @solve == old @solve }
 
   // What it has been told stays told.
   claim every method { (old self).told().is_prefix_of(@told()) }
@@ -68,6 +78,7 @@ pub spec fn Client.has_gone_on(self, was: Client) -> Bool {
     and now.ticket == before.ticket
     and now.moves == before.moves
     and now.tries.size == before.tries.size + 1
+    and @search?.ticket != was.search?.ticket
 }
 
 pub fn Client.new(id: ClientId) -> Client { Client { outbox: Outbox.new(id) } }
@@ -126,6 +137,11 @@ pub fn Client.obey(edit self, command: Command, running: Ticket?) {
       :stop => has_stopped(@commands) and @search == old @search and running == search.ticket
       else => has_stopped(@commands) == has_stopped(old @commands) and @search == old @search
     }
+  }
+
+  // A stop ends a solve at once, with the verdicts so far.
+  claim if command is :stop and old @solve is some(solve) {
+    @search is none and @outbox.history == old @outbox.history + [:outcome(solve)]
   }
 
   // Only these commands can end a search.
@@ -190,6 +206,14 @@ pub fn Client.fail_search(edit self, why: Failure) {
 
 // The search has had its time. It fails, but a solve only loses its current try.
 pub fn Client.cut_short(edit self, why: Failure) {
+  claim @search is none or @has_gone_on(old self)
+  claim if old @solve is some(solve) {
+    @has_had_verdict(old self, Verdict {
+      move: solve.moves[solve.tries.size],
+      finding: :undecided(why),
+    })
+  }
+
   if @solve is some(solve) { @end_try(solve.give_up(why)) } else { @fail_search(why) }
 }
 
@@ -226,6 +250,20 @@ pub fn Client.relay(edit self, ticket: Ticket, reply: Reply) {
     @outbox.history == old @outbox.history + [:bestmove(ticket, line)]
   }
 
+  claim if old @search?.ticket == ticket
+      and old @solve is some(solve)
+      and reply is :bestmove(line) {
+    @has_had_verdict(old self, solve.judge(line))
+  }
+
+  // Only a try's bestmove leads to the next try.
+  claim @search is none
+    or if reply is :bestmove(_) and old @search?.ticket == ticket {
+      @has_gone_on(old self)
+    } else {
+      @search == old @search
+    }
+
   if not @awaits(ticket) { return }
   match reply {
     :info(_) if @outbox.size > max_outbox_size => @fail_search(:fell_behind)
@@ -241,6 +279,10 @@ pub fn Client.relay(edit self, ticket: Ticket, reply: Reply) {
 }
 
 fn Client.end_try(edit self, verdict: Verdict) {
+  proved require @solve is not none
+  claim @search is none or @has_gone_on(old self)
+  claim @has_had_verdict(old self, verdict)
+
   if @outbox.size > max_outbox_size { return @fail_search(:fell_behind) }
   edit solve = @solve else panic("only a solve has tries")
   solve.record(verdict.finding)
@@ -248,13 +290,33 @@ fn Client.end_try(edit self, verdict: Verdict) {
   @search = try_or_end(edit @solve, edit @outbox)
 }
 
+// Whether the next thing that the client was told was this verdict, or else that it's too far
+// behind.
+spec fn Client.has_had_verdict(self, was: Client, verdict: Verdict) -> Bool {
+  solve = was.solve else return false
+  news = @told().get(was.told().size)
+  if was.outbox.size > max_outbox_size {
+    news is some(:failure(_, _)) and @solve is none
+  } else {
+    after = if @told().last() is some(:outcome(ended)) { ended } else { @solve }
+    news == :verdict(solve.ticket, verdict)
+      and after is some(next)
+      and next.has_recorded(solve, verdict.finding)
+  }
+}
+
 // Returns the solve's current try, or ends the solve if none is left.
 fn try_or_end(edit solve: Solve?, edit outbox: Outbox) -> Search? {
+  proved require if solve is some(going) { outbox.is_due(going.ticket) }
+
   current = solve?.current_try()
   if current is none { end_solve(edit solve, edit outbox) }
   current
 }
 
 fn end_solve(edit solve: Solve?, edit outbox: Outbox) {
-  if solve.take() is some(ended) { outbox.add(:outcome(ended.ticket, ended.outcome())) }
+  proved require if solve is some(ending) { outbox.is_due(ending.ticket) }
+  claim if old solve is some(ended) { outbox.history == old outbox.history + [:outcome(ended)] }
+
+  if solve.take() is some(ended) { outbox.add(:outcome(ended)) }
 }

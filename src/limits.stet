@@ -24,6 +24,8 @@ pub type Limits {
 
 // Returns the limits for a solve's try of this move.
 pub fn Limits.for_try(self, move: Str) -> Limits {
+  claim result.numbers == @numbers
+
   Limits { numbers: @numbers, first_moves: [move] }
 }
 

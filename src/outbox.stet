@@ -1,7 +1,7 @@
 // What a client has yet to be sent.
 import shared_state { Queue, Visitor }
-import ./outcome { Outcome }
 import ./search { ClientId, Ticket }
+import ./solve { Solve }
 import ./verdict { Verdict }
 
 pub type Message =
@@ -13,7 +13,7 @@ pub type Message =
   | bestmove(Ticket, line: Text)
   | failure(Ticket, why: Text)
   | verdict(Ticket, Verdict)
-  | outcome(Ticket, Outcome)  // with its bestmove
+  | outcome(Solve)  // its result and bestmove, which only its own tries can decide
 
 fn Message.text(self) -> Text {
   match self {
@@ -23,7 +23,7 @@ fn Message.text(self) -> Text {
     :warning(message) => error_line(message)
     :failure(_, why) => "{error_line(why)}bestmove 0000\n"
     :verdict(_, verdict) => "{verdict.line()}\n"
-    :outcome(_, outcome) => outcome.text()
+    :outcome(solve) => solve.outcome().text()
   }
 }
 
@@ -34,13 +34,14 @@ pub fn error_line(message: Str) -> Text { "info string error: {message}\n" }
 pub spec fn subject(message: Message) -> Ticket? {
   match message {
     :info(ticket, _) | :bestmove(ticket, _) | :failure(ticket, _) => ticket
-    :verdict(ticket, _) | :outcome(ticket, _) => ticket
+    :verdict(ticket, _) => ticket
+    :outcome(solve) => solve.ticket
     :id(_) | :uciok | :readyok | :warning(_) => none
   }
 }
 
 pub spec fn bestmove_count(history: [Message]) -> Int {
-  history.count(message => message is :bestmove(_, _) | :failure(_, _) | :outcome(_, _))
+  history.count(message => message is :bestmove(_, _) | :failure(_, _) | :outcome(_))
 }
 
 pub type Outbox {
@@ -54,12 +55,14 @@ pub fn Outbox.new(owner: ClientId) -> Outbox { Outbox { owner } }
 
 pub fn Outbox.visit_tables(edit self, edit visitor: Visitor) { @texts.visit(edit visitor) }
 
+// A client can only tell searches apart by counting bestmoves. So what it's told after n of them
+// has to be about its own go number n + 1.
+pub spec fn Outbox.is_due(self, ticket: Ticket) -> Bool {
+  ticket.client == @owner and ticket.number == bestmove_count(@history) + 1
+}
+
 pub fn Outbox.add(edit self, message: Message) {
-  // A client can only tell searches apart by counting bestmoves. So what it's told after n of them
-  // has to be about its own go number n + 1.
-  proved require if subject(message) is some(ticket) {
-    ticket.client == @owner and ticket.number == bestmove_count(@history) + 1
-  }
+  proved require if subject(message) is some(ticket) { @is_due(ticket) }
 
   claim @texts.get(old @texts.size()) == message.text()
   claim @history == old @history + [message] and @owner == old @owner

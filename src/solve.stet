@@ -1,9 +1,9 @@
 // One `go solve`, and how far it has got. Each of its tries is an ordinary search of one move.
 import ./failure { Failure }
 import ./limits { Limits }
-import ./outcome { Outcome, Tried }
+import ./outcome { Outcome, Tried, covers_every_move }
 import ./position { Position }
-import ./search { Search, Ticket }
+import ./search { Search, Ticket, is_part_of_go }
 import ./verdict { Finding, Report, Verdict }
 
 pub type Solve {
@@ -15,8 +15,37 @@ pub type Solve {
   pub readonly tries: List<Tried> = [],  // those that have ended
   pub readonly report: Report? = none,   // the latest from the current try
 }
+  claim @limits.goal == @goal
+  claim every move in @limits.first_moves { @position.allows(move) }
+
+  // Its moves are legal and asked for, and are tried once each in alphabetical order.
+  claim every move in @moves { is_part_of_go(move, @position, @limits) }
+  claim every at in 1..@moves.size { @moves[at - 1] < @moves[at] }
+  claim @tries.size <= @moves.size and every at, tried in @tries { tried.move == @moves[at] }
+
+  // Only `hear` gives a try a report, and no report outlasts its try.
+  claim every method except [hear] { @report is none or identical(self, old self) }
+
+// Whether this search is the solve's current try.
+pub spec fn Solve.is_on(self, search: Search) -> Bool {
+  search.ticket.client == @ticket.client
+    and search.ticket.number == @ticket.number
+    and @tries.size < @moves.size
+    and search.ticket.move == @moves[@tries.size]
+    and search.position == @position
+    and search.limits == @limits
+}
 
 pub fn Solve.new(ticket: Ticket, position: Position, limits: Limits, goal: Int) -> Solve {
+  proved require limits.goal == goal
+  proved require every move in limits.first_moves { position.allows(move) }
+  claim result.tries.is_empty() and result.report is none
+
+  // No move that's asked for is left out.
+  claim every move: Text {
+    if is_part_of_go(move, position, limits) { result.moves.has(move) }
+  }
+
   var moves = if limits.first_moves.is_empty() {
     position.legal_moves()
   } else {
@@ -30,14 +59,18 @@ pub fn Solve.new(ticket: Ticket, position: Position, limits: Limits, goal: Int) 
 
 // Returns none once every move has been tried.
 pub fn Solve.current_try(self) -> Search? {
+  claim if result is some(search) { @is_on(search) } else { @tries.size == @moves.size }
+
   move = try @moves.get(@tries.size)
-  Search.new(Ticket { ..@ticket, move }, @position, @limits.for_try(move))
+  Search.new(Ticket { ..@ticket, move }, @position, @limits)
 }
 
 fn Solve.current_move(self) -> Str { @moves.get(@tries.size) else panic("a try is under way") }
 
 // Takes in an `info` line of the current try.
 pub fn Solve.hear(edit self, line: Str) {
+  claim identical(self, Solve { ..old self, report: @report })
+
   if verdict.read_report(line) is some(report) { @report = report }
 }
 
@@ -53,8 +86,20 @@ pub fn Solve.give_up(self, why: Failure) -> Verdict {
 
 // Ends the current try.
 pub fn Solve.record(edit self, finding: Finding) {
+  claim @has_recorded(old self, finding)
+
   @tries.push(Tried { move: @current_move(), finding })
   @report = none
 }
 
-pub fn Solve.outcome(self) -> Outcome { outcome.conclude(@position, @goal, @tries) }
+pub spec fn Solve.has_recorded(self, was: Solve, finding: Finding) -> Bool {
+  @tries.size == was.tries.size + 1
+    and was.tries.is_prefix_of(@tries)
+    and @tries.last()?.finding == finding
+}
+
+pub fn Solve.outcome(self) -> Outcome {
+  claim if result is :sound(_) | :short(_) | :no_solution { covers_every_move(@position, @tries) }
+
+  outcome.conclude(@position, @goal, @tries)
+}

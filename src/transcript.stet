@@ -1,6 +1,7 @@
 // What a client's commands ask for. These are only for claims. They read the commands alone, and
 // know nothing of how the bridge keeps track of them.
 import ./command { Command }
+import ./limits { Limits }
 import ./position { Position }
 import ./search { Search }
 
@@ -18,15 +19,19 @@ pub spec fn position_after(commands: [Command]) -> Position? {
 
 // Whether the `go` with this search's number had these limits, and was sent with this position set.
 pub spec fn asks_for(commands: [Command], search: Search) -> Bool {
-  claim if result { search.ticket.number <= go_count(commands) }
+  has_go(commands, search.ticket.number, search.position, search.limits)
+}
+
+spec fn has_go(commands: [Command], number: Int, position: Position, limits: Limits) -> Bool {
+  claim if result { number <= go_count(commands) }
 
   last = commands.last() else return false
   earlier = commands[..commands.size - 1]
-  asks_for(earlier, search)
-    or (last is :go(some(limits))
-      and limits == search.limits
-      and position_after(earlier) == search.position
-      and go_count(commands) == search.ticket.number)
+  has_go(earlier, number, position, limits)
+    or (last is :go(some(asked))
+      and asked == limits
+      and position_after(earlier) == position
+      and go_count(commands) == number)
 }
 
 // Whether there's been a `position` or a `ucinewgame` since the last `go`.

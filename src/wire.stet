@@ -12,7 +12,7 @@ pub fn Order.line(self) -> Text {
     :isready => "isready"
     :ucinewgame => "ucinewgame"
     :position(position) => "position {position.text()}"
-    :go(search) => search.limits.command()
+    :go(search) => search.engine_limits().command()
     :stop => "stop"
   }
 }
