@@ -138,12 +138,6 @@ pub fn Board.legal_moves(self) -> List<Move> {
 
     if @men[from]?.side != @turn { continue }
     for to in 0..64 {
-      invariant every move: Move {
-        moves.has(move)
-          == ((move.from < from or (move.from == from and move.to < to))
-            and @after(move) is not none)
-      }
-
       for at, promotion in promotions {
         invariant every move: Move {
           moves.has(move)
