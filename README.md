@@ -35,8 +35,8 @@ There's no sign-in, so listen only where you trust everyone who can connect.
 | `uci` | You get the engine's `id` lines and `uciok`. |
 | `isready` | You get `readyok` as soon as the bridge has an engine, even during a search. If it can't get one, an error comes first. |
 | `position` | `startpos` or `fen …`, and perhaps `moves …`. Only your searches use it. It has to be legal, as below. |
-| `go` | Your search joins the queue, which is first come, first served. It takes `mate`, `depth`, `nodes`, `movetime`, `infinite`, `searchmoves`, `wtime`, `btime`, `winc`, `binc` and `movestogo`. |
-| `stop` | You get the search's last lines and its `bestmove`. If it hasn't begun, it fails. |
+| `go` | Your search joins the queue, which is first come, first served. It takes `mate`, `depth`, `nodes`, `movetime`, `infinite`, `searchmoves`, `wtime`, `btime`, `winc`, `binc` and `movestogo`. With `solve`, it checks a whole problem, as below. |
+| `stop` | You get the search's last lines and its `bestmove`. If it hasn't begun, it fails. A solve ends at once, with its result so far. |
 | `ucinewgame` | It abandons your search. Every search is a new game to the engine anyway. |
 | `quit` | It closes your connection, and the engine stays up. |
 
@@ -59,8 +59,55 @@ If a stopped search never ends, the bridge reconnects, and tells both that searc
 queued ones. The stopped search fails, and the queued ones only do if reconnecting does.
 
 **Left out:** `setoption` and the engine's `option` lines (so MultiPV too: look for cooks with
-`searchmoves`), pondering, `debug`, `register`, copy protection, Chess960, fairy pieces, and commands
+`go solve`), pondering, `debug`, `register`, copy protection, Chess960, fairy pieces, and commands
 that only some engines have.
+
+## Is my problem sound?
+
+`go solve` tries each legal move, or just those in `searchmoves`, once each and in alphabetical
+order. It needs `mate N` exactly once, and may also have `depth`, `nodes` and `movetime`. Each *try*
+is an ordinary search of one move, with those limits. In place of the engine's lines, you get a
+verdict as each try ends, and then the result:
+
+    > position fen kbK5/pp6/1P6/8/8/8/8/R7 w - -
+    > go solve mate 2 depth 20
+    info string no mate a1a2
+    …
+    info string key a1a6 mate 2 pv a1a6 b7a6 b6b7
+    …
+    info string result: sound
+    bestmove a1a6
+
+**A verdict is only as good as the engine's search.** One that's too shallow can miss a key or a
+cook. And an engine that never ends a `go mate` which finds no mate needs a further limit, such as
+`depth 20`, or each such try runs until it's cut short.
+
+A try is judged by its last `info` line that has a `score`. Words from `string` onward don't count,
+nor do lines with `lowerbound`, `upperbound`, or a `multipv` other than 1.
+
+| Verdict | When |
+|-|-|
+| `key a1a6 mate K` | The score is `mate K`, with K from 1 to N. That line's `pv` follows, if it has one. |
+| `no mate a1a5` | It's any other `cp` or `mate` score. The `pv` follows here too. |
+| `undecided a1a5: ` and why | There's no such line, its score can't be read, or the `bestmove` is another move. Or `--turn` or `--max-search` cut the try short. |
+
+The result is the first of these that holds:
+
+| Result | When | `bestmove` |
+|-|-|-|
+| `cooked` | two or more keys | the shortest key, alphabetically first on a tie |
+| `incomplete` | any legal move is undecided or untried | `0000` |
+| `no solution` | no key | `(none)` |
+| `short` | the key mates in fewer than N | the key |
+| `sound` | otherwise | the key |
+
+A position with no legal move gets `no solution` at once, without the engine.
+
+Each try takes its own turn, and then the solve joins the back of the queue. It goes on after an
+undecided try, and after a reconnect that it was queued for. `stop` ends it at once with the result
+of the verdicts so far, and the running try gets no line. Whatever else fails a search fails the
+whole solve, with an error and `bestmove 0000`, and no result. That includes abandoning it, and
+losing the engine while a try has it.
 
 ## Illegal positions and moves
 
@@ -132,8 +179,9 @@ standard library's claims as given. `stet prove --list-claims` prints them.
 
 **Which position it's for (2).**
 - While a client is connected, a search that's given to the engine as its nth has the limits of its
-  nth `go`, and the position that it had set then. After a refused position or an unknown
-  command, it has none until it sets another.
+  nth `go`, and the position that it had set then. A try has that `go`'s numbered limits, and one of
+  the moves that it asks for. After a refused position or an unknown command, a client has no
+  position until it sets another.
 - A `go` is only ordered straight after that search's own position, and that straight after an
   `isready` that has been answered. If the engine has shown any sign of a search from an earlier
   connection, a `bestmove` came before that `isready` was sent.
@@ -146,7 +194,8 @@ standard library's claims as given. `stet prove --list-claims` prints them.
 - Each `go` has had one `bestmove` queued, apart from the latest if it's still being waited for. The
   search lines that are queued after a client's nth `bestmove` are all from its own `go` number n + 1.
 - A readable `go` with a position set and no illegal move is accepted, and its search is in the queue
-  or has the engine until it ends.
+  or has the engine until it ends. So is each try of a solve, which needs none if there's no legal
+  move.
 - Before a connection ends, the client's last `go` has had its `bestmove` queued, unless the socket
   broke. That those last lines arrive is only tested.
 
@@ -184,14 +233,33 @@ the rules of chess is only tested,** against a separate model and against publis
   passes do. With no pass, they're just what the client gave. Reading a FEN into a board, and writing
   the one after a pass, are only tested.
 
+**Whose verdict it is (10).**
+- A solve's moves are just the legal ones, or those of its `searchmoves`, once each and in
+  alphabetical order. A try only searches the move that it's named after.
+- A solve only takes lines under the name of its current try, and no score outlasts its try.
+- A move is decided just if its try has a readable score, and a `bestmove` of that move. It's then a
+  key just if that score is a mate in 1 to N. Which `info` line gives the score, and reading the
+  score and the `pv` from it, are only tested.
+- A try that's cut short is undecided, whatever the engine has said. The finding that a solve records
+  is the one that's queued for its client, unless that client is too far behind and loses the solve.
+
+**The result (11).** "Legal" is again by the rules in src/board.stet.
+- A result is only `sound`, `short` or `no solution` if every legal move was tried and decided.
+- Each result is given just when its table says, and a key that goes with it is a shortest one. Which
+  of those wins a tie is only tested.
+- `stop` ends a solve at once, with the result of the verdicts so far.
+- That a solve goes on to its last move, and that each try joins the back of the queue, are only
+  tested.
+
 No index or conversion in the bridge's own code can fail. It can still panic at a few stated
 assumptions, such as that a queued client has a search, which are **checked as it runs**.
 
 **Only tested,** besides those, with scripted engines and never a real one: the rest of parsing,
 including which lines show a leftover search; waiting for one after a reconnect; writing positions,
-limits and replies as text, and passing that to the sockets; `uci` and `isready`; the options; the
-lengths of the other time limits; the limits on slow clients and long lines; and shutting down.
-src/main.tests runs the whole program on a simulated network. src/bridge.tests tries generated orders
-of events, with clients that send every kind of command but `quit`, and engines that are fresh on
-each connection or outlive it. src/client.tests holds drawn positions, moves and passes against the
-model of chess. test/load.py runs the built program with 200 clients, the longest lines and floods.
+limits, replies, verdicts and results as text, and passing that to the sockets; `uci` and `isready`;
+the options; the lengths of the other time limits; the limits on slow clients and long lines; and
+shutting down. src/main.tests runs the whole program on a simulated network. src/bridge.tests tries
+generated orders of events, with clients that send every kind of command but `quit`, and engines that
+are fresh on each connection or outlive it. src/client.tests holds drawn positions, moves and passes
+against the model of chess. test/load.py runs the built program with 200 clients, the longest lines,
+the largest solves and floods.
