@@ -1,7 +1,10 @@
 # Notes
 
 ## Open questions about the spec
-None.
+- How long may quick searches keep another waiting? The ticket always puts them first, but then one
+  client that sends `go movetime 1000` again and again keeps the rest from the engine forever, against
+  rule 6. The rule wins: after `--turn` of that, the waiting search is *overdue*, as below. Is `--turn`
+  the right length?
 
 ## Rules that must always hold
 Rules 1, 2, 9 and 10 need an engine that keeps to the limits in README.md.
@@ -17,6 +20,9 @@ Rules 1, 2, 9 and 10 need an engine that keeps to the limits in README.md.
 9. The engine searches the very position that my FEN and moves lead to.
 10. In a solve, a move's verdict comes only from that move's own try in this solve.
 11. I'm only told `sound`, `short` or `no solution` if every legal move was tried and decided.
+12. Among themselves, quick searches get the engine in the order that they were queued. So do the
+    others.
+13. Going ahead in the queue changes no search's position or limits.
 
 ## Other rules that a user would notice
 - A `go` fails if the client has set no position. It doesn't fall back on the starting position.
@@ -34,6 +40,9 @@ Rules 1, 2, 9 and 10 need an engine that keeps to the limits in README.md.
 - A search that's cut short by `--turn` or `--max-search` fails, even if it's infinite. In a solve,
   only that try is lost. The engine's best move so far isn't passed on. A turn counts from the start
   of the search or try.
+- Only the first queued search or try that isn't quick can be overdue. Its time counts from when a
+  quick search first takes the engine in its place, and runs on through a reconnect. It's overdue once
+  another does so `--turn` or more later. The quick searches that are queued by then stay ahead of it.
 - A solve may repeat `solve`, or any of its limits but `mate`.
 - A try's score is unreadable unless the line's first `score` is followed by `cp` or `mate` and a
   whole number that fits in 64 bits. An earlier line's score doesn't stand in for it.
