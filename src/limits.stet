@@ -22,6 +22,21 @@ pub type Limits {
   pub readonly goal: Int? = none,  // the N of a solve's `mate N`, or none for a plain search
 }
 
+const max_quick_movetime = 1000
+
+// Returns whether a `go` with these limits goes ahead in the queue.
+pub fn Limits.is_quick(self) -> Bool {
+  claim result
+    == (not @is_infinite
+      and @goal is none
+      and @numbers.any(((limit, _)) => limit is :movetime)
+      and not @numbers.any(((limit, number)) => limit is :movetime and number > 1000))
+
+  if @is_infinite or @goal is not none { return false }
+  movetimes = @numbers.filter(((limit, _)) => limit is :movetime)
+  not movetimes.is_empty() and movetimes.all(((_, time)) => time <= max_quick_movetime)
+}
+
 // Returns the limits for a solve's try of this move.
 pub fn Limits.for_try(self, move: Str) -> Limits {
   claim result.numbers == @numbers

@@ -75,3 +75,17 @@ test "a solve needs one mate, and takes no clock and no infinite" {
   expect reread("solve mate 2 {extra}") is none
   expect reread("{extra} mate 2 solve") is none
 }
+
+fn is_quick(text: Str) -> Bool? { parse(text.words().list())?.is_quick() }
+
+test "a go is quick if it has movetimes, all of a second or less, whatever its other limits" {
+  times = each("movetime 1", "movetime 1000", "movetime 100 movetime 200")
+  others = each("", "mate 2", "depth 5000 nodes 5000", "wtime 60000", "searchmoves a1a6")
+  expect is_quick("{others} {times}") == true and is_quick("{times} {others}") == true
+  expect is_quick(others) == false
+}
+
+test "a go isn't quick with a longer movetime, infinite or solve" {
+  extra = each("movetime 1001", "movetime 2147483647", "infinite", "solve mate 2")
+  expect is_quick(each(extra, "{extra} movetime 100", "movetime 100 {extra}")) == false
+}
