@@ -5,9 +5,13 @@ import ./search { ClientId }
 
 // All of `ahead` comes before all of `behind`.
 pub type SearchQueue {
-  ahead: KeyQueue<ClientId> = KeyQueue(),   // the quick searches
-  behind: KeyQueue<ClientId> = KeyQueue(),  // the others
+  ahead: KeyQueue<ClientId> = KeyQueue(),   // the quick searches, and one other if it's overdue
+  behind: KeyQueue<ClientId> = KeyQueue(),  // the rest
+  passed: Passed? = none,
 }
+
+// The first search that isn't quick, and when a quick one first took the engine in its place.
+type Passed { id: ClientId, since: MonotonicTime }
 
 pub fn SearchQueue.new() -> SearchQueue { SearchQueue {} }
 
@@ -32,11 +36,24 @@ pub fn SearchQueue.add(edit self, id: ClientId, limits: Limits) {
 pub fn SearchQueue.remove(edit self, id: ClientId) {
   @ahead.remove(id)
   @behind.remove(id)
+  if @passed?.id == id { @passed = none }
 }
 
 // Removes and returns the client whose search gets the engine now.
-pub fn SearchQueue.pop_front(edit self) -> ClientId? {
+//
+// Quick searches could keep coming forever. So a search that they've passed for a whole `turn` is
+// overdue, and moves to the end of `ahead`. That's the same place, but no newcomer gets in front.
+pub fn SearchQueue.pop_front(edit self, now: MonotonicTime, turn: Duration) -> ClientId? {
   id = try @first()
+  if @passed is none and @behind.first() is some(other) and other != id {
+    @passed = Passed { id: other, since: now }
+  }
+
   @remove(id)
+  if @passed is some(passed) and now >= passed.since + turn and @behind.has(passed.id) {
+    @behind.remove(passed.id)
+    @ahead.push_back(passed.id)
+  }
+
   id
 }
