@@ -1,5 +1,5 @@
 // The state that all connections share. Nothing here waits or touches a socket.
-import shared_state { KeyQueue, SharedState, Table, Tx, Visitor }
+import shared_state { SharedState, Table, Tx, Visitor }
 import tasks
 import ./client { Client }
 import ./command { Command }
@@ -8,6 +8,7 @@ import ./failure { Failure }
 import ./outbox { bestmove_count }
 import ./reply { Reply }
 import ./search { ClientId, Search, Ticket }
+import ./search_queue { SearchQueue }
 import ./transcript { asks_for, go_count, has_stopped }
 import ./wire { Event, Order, open_search, started_at, stopped_at }
 
@@ -21,7 +22,7 @@ pub shared port Shared = SharedState<Bridge>
 pub type Bridge {
   clients: Table<ClientId, Client> = Table(),
   joined_count: Int = 0,
-  queue: KeyQueue<ClientId> = KeyQueue(),  // the clients whose search has yet to get the engine
+  queue: SearchQueue = SearchQueue.new(),
   engine: Engine = Engine.new(),
   pub readonly has_news: Bool = false,  // whether a client has acted since the last `advance`
 }
@@ -148,8 +149,8 @@ pub fn Bridge.obey(edit self, edit tx: Tx, id: ClientId, command: Command) {
 
   client.obey(command, @engine.running())
   if @engine.has_shaken_hands() { client.answer_question(@engine.identity()) }
-  if command is :go(_) or client.search is none { @queue.remove(id) }
-  if command is :go(_) and client.search is not none { @queue.push_back(id) }
+  if client.search is none { @queue.remove(id) }
+  if command is :go(_) and client.search is some(search) { @queue.add(id, search.limits) }
   prove every other: ClientId {
     other == id or identical(@clients.get(other), (old @clients).get(other))
   }
@@ -187,7 +188,7 @@ fn Bridge.hear_one(edit self, edit tx: Tx, reply: Reply) {
   client.relay(ticket, reply)
 
   // A solve's next try goes to the back of the queue.
-  if ends_search and client.search is not none { @queue.push_back(id) }
+  if ends_search and client.search is some(next_try) { @queue.add(id, next_try.limits) }
   prove every other: ClientId {
     other == id or identical(@clients.get(other), (old @clients).get(other))
   }
@@ -289,7 +290,7 @@ pub fn Bridge.advance(edit self, edit tx: Tx, now: MonotonicTime, timeouts: Time
 
   prove every id: ClientId { is_placed(@clients.get(id), @queue.has(id), @engine) }
   spec queued = @queue
-  if @engine.is_idle() and @queue.pop_front() is some(id) {
+  if @engine.is_idle() and @queue.pop_front(now, timeouts.turn) is some(id) {
     prove every other: ClientId { @queue.has(other) == (other != id and queued.has(other)) }
     search = @clients.at(id).search else panic("a client in the queue has a search")
     prove search.ticket.client == id
@@ -320,7 +321,7 @@ fn Bridge.cut_short(edit self, edit tx: Tx, why: Failure) {
   if @engine.running() is some(ticket) and @is_wanted(ticket) {
     edit client = @clients.at_to_edit(ticket.client)
     client.cut_short(why)
-    if client.search is not none { @queue.push_back(ticket.client) }  // for a solve's next try
+    if client.search is some(next_try) { @queue.add(ticket.client, next_try.limits) }
     tx.wake_all(news_for(ticket.client))
   }
 }
