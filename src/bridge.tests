@@ -100,8 +100,21 @@ type Composer {
   remark: Text? = none,       // the position that the engine says it read, since the last bestmove
   last_line: Text = "",
   answer_count: Int = 0,
-  verdicts: List<Text> = [],  // since the last bestmove
-  queued_at: Int = 0,         // the serial of its last go or verdict
+  verdicts: List<Text> = [],         // since the last bestmove
+  queued_at: Int = 0,                // the serial of its last go or verdict
+  is_quick: Bool = false,            // whether its last go was
+  passed_at: MonotonicTime? = none,  // when a quick search first had the engine in its place
+  overdue_at: Int? = none,           // the serial at which one did so a whole turn later
+}
+
+fn Composer.join_queue(edit self, serial: Int) {
+  (@queued_at, @passed_at, @overdue_at) = (serial, none, none)
+}
+
+// The lowest goes next. An overdue search follows the quick ones that were queued by then.
+fn Composer.place(self) -> (Int, Int, Int) {
+  if @overdue_at is some(serial) { return (0, serial, 1) }
+  (if @is_quick { 0 } else { 1 }, @queued_at, 0)
 }
 
 const legal_moves: List<Text> = ["a1a2", "a1b1", "a1b2"]  // in each of the composers' positions
@@ -153,7 +166,7 @@ fn Composer.read_line(edit self, line: Str, serial: Int) {
   } else if line.strip_prefix("info string ") is some(verdict)
       and verdict.words().first() is some("key" | "no" | "undecided") {
     @read_verdict(verdict)
-    @queued_at = serial
+    @join_queue(serial)
   } else if line == "bestmove 0000" {
     expect @last_line.starts_with("info string error: ")
     expect @owed.pop_front() is not none
@@ -181,6 +194,7 @@ type Line =
   | position
   | mistyped_position
   | go
+  | go_quick
   | go_solve
   | mistyped_go
   | stop
@@ -197,22 +211,23 @@ fn Composer.write(edit self, line: Line, serial: Int) -> Text {
     :position => "position fen 8/8/8/8/8/8/8/K6k w - - 0 {serial}"
     :mistyped_position => "position fen 8/8"
     :go => "go nodes {serial}"
-    :go_solve => "go mate 2 nodes {serial} solve"
+    :go_quick => "go movetime 1000 nodes {serial}"
+    :go_solve => "go mate 2 nodes {serial}{if serial % 3 == 0 { " movetime 9" } else { "" }} solve"
     :mistyped_go => "go mate x"
     :unsupported => "debug on"
     :unknown => "positon startpos"
     :stop | :ucinewgame | :uci | :isready => line.name
   }
 
-  if line is :position | :mistyped_position | :go | :go_solve | :mistyped_go | :ucinewgame {
-    @abandon()
-  }
+  is_go = line is :go | :go_quick | :go_solve | :mistyped_go
+  if is_go or line is :position | :mistyped_position | :ucinewgame { @abandon() }
 
   match line {
     :position => @position = text
     :mistyped_position | :unknown => @position = none
-    :go | :go_solve => {
-      @queued_at = serial
+    :go | :go_quick | :go_solve => {
+      @join_queue(serial)
+      @is_quick = line is :go_quick
       @owed.push_back(@position.map(position => "{position} {text}"))
       @has_stopped = false
     }
@@ -232,6 +247,7 @@ type Referee {
   stopped_at: MonotonicTime? = none,
   first_stop_at: MonotonicTime? = none,
   serial: Int = 0,
+  quick_serial: Int = 0,
 }
 
 fn Referee.see_order(edit self, line: Str, now: MonotonicTime) {
@@ -241,8 +257,12 @@ fn Referee.see_order(edit self, line: Str, now: MonotonicTime) {
     @stopped_at = now
   } else if line.strip_prefix("go nodes ") is some(digits) {
     serial = digits.to_int() else panic("a composer wrote this number")
-    expect serial > @serial  // Nobody jumps the queue.
+    expect serial > @serial  // No search passes another of its kind.
     (@started_at, @serial) = (now, serial)
+  } else if line.strip_prefix("go movetime 1000 nodes ") is some(digits) {
+    serial = digits.to_int() else panic("a composer wrote this number")
+    expect serial > @quick_serial
+    (@started_at, @quick_serial) = (now, serial)
   } else if line.starts_with("go mate ") {
     @started_at = now
   }
@@ -264,6 +284,7 @@ type Few = Int where 1 <= it <= 4
 type Act =
   | search(Who)  // a position and a go
   | solve(Who)   // a position and a go solve
+  | look(Who)    // a position and a quick go
   | send(Who, Line)
   | go(Who)  // `send` alone would seldom choose these two.
   | stop(Who)
@@ -305,7 +326,7 @@ fn World.send(edit self, who: Who, line: Line) {
 fn World.break_connection(edit self, why: Failure) {
   @bridge.lose_engine(edit @tx, why)
   @engine = @engine.reconnect(@restart)
-  @referee = Referee { serial: @referee.serial }
+  @referee = Referee { serial: @referee.serial, quick_serial: @referee.quick_serial }
 }
 
 fn World.act(edit self, act: Act) {
@@ -318,6 +339,10 @@ fn World.act(edit self, act: Act) {
     :solve(who) => {
       @act(:send(who, :position))
       @act(:send(who, :go_solve))
+    }
+    :look(who) => {
+      @act(:send(who, :position))
+      @act(:send(who, :go_quick))
     }
     :send(who, line) => @send(who, line)
     :go(who) => @send(who, :go)
@@ -363,18 +388,37 @@ fn World.deliver(edit self) {
   }
 }
 
+// The engine has just been given to this client, who has to be first in line.
+fn World.see_handover(edit self, id: ClientId) {
+  waiting = @composers.filter(composer => not composer.owed.is_empty())
+  next = waiting.min_by(composer => composer.place()) else panic("someone asked for it")
+  expect next.id == id
+
+  passed = waiting.filter(other => not other.is_quick).min_by(other => other.queued_at)?.id
+  if next.is_quick and edit @composers.first_where(other => other.id == passed) is some(composer) {
+    since = composer.passed_at else @now
+    composer.passed_at = since
+    if @now >= since + timeouts.turn { composer.overdue_at = composer.overdue_at else @serial }
+  }
+}
+
 fn World.advance(edit self) {
+  @serial += 1  // A try that's cut short now is queued after the go that caused it.
+  holder = @bridge.engine.holder()
   step = @bridge.advance(edit @tx, @now, timeouts) catch why { return @break_connection(why) }
+  if @bridge.engine.holder() is some(ticket) and holder != ticket { @see_handover(ticket.client) }
   for order in step.orders {
     @referee.see_order(order.line(), @now)
     @engine.input.push_back(order.line())
 
-    // Whoever has waited longest goes next, and a solve waits anew after each verdict.
+    // Of each kind, whoever has waited longest goes next. A solve waits anew after each verdict.
     if order is :go(search) {
       waiting = @composers.filter(composer => not composer.owed.is_empty())
       expect waiting.any(
         next => next.id == search.ticket.client
-          and waiting.all(other => next.queued_at <= other.queued_at)
+          and waiting.all(
+            other => other.is_quick != next.is_quick or next.queued_at <= other.queued_at
+          )
       )
     }
   }
@@ -437,4 +481,33 @@ test "whatever happens, a solve's verdicts and result are its own" (
   for who in 0..3 { world.act(:solve(who)) }
   world.finish_searches()
   expect world.composers.map(composer => composer.answer_count - 1) == before
+}
+
+// Two clients keep a quick search queued, and each that runs outlasts its turn.
+fn World.crowd_with_looks(edit self) {
+  for act in [Act.minutes_pass, :look(1), :look(2), :catch_up, :engine_finishes(false), :catch_up] {
+    @act(act)
+  }
+}
+
+test "whatever happens, quick searches don't keep another from the engine" (
+  restart: Restart,
+  rounds: Few,
+  acts: List<Act>,
+) {
+  var world = World.new(restart)
+
+  // The acts begin with a search that's at some stage of being passed.
+  for act in [Act.look(1), :search(0), :catch_up] { world.act(act) }
+  for _ in 1..rounds { world.crowd_with_looks() }
+  for act in acts { world.act(act) }
+  world.finish_searches()
+  expect world.composers.all(composer => composer.owed.is_empty() and composer.awaited is none)
+
+  // After all that, a search is passed once, is overdue the next time, and then gets its answer.
+  before = world.composers[0].answer_count
+  for act in [Act.look(1), :search(0), :catch_up] { world.act(act) }
+  for _ in 0..3 { world.crowd_with_looks() }
+  for act in [Act.engine_finishes(false), :catch_up] { world.act(act) }
+  expect world.composers[0].answer_count == before + 1
 }
