@@ -24,6 +24,7 @@ class ScriptedEngine(socketserver.StreamRequestHandler):
     For `go mate N depth D`, each searchmove mates in N, with a pv of D moves."""
 
     disable_nagle_algorithm = True
+    moves = []  # of the positions that it has been given, in order
 
     def handle(self):
         with contextlib.suppress(ConnectionError):
@@ -42,6 +43,7 @@ class ScriptedEngine(socketserver.StreamRequestHandler):
                 self.say("readyok\n")
             elif words[0] == "position":
                 move = words[-1]
+                self.moves.append(move)
             elif words == ["go", "infinite"]:
                 is_stoppable = True
                 self.say("info depth 1\n")
@@ -158,6 +160,25 @@ def many_solves():
         list(pool.map(ask, range(1, 201)))
 
 
+def many_quick_searches():
+    with contextlib.ExitStack() as stack:
+        first, *clients = [stack.enter_context(Client()) for _ in range(201)]
+        first.ask("position startpos\ngo infinite\n", "info depth")
+
+        # Each go fills a line, and only its last word says whether it's quick.
+        go = "go nodes 1" + " movetime 1" * 1487
+        for number, client in enumerate(clients, 1):
+            position = f"position fen 4k3/8/8/8/8/8/8/4K3 w - - 0 {number}"
+            line = f"{go} movetime {1000 + number % 2}".ljust(LONGEST_COMMAND)
+            expect(client.ask(f"{position}\n{line}\nisready\n", "readyok"), ["readyok"])
+
+        ScriptedEngine.moves.clear()
+        first.ask("stop\n")
+        for number, client in enumerate(clients, 1):
+            expect(client.ask(""), [f"info pv {number}", f"bestmove {number}"])
+        expect(list(map(int, ScriptedEngine.moves)), [*range(2, 201, 2), *range(1, 201, 2)])
+
+
 def flooding_engine():
     with Client() as client, Client() as deaf:
         solve(client, "e2e4", info_count=50_000)
@@ -223,7 +244,7 @@ def main():
         assert bridge.stdout.readline().startswith(b"listening")
         for check in [
             handshake, many_clients, largest_lines, most_moves, largest_solves, many_solves,
-            flooding_engine, flooding_client, ignored_stop, half_closed,
+            many_quick_searches, flooding_engine, flooding_client, ignored_stop, half_closed,
         ]:
             started = time.monotonic()
             check()
