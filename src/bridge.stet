@@ -142,6 +142,11 @@ pub fn Bridge.obey(edit self, edit tx: Tx, id: ClientId, command: Command) {
     other == id or identical(@clients.get(other), (old @clients).get(other))
   }
 
+  // A go that's accepted is queued by its own limits, whatever it abandons.
+  claim if command is :go(some(limits)) and @clients.get(id)?.search is not none {
+    @queue.has(id) and @queue.is_ahead(id) == limits.is_quick()
+  }
+
   edit client = @clients.at_to_edit(id)
   prove if @engine.holder() is some(ticket) and ticket.client == id {
     ticket.number <= go_count(client.commands)

@@ -133,7 +133,7 @@ pub fn Client.obey(edit self, command: Command, running: Ticket?) {
   // A search only outlasts a stop if it's running.
   claim if @search is some(search) {
     match command {
-      :go(_) => not has_stopped(@commands)
+      :go(limits) => not has_stopped(@commands) and limits == search.limits
       :stop => has_stopped(@commands) and @search == old @search and running == search.ticket
       else => has_stopped(@commands) == has_stopped(old @commands) and @search == old @search
     }
