@@ -25,7 +25,7 @@ There's no sign-in, so listen only where you trust everyone who can connect.
 |-|-|-|
 | `--reply-timeout` | 10s | the engine has to accept a connection, to shake hands, to get ready for a search, or to read more of what it's sent |
 | `--stop-timeout` | 5s | it has to finish a stopped search, before the bridge reconnects, and again afterward |
-| `--turn` | 1m | a search may run if another is waiting |
+| `--turn` | 1m | a search may run if another is waiting, and quick searches may keep passing another |
 | `--max-search` | 1h | any search may run |
 
 ## What a client can send
@@ -35,7 +35,7 @@ There's no sign-in, so listen only where you trust everyone who can connect.
 | `uci` | You get the engine's `id` lines and `uciok`. |
 | `isready` | You get `readyok` as soon as the bridge has an engine, even during a search. If it can't get one, an error comes first. |
 | `position` | `startpos` or `fen …`, and perhaps `moves …`. Only your searches use it. It has to be legal, as below. |
-| `go` | Your search joins the queue, which is first come, first served. It takes `mate`, `depth`, `nodes`, `movetime`, `infinite`, `searchmoves`, `wtime`, `btime`, `winc`, `binc` and `movestogo`. With `solve`, it checks a whole problem, as below. |
+| `go` | Your search joins the queue, which is first come, first served, apart from quick searches, as below. It takes `mate`, `depth`, `nodes`, `movetime`, `infinite`, `searchmoves`, `wtime`, `btime`, `winc`, `binc` and `movestogo`. With `solve`, it checks a whole problem, as below. |
 | `stop` | You get the search's last lines and its `bestmove`. If it hasn't begun, it fails. A solve ends at once, with its result so far. |
 | `ucinewgame` | It abandons your search. Every search is a new game to the engine anyway. |
 | `quit` | It closes your connection, and the engine stays up. |
@@ -61,6 +61,20 @@ queued ones. The stopped search fails, and the queued ones only do if reconnecti
 **Left out:** `setoption` and the engine's `option` lines (so MultiPV too: look for cooks with
 `go solve`), pondering, `debug`, `register`, copy protection, Chess960, fairy pieces, and commands
 that only some engines have.
+
+## A quick look
+
+To go ahead in the queue, ask for a second or less, as in `go movetime 1000` or
+`go mate 2 movetime 500`. A `go` is *quick* if it has a `movetime`, none of its `movetime`s is over
+1000, and it has neither `infinite` nor `solve`. So a solve's tries are never quick.
+
+A quick search joins the queue behind the other quick ones, and ahead of the rest. It still waits for
+the search or try that has the engine, for up to that one's `--turn`. It's stopped, abandoned and
+answered as any other is.
+
+Quick searches can't shut the others out. Once they've been taking the engine for a whole `--turn` in
+place of the first of the others, that one is *overdue*, and new quick ones join behind it. Time that
+it spent behind searches that aren't quick doesn't count.
 
 ## Is my problem sound?
 
@@ -177,7 +191,7 @@ standard library's claims as given. `stet prove --list-claims` prints them.
 - Once a client sends `position`, `go` or `ucinewgame`, no more lines of its old search are queued
   for it.
 
-**Which position it's for (2).**
+**Which position it's for (2 and 13).**
 - While a client is connected, a search that's given to the engine as its nth has the limits of its
   nth `go`, and the position that it had set then. A try has that `go`'s numbered limits, and one of
   the moves that it asks for. After a refused position or an unknown command, a client has no
@@ -218,6 +232,9 @@ standard library's claims as given. `stet prove --list-claims` prints them.
 - The bridge only waits with no timer if the engine is idle and nobody is first in the queue.
 - Each write to the engine has `--reply-timeout` as its time limit. That the bridge then reconnects is
   only tested.
+- The queue starts timing the first search that isn't quick when it hands out another in its place.
+  Nothing that's done with other searches restarts that time. The search becomes overdue just when the
+  queue hands out another a whole turn or more later. That this turn is `--turn` is only tested.
 - That a turn does come is only tested. It also needs the queue to keep its order, and the bridge to
   be woken by its timer and by its clients.
 - So is that a search runs to its answer when nothing is wrong. The proofs would allow a bridge that
@@ -251,6 +268,12 @@ the rules of chess is only tested,** against a separate model and against publis
 - That a solve goes on to its last move, and that each try joins the back of the queue, are only
   tested.
 
+**Going ahead (12).** The queue has a front part, for quick and overdue searches, and a back part.
+- Once a `go` has been read, it counts as quick just as "A quick look" says. If it's accepted, it joins
+  the front part just if it's quick, whatever it abandons.
+- The queue hands out the first search of its front part, or else the first of its back part.
+- That each part keeps its order, through a reconnect too, is only tested.
+
 No index or conversion in the bridge's own code can fail. It can still panic at a few stated
 assumptions, such as that a queued client has a search, which are **checked as it runs**.
 
@@ -260,6 +283,6 @@ limits, replies, verdicts and results as text, and passing that to the sockets; 
 the options; the lengths of the other time limits; the limits on slow clients and long lines; and
 shutting down. src/main.tests runs the whole program on a simulated network. src/bridge.tests tries
 generated orders of events, with clients that send every kind of command but `quit`, and engines that
-are fresh on each connection or outlive it. src/client.tests holds drawn positions, moves and passes
-against the model of chess. test/load.py runs the built program with 200 clients, the longest lines,
-the largest solves and floods.
+are fresh on each connection or outlive it. src/search_queue.tests holds the queue against a plain
+list. src/client.tests holds drawn positions, moves and passes against the model of chess.
+test/load.py runs the built program with 200 clients, the longest lines, the largest solves and floods.
