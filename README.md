@@ -233,8 +233,9 @@ standard library's claims as given. `stet prove --list-claims` prints them.
 - Each write to the engine has `--reply-timeout` as its time limit. That the bridge then reconnects is
   only tested.
 - The queue starts timing the first search that isn't quick when it hands out another in its place.
-  Nothing that's done with other searches restarts that time. The search becomes overdue just when the
-  queue hands out another a whole turn or more later. That this turn is `--turn` is only tested.
+  Other searches don't restart that time by joining or leaving. The search becomes overdue just when
+  the queue hands out another a whole turn or more later. That the bridge gives the queue the right
+  time and `--turn` is only tested.
 - That a turn does come is only tested. It also needs the queue to keep its order, and the bridge to
   be woken by its timer and by its clients.
 - So is that a search runs to its answer when nothing is wrong. The proofs would allow a bridge that
