@@ -155,6 +155,7 @@ fails with the same `illegal move` error, and your position stays set.
   a search that never ends.
 - An engine may refuse a strange position that the bridge accepts, such as one with nine pawns. It
   may then answer for its last position, and you're only warned if it sends an `info` line about it.
+  A solve doesn't pass that line on, so check a strange position with a plain `go` first.
 - A command that's left out takes the rest of its line with it. After a lost newline, as in
   `debug on position …`, you're told that `debug` isn't supported, and your next `go` searches your
   old position.
@@ -166,7 +167,7 @@ fails with the same `illegal move` error, and your position stays set.
 UCI's lines don't say which search they're from. So the engine gets one search at a time, which owns
 the lines from its `go` to the next `bestmove`. Then the bridge sends `ucinewgame` and `isready`, and
 drops all that arrives up to the `readyok`. The next position goes out together with its `go`, so an
-`info string` about that position reaches its client.
+`info string` about that position reaches its client, except in a solve.
 
 That takes three things on trust. **If the engine breaks one, a client can get another position's
 answer,** and no proof below rules that out.
@@ -180,44 +181,44 @@ answer,** and no proof below rules that out.
 
 The numbers are those of the rules in NOTES.md. The proofs are about commands and engine lines once
 they've been parsed, and about what's queued for a client or ordered of the engine. They take the
-standard library's claims as given. `stet prove --list-claims` prints them.
+standard library's claims as given. "Legal" means by the rules in src/board.stet. **That those are
+the rules of chess is only tested,** against a separate model and against published counts of moves.
+`stet prove --list-claims` prints the claims.
 
 **Whose line it is (1).**
 - On one connection, the engine gets no order but `stop` between a `go` and the next `bestmove`.
-- A line is credited to the search whose `go` is unanswered, or to none if there's no such search. A
-  client is only offered the line under that search's name, and only takes it under its own.
+- An engine's line is credited to the search whose `go` is unanswered, or to none if there's no such
+  search. A client only gets the line if it's waiting for that very search.
 - No two clients ever have one id, even after one has left. A connection only gives commands and
   takes lines under the id that it joined with.
 - Once a client sends `position`, `go` or `ucinewgame`, no more lines of its old search are queued
   for it.
 
 **Which position it's for (2 and 13).**
-- While a client is connected, a search that's given to the engine as its nth has the limits of its
-  nth `go`, and the position that it had set then. A try has that `go`'s numbered limits, and one of
-  the moves that it asks for. After a refused position or an unknown command, a client has no
-  position until it sets another.
-- A `go` is only ordered straight after that search's own position, and that straight after an
-  `isready` that has been answered. If the engine has shown any sign of a search from an earlier
+- While a client is connected, each of its searches goes to the engine with the limits of its own
+  `go`, and the position that was set when that `go` came. A try has that `go`'s numbered limits, and
+  one of the moves that it asks for.
+- After a refused position or an unknown command, a client has no position until it sets another.
+- Each search begins with an `isready` that the engine answers, then its position, and then its `go`,
+  with no other order between. If the engine has shown any sign of a search from an earlier
   connection, a `bestmove` came before that `isready` was sent.
-- A line of several words is read as a `position` or a `go`, or else as a command that's unknown or
-  left out. So it's never taken for one of the commands that have no more words.
+- A line of several words is never taken for `uci`, `isready`, `ucinewgame`, `stop` or `quit`.
 
 **One `bestmove` for each `go` (3).**
-- Each line that's read from a client is obeyed before the next is read, and one whose first word is
-  `go` counts as a `go`, even if the rest can't be read. That it's obeyed just once is only tested.
+- Each line from a client is obeyed before the next is read. That it's obeyed just once is only tested.
+- A line whose first word is `go` counts as a `go`, even if the rest can't be read.
 - Each `go` has had one `bestmove` queued, apart from the latest if it's still being waited for. The
   search lines that are queued after a client's nth `bestmove` are all from its own `go` number n + 1.
 - A readable `go` with a position set and no illegal move is accepted, and its search is in the queue
-  or has the engine until it ends. So is each try of a solve, which needs none if there's no legal
-  move.
+  or has the engine until it ends. That goes for each try of a solve too.
 - Before a connection ends, the client's last `go` has had its `bestmove` queued, unless the socket
   broke. That those last lines arrive is only tested.
 
 **Failures (4).**
 - Once the engine has been told to stop a search, its move only goes to a client that sent `stop`.
 - When a connection to the engine ends or can't be made, each client with a search is told. That
-  search fails, unless it's queued and the connection had got through its handshake. Which reason
-  is given, and its words, are only tested.
+  search fails, unless it's queued and the connection had got through its handshake. Telling whether
+  it had, and the reason that's given, are only tested.
 
 **A stopped search that never ends (5).**
 - The bridge sets its timer for `--stop-timeout` after it ordered the `stop`, and nothing that the
@@ -229,20 +230,19 @@ standard library's claims as given. `stet prove --list-claims` prints them.
 **Getting a turn (6).**
 - The timer for a running search is set for `--max-search` after its `go`, or for `--turn` if that's
   less and anyone is queued. The search is stopped when the bridge next looks at or after that time.
+  Telling whether anyone is queued is only tested.
 - The bridge only waits with no timer if the engine is idle and nobody is first in the queue.
 - Each write to the engine has `--reply-timeout` as its time limit. That the bridge then reconnects is
   only tested.
-- The queue starts timing the first search that isn't quick when it hands out another in its place.
-  Other searches don't restart that time by joining or leaving. The search becomes overdue just when
-  the queue hands out another a whole turn or more later. That the bridge gives the queue the right
-  time and `--turn` is only tested.
-- That a turn does come is only tested. It also needs the queue to keep its order, and the bridge to
-  be woken by its timer and by its clients.
-- So is that a search runs to its answer when nothing is wrong. The proofs would allow a bridge that
-  cut every search short, or dropped its `info` lines.
+- Once the queue is timing a search that quick ones have passed, no other client can restart that
+  time. The search becomes overdue just when another passes it a whole turn or more later. That each
+  such search does get timed, by the right clock and `--turn`, is only tested.
+- **That your turn does come is only tested.** It also needs the queue to keep its order, and the
+  bridge to be woken by its timer and by its clients.
+- That a search runs to its answer when nothing is wrong is only tested too. The proofs would allow a
+  bridge that cut every search short, or dropped its `info` lines.
 
-**Legal positions (7, 8 and 9).** "Legal" here means by the rules in src/board.stet. **That those are
-the rules of chess is only tested,** against a separate model and against published counts of moves.
+**Legal positions (7, 8 and 9).**
 - Each position that the engine is given is legal and has no pass, and each of its moves is legal in
   its turn. Each of a search's `searchmoves` is legal in that search's position, and isn't a pass.
 - No legal move or pass leads to a position that has one of the five flaws.
@@ -253,27 +253,30 @@ the rules of chess is only tested,** against a separate model and against publis
 
 **Whose verdict it is (10).**
 - A solve's moves are just the legal ones, or those of its `searchmoves`, once each and in
-  alphabetical order. A try only searches the move that it's named after.
-- A solve only takes lines under the name of its current try, and no score outlasts its try.
+  alphabetical order. Each try asks the engine for its own move alone.
+- A solve only takes lines from its current try, and no score outlasts its try.
 - A move is decided just if its try has a readable score, and a `bestmove` of that move. It's then a
   key just if that score is a mate in 1 to N. Which `info` line gives the score, and reading the
   score and the `pv` from it, are only tested.
-- A try that's cut short is undecided, whatever the engine has said. The finding that a solve records
-  is the one that's queued for its client, unless that client is too far behind and loses the solve.
+- A try that's cut short is undecided, whatever the engine has said.
+- The verdict that a solve records is the one that's queued for its client, unless that client is too
+  far behind and loses the solve.
 
-**The result (11).** "Legal" is again by the rules in src/board.stet.
+**The result (11).**
 - A result is only `sound`, `short` or `no solution` if every legal move was tried and decided.
 - Each result is given just when its table says, and a key that goes with it is a shortest one. Which
   of those wins a tie is only tested.
 - `stop` ends a solve at once, with the result of the verdicts so far.
+- The rules for a verdict and for a result are each proved by themselves. **That a solve gives them
+  your N, its try's score and its own verdicts is only tested.**
 - That a solve goes on to its last move, and that each try joins the back of the queue, are only
   tested.
 
 **Going ahead (12).** The queue has a front part, for quick and overdue searches, and a back part.
-- Once a `go` has been read, it counts as quick just as "A quick look" says. If it's accepted, it joins
-  the front part just if it's quick, whatever it abandons.
+- A `go` counts as quick just as "A quick look" says. If it's accepted, it joins the front part just
+  if it's quick, whatever it abandons.
 - The queue hands out the first search of its front part, or else the first of its back part.
-- That each part keeps its order, through a reconnect too, is only tested.
+- Rule 12 itself, that each part keeps its order, through a reconnect too, is only tested.
 
 No index or conversion in the bridge's own code can fail. It can still panic at a few stated
 assumptions, such as that a queued client has a search, which are **checked as it runs**.
