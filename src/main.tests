@@ -1117,6 +1117,63 @@ test "a try is judged by its own last exact score, and the solve goes on without
   })
 }
 
+// Solves Morphy's problem, with these lines from the try of `move`. Returns all that Ann is told.
+fn solve_with(move: Str, lines: Str) -> Text {
+  expect send("ann", "{morphy}go solve mate 2\n") == ""
+  play_tries(morphy, "go mate 2", morphy_moves, tried => if tried == move {
+    "{lines}bestmove {move}\n"
+  } else {
+    usual_answer(tried)
+  })
+
+  receive("ann")
+}
+
+fn usual_verdicts_but(move: Str, verdict: Str) -> Text {
+  usual_verdicts(morphy_moves).replace(usual_verdicts(move), "info string {verdict}\n")
+}
+
+const no_mate_yet = "info depth 2 score cp 30 pv a1a5\n"
+
+test "a lower bound that shows a cook leaves its move undecided, until an exact score follows" {
+  with_bridge(() => {
+    undecided = "undecided a1a5: the engine gave no verdict"
+    (later, verdict, end) = each(
+      ("", undecided, ending("incomplete", "0000")),
+      ("info score cp 900 lowerbound\n", undecided, ending("incomplete", "0000")),
+      ("info score cp 0\n", "no mate a1a5", ending("sound", "a1a6")),
+      ("info score mate 2\n", "key a1a5 mate 2", ending("cooked", "a1a5")),
+    )
+    expect solve_with("a1a5", "{no_mate_yet}info depth 3 score mate 2 lowerbound pv a1a5\n{later}")
+      == usual_verdicts_but("a1a5", verdict) + end
+  })
+}
+
+test "other bounds don't count" {
+  with_bridge(() => {
+    bound = each(
+      "info score mate 3 lowerbound",
+      "info score mate -2 lowerbound",
+      "info score mate 2 upperbound",
+      "info multipv 2 score mate 2 lowerbound",
+      "info string score mate 2 lowerbound",
+    )
+    expect solve_with("a1a5", "{no_mate_yet}{bound}\n")
+      == usual_verdicts_but("a1a5", "no mate a1a5 pv a1a5") + ending("sound", "a1a6")
+  })
+}
+
+test "a key only outlasts a lower bound that shows no shorter mate" {
+  with_bridge(() => {
+    (length, verdict, end) = each(
+      (2, "key a1a6 mate 2 pv a1a6 b7a6 b6b7", ending("sound", "a1a6")),
+      (1, "undecided a1a6: the engine gave no verdict", ending("incomplete", "0000")),
+    )
+    lines = "info depth 3 score mate 2 pv a1a6 b7a6 b6b7\ninfo score mate {length} lowerbound\n"
+    expect solve_with("a1a6", lines) == usual_verdicts_but("a1a6", verdict) + end
+  })
+}
+
 test "solves alternate, and a plain search needn't wait for a whole one" {
   with_bridge(() => {
     expect send("ann", "{morphy}go solve mate 2\n") == ""
