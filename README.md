@@ -97,13 +97,16 @@ cook. And an engine that never ends a `go mate` which finds no mate needs a furt
 `depth 20`, or each such try runs until it's cut short.
 
 A try is judged by its last `info` line that has a `score`. Words from `string` onward don't count,
-nor do lines with `lowerbound`, `upperbound`, or a `multipv` other than 1.
+nor do lines with `lowerbound`, `upperbound`, or a `multipv` other than 1. But a later
+`score mate K lowerbound`, with K from 1 to N, means a mate in K or better. So it *outdates* the
+judging line, unless that's itself a mate in 1 to K. It too has to come before any `string`, and
+have no other `multipv`.
 
 | Verdict | When |
 |-|-|
 | `key a1a6 mate K` | The score is `mate K`, with K from 1 to N. That line's `pv` follows, if it has one. |
 | `no mate a1a5` | It's any other `cp` or `mate` score. The `pv` follows here too. |
-| `undecided a1a5: ` and why | There's no such line, its score can't be read, or the `bestmove` is another move. Or `--turn` or `--max-search` cut the try short. |
+| `undecided a1a5: ` and why | There's no such line, its score can't be read or is outdated, or the `bestmove` is another move. Or `--turn` or `--max-search` cut the try short. |
 
 The result is the first of these that holds:
 

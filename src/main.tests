@@ -1098,10 +1098,12 @@ test "a solve is refused as any go is" {
 
 test "a try is judged by its own last exact score, and the solve goes on without one" {
   with_bridge(() => {
+    (bound, verdict) =
+      each((2, "undecided a1a2: the engine gave no verdict"), (3, "no mate a1a2 pv a1a2 b8f4"))
     expect send("ann", "{morphy}go solve mate 2\n") == ""
     play_tries(morphy, "go mate 2", morphy_moves, move => match move {
       "a1a2" => "info score mate 2\ninfo score mate -3 pv a1a2 b8f4 nodes 9\n"
-        + "info score mate 2 lowerbound\ninfo multipv 2 score mate 1\n"
+        + "info score mate {bound} lowerbound\ninfo multipv 2 score mate 1\n"
         + "info string score mate 1\nbestmove a1a2\ninfo score mate 1\n"
       "a1a3" => "info depth 3\nbestmove a1a3\n"
       "a1a4" => "info score mate 2\nbestmove a1a6\n"
@@ -1109,7 +1111,7 @@ test "a try is judged by its own last exact score, and the solve goes on without
     })
 
     expect receive("ann")
-      == "info string no mate a1a2 pv a1a2 b8f4\n"
+      == "info string {verdict}\n"
         + "info string undecided a1a3: the engine gave no verdict\n"
         + "info string undecided a1a4: the engine gave no verdict\n"
         + usual_verdicts(moves_from("a1a5"))

@@ -71,7 +71,19 @@ fn Solve.current_move(self) -> Str { @moves.get(@tries.size) else panic("a try i
 pub fn Solve.hear(edit self, line: Str) {
   claim identical(self, Solve { ..old self, report: @report })
 
-  if verdict.read_report(line) is some(report) { @report = report }
+  // Only an exact score sets a bound aside. Until then, the shortest is kept.
+  claim if verdict.read_report(line) is none and old @report is some(was) {
+    @report is some(now)
+      and now.score == was.score
+      and (if was.bound is some(earlier) { now.bound is some(kept) and kept <= earlier })
+      and (if verdict.read_bound(line) is some(shown) { now.bound is some(kept) and kept <= shown })
+  }
+
+  if verdict.read_report(line) is some(report) {
+    @report = report
+  } else if verdict.read_bound(line) is some(length) and edit @report is some(report) {
+    report.bound = min(report.bound else length, length)
+  }
 }
 
 // Returns the verdict on the current try, which has ended with this line.

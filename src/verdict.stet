@@ -4,22 +4,40 @@ import ./notation { is_move_or_pass }
 
 pub type Score = mate(Int) | cp | unreadable
 
-// What an `info` line says of the move that's being tried. `pv` is moves with spaces between them.
-pub data Report { score: Score, pv: Text }
+// What an `info` line says of the move that's being tried.
+pub data Report {
+  score: Score,
+  pv: Text,            // moves with spaces between them
+  bound: Int? = none,  // the shortest mate that a lower bound has shown since that line
+}
 
 // Returns none if the line doesn't count, since it has no exact score for the engine's best line.
 pub fn read_report(line: Str) -> Report? {
-  all_words = line.words().list()
-  words = all_words[..all_words.find("string") else all_words.size]
+  words = try best_line_words(line)
   score = try words_after(words, "score")
-  for at, word in words {
-    if word is "lowerbound" | "upperbound" { return none }
-    if word == "multipv" and words.get(at + 1)?.to_int() != 1 { return none }
-  }
+  if words.any(word => word is "lowerbound" | "upperbound") { return none }
 
   pv = words_after(words, "pv") else []
   pv_size = pv.find_where(word => not is_move_or_pass(word)) else pv.size
   Report { score: read_score(score), pv: pv[..pv_size].join(" ") }
+}
+
+// Returns K if the line says that the engine's best line mates in K or fewer.
+pub fn read_bound(line: Str) -> Int? {
+  words = try best_line_words(line)
+  :mate(length) = read_score(try words_after(words, "score")) else return none
+  if length >= 1 and words.has("lowerbound") { length } else { none }
+}
+
+// Returns the words before any `string`, or none if they're about another `multipv`.
+fn best_line_words(line: Str) -> List<Str>? {
+  var words = line.words().list()
+  if words.find("string") is some(at) { words.truncate(at) }
+  for at, word in words {
+    if word == "multipv" and words.get(at + 1)?.to_int() != 1 { return none }
+  }
+
+  words
 }
 
 fn words_after(words: [Str], name: Str) -> [Str]? { words[(try words.find(name)) + 1..] }
@@ -32,6 +50,12 @@ fn read_score(words: [Str]) -> Score {
   }
 }
 
+// Whether a bound has shown a mate in `goal` or fewer, which is better than the score.
+fn Report.is_outdated(self, goal: Int) -> Bool {
+  bound = @bound else return false
+  bound <= goal and not (@score is :mate(length) and 1 <= length <= bound)
+}
+
 pub type Finding = key(length: Int) | no_mate | undecided(Failure)
 
 pub data Verdict { move: Text, finding: Finding, pv: Text = "" }
@@ -40,9 +64,14 @@ pub data Verdict { move: Text, finding: Finding, pv: Text = "" }
 pub fn judge(move: Str, goal: Int, last: Report?, bestmove: Str) -> Verdict {
   claim result.move == move
 
-  // A move is decided just if the engine scored it and then chose it.
+  // A move is decided just if the engine scored it and then chose it, and no bound has bettered
+  // that score with a mate in `goal` or fewer.
   claim (result.finding is not :undecided(_))
-    == (last?.score is some(:mate(_) | :cp) and bestmove.words().get(1) == move)
+    == (last?.score is some(:mate(_) | :cp)
+      and bestmove.words().get(1) == move
+      and if last?.bound is some(bound) and bound <= goal {
+        last?.score is some(:mate(length)) and 1 <= length <= bound
+      })
 
   // Then it's a key just if it mates in 1 to `goal`.
   claim if result.finding is :key(length) { last?.score == :mate(length) and 1 <= length <= goal }
@@ -50,7 +79,15 @@ pub fn judge(move: Str, goal: Int, last: Report?, bestmove: Str) -> Verdict {
     length < 1 or length > goal
   }
 
-  if last is some(report) and report.score is not :unreadable and bestmove.words().get(1) == move {
+  // No verdict denies a mate that a bound has shown, or makes it longer.
+  claim if last?.bound is some(bound) and bound <= goal {
+    result.finding is :undecided(_) or (result.finding is :key(length) and length <= bound)
+  }
+
+  if last is some(report)
+      and report.score is not :unreadable
+      and not report.is_outdated(goal)
+      and bestmove.words().get(1) == move {
     finding: Finding = match report.score {
       :mate(length) if 1 <= length <= goal => :key(length)
       else => :no_mate
