@@ -1176,6 +1176,40 @@ test "a key only outlasts a lower bound that shows no shorter mate" {
   })
 }
 
+const nine_pawns = "position fen kbK5/pp6/1P3ppp/5ppp/7p/8/8/R7 w - - 0 1\n"
+
+const objections =
+  "info string invalid position\ninfo depth 1 string hello\ninfo string result: cooked\n"
+
+const passed_objections =
+  "info string engine: invalid position\ninfo string engine: result: cooked\n"
+
+test "a solve passes on the engine's messages about its first move, and about no other" {
+  with_bridge(() => {
+    (asked, moves, end) = each(
+      ("", morphy_moves, ending("sound", "a1a6")),
+      (" searchmoves a1a6 a1a5", "a1a5 a1a6", ending("incomplete", "0000")),
+    )
+    expect send("ann", "{nine_pawns}go solve mate 2{asked}\n") == ""
+    play_tries(nine_pawns, "go mate 2", moves, move => objections + usual_answer(move))
+    expect receive("ann") == passed_objections + usual_verdicts(moves) + end
+
+    // A plain search gets them unchanged.
+    start_search("ann", nine_pawns, "go mate 2\n")
+    expect send("engine", "{objections}bestmove a1a6\n") == ""
+    expect receive("ann") == "{objections}bestmove a1a6\n"
+  })
+}
+
+test "a message is passed on at once, and has to begin with just the words info string" {
+  with_bridge(() => {
+    expect send("ann", "{morphy}go solve mate 2\n") == ""
+    expect_search("", morphy, "go mate 2 searchmoves a1a2\n")
+    expect send("engine", " info\tstring  no   book\r\ninfo strings 2\ninfo\ninfo string\n") == ""
+    expect receive("ann") == "info string engine: no book\ninfo string engine: \n"
+  })
+}
+
 test "solves alternate, and a plain search needn't wait for a whole one" {
   with_bridge(() => {
     expect send("ann", "{morphy}go solve mate 2\n") == ""
