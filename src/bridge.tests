@@ -135,6 +135,9 @@ fn Composer.read_verdict(edit self, verdict: Str) {
   }
 
   expect verdict == expected or verdict.starts_with("undecided {move}: the search was cut short")
+
+  // As with a plain search, no answer comes without what the engine said of the position.
+  expect verdict != expected or @remark is not none or not @verdicts.is_empty()
   @verdicts.push(verdict)
 }
 
@@ -178,6 +181,11 @@ fn Composer.read_line(edit self, line: Str, serial: Int) {
   } else if line.strip_prefix("info string read ") is some(position) {
     expect @owed.first() is some(some(asked)) and asked.starts_with("{position} go")
     expect not @is_solving()
+    @remark = position
+  } else if line.strip_prefix("info string engine: ") is some(message) {
+    expect @is_solving() and @verdicts.is_empty() and @remark is none
+    position = message.strip_prefix("read ") else panic("a search has no other message")
+    expect @owed.first() is some(some(asked)) and asked.starts_with("{position} go")
     @remark = position
   } else if line.strip_prefix("info ") is some(search) and not search.starts_with("string error") {
     expect @owed.first() is some(some(asked)) and asked == search
