@@ -92,6 +92,9 @@ verdict as each try ends, and then the result:
     info string result: sound
     bestmove a1a6
 
+While the first move is being tried, each engine line that begins `info string` is passed on at once,
+as in `info string engine: invalid position`. Engines repeat themselves, so later moves' aren't.
+
 **A verdict is only as good as the engine's search.** One that's too shallow can miss a key or a
 cook. And an engine that never ends a `go mate` which finds no mate needs a further limit, such as
 `depth 20`, or each such try runs until it's cut short.
@@ -158,7 +161,9 @@ fails with the same `illegal move` error, and your position stays set.
   a search that never ends.
 - An engine may refuse a strange position that the bridge accepts, such as one with nine pawns. It
   may then answer for its last position, and you're only warned if it sends an `info` line about it.
-  A solve doesn't pass that line on, so check a strange position with a plain `go` first.
+- An engine's message changes no verdict, so a solve can say `sound` after
+  `info string engine: invalid position`. It's up to you to read it. A solve passes on no message
+  about a later move, and none that doesn't begin `info string`.
 - A command that's left out takes the rest of its line with it. After a lost newline, as in
   `debug on position …`, you're told that `debug` isn't supported, and your next `go` searches your
   old position.
@@ -170,7 +175,7 @@ fails with the same `illegal move` error, and your position stays set.
 UCI's lines don't say which search they're from. So the engine gets one search at a time, which owns
 the lines from its `go` to the next `bestmove`. Then the bridge sends `ucinewgame` and `isready`, and
 drops all that arrives up to the `readyok`. The next position goes out together with its `go`, so an
-`info string` about that position reaches its client, except in a solve.
+`info string` about that position reaches its client. In a solve, that's just for the first move.
 
 That takes three things on trust. **If the engine breaks one, a client can get another position's
 answer,** and no proof below rules that out.

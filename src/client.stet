@@ -243,7 +243,8 @@ pub spec fn Client.has_heard_of_loss(self, was: Client, why: Failure, keeps_plac
 }
 
 // Passes on a line from the search with this ticket, unless the client has stopped waiting for it.
-// A solve keeps its lines, and gives a verdict instead.
+// A solve keeps its lines, and gives a verdict instead. It only passes on the messages about its
+// first move, since an engine repeats itself.
 pub fn Client.relay(edit self, ticket: Ticket, reply: Reply) {
   claim if old @search?.ticket != ticket { identical(self, old self) }
   claim if old @search?.ticket == ticket and old @solve is none and reply is :bestmove(line) {
@@ -254,6 +255,18 @@ pub fn Client.relay(edit self, ticket: Ticket, reply: Reply) {
       and old @solve is some(solve)
       and reply is :bestmove(line) {
     @has_had_verdict(old self, solve.judge(line))
+  }
+
+  // A solve passes on each message about its first move at once, and no other line.
+  claim if old @search?.ticket == ticket
+      and old @solve is some(solve)
+      and reply is :info(_)
+      and old @outbox.size <= max_outbox_size {
+    if solve.tries.is_empty() and reply.message() is some(words) {
+      @outbox.history == old @outbox.history + [:remark(ticket, words)]
+    } else {
+      @outbox.history == old @outbox.history
+    }
   }
 
   // Only a try's bestmove leads to the next try.
@@ -267,7 +280,12 @@ pub fn Client.relay(edit self, ticket: Ticket, reply: Reply) {
   if not @awaits(ticket) { return }
   match reply {
     :info(_) if @outbox.size > max_outbox_size => @fail_search(:fell_behind)
-    :info(line) if edit @solve is some(solve) => solve.hear(line)
+    :info(line) if edit @solve is some(solve) => {
+      solve.hear(line)
+      if solve.tries.is_empty() and reply.message() is some(words) {
+        @outbox.add(:remark(ticket, words))
+      }
+    }
     :info(line) => @outbox.add(:info(ticket, line))
     :bestmove(line) if @solve is some(solve) => @end_try(solve.judge(line))
     :bestmove(line) => {

@@ -1111,7 +1111,7 @@ test "a try is judged by its own last exact score, and the solve goes on without
     })
 
     expect receive("ann")
-      == "info string {verdict}\n"
+      == "info string engine: score mate 1\ninfo string {verdict}\n"
         + "info string undecided a1a3: the engine gave no verdict\n"
         + "info string undecided a1a4: the engine gave no verdict\n"
         + usual_verdicts(moves_from("a1a5"))

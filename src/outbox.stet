@@ -12,6 +12,7 @@ pub type Message =
   | info(Ticket, line: Text)
   | bestmove(Ticket, line: Text)
   | failure(Ticket, why: Text)
+  | remark(Ticket, words: Text)  // the engine's, during a solve
   | verdict(Ticket, Verdict)
   | outcome(Solve)  // its result and bestmove, which only its own tries can decide
 
@@ -22,6 +23,7 @@ fn Message.text(self) -> Text {
     :readyok => "readyok\n"
     :warning(message) => error_line(message)
     :failure(_, why) => "{error_line(why)}bestmove 0000\n"
+    :remark(_, words) => "info string engine: {words}\n"
     :verdict(_, verdict) => "{verdict.line()}\n"
     :outcome(solve) => solve.outcome().text()
   }
@@ -34,7 +36,7 @@ pub fn error_line(message: Str) -> Text { "info string error: {message}\n" }
 pub spec fn subject(message: Message) -> Ticket? {
   match message {
     :info(ticket, _) | :bestmove(ticket, _) | :failure(ticket, _) => ticket
-    :verdict(ticket, _) => ticket
+    :remark(ticket, _) | :verdict(ticket, _) => ticket
     :outcome(solve) => solve.ticket
     :id(_) | :uciok | :readyok | :warning(_) => none
   }

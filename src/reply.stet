@@ -23,6 +23,12 @@ pub fn parse(text: Str) -> Reply? {
   }
 }
 
+// Returns the remaining words of a line that begins `info string`.
+pub fn Reply.message(self) -> Str? {
+  :info(line) = self else return none
+  if line == "info string" { "" } else { line.strip_prefix("info string ") }
+}
+
 // The words that UCI gives a meaning in an `info` line.
 type Field =
   | depth
