@@ -46,12 +46,17 @@ pub spec fn bestmove_count(history: [Message]) -> Int {
   history.count(message => message is :bestmove(_, _) | :failure(_, _) | :outcome(_))
 }
 
+// Each Text takes some memory besides its bytes, which is many times as much for a very short line.
+const min_piece_size = 4 << 10
+
 pub type Outbox {
   pub readonly owner: ClientId,
   texts: Queue<Text> = Queue(),
   pub readonly size: Size = 0,                                      // in bytes
   pub readonly history: ProofOnly<List<Message>> = proof_only([]),  // all that was ever added
 }
+  // It's held in few pieces, so a limit on `size` is also one on its memory.
+  claim @texts.size() * min_piece_size <= @size
 
 pub fn Outbox.new(owner: ClientId) -> Outbox { Outbox { owner } }
 

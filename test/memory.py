@@ -107,6 +107,8 @@ def main():
         ("64M", 7, b"info\n"),
         ("256M", 31, b"info depth 1\n"),
         ("256M", 31, b"info\n"),
+        # These go up to the longest line that an engine may send.
+        *(("64M", 7, b"info ".ljust(1 << power, b"x") + b"\n") for power in range(3, 17)),
     ]:
         started = time.monotonic()
         flood_deaf_clients(memory, deaf_count, line)
