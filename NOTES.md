@@ -25,6 +25,7 @@ Rules 1, 2, 9 and 10 need an engine that keeps to the limits in README.md.
 13. Going ahead in the queue changes no search's position or limits.
 14. I'm never told `sound` if any move's latest try ended on a score, exact or a lower bound, that
     shows a cook or a shorter mate.
+15. A client that stops reading can't bring the bridge down.
 
 ## Other rules that a user would notice
 - A `go` fails if the client has set no position. It doesn't fall back on the starting position.

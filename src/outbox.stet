@@ -51,16 +51,20 @@ const min_piece_size = 4 << 10
 
 pub type Outbox {
   pub readonly owner: ClientId,
-  texts: Queue<Text> = Queue(),
-  pub readonly size: Size = 0,                                      // in bytes
+  pieces: Queue<Text> = Queue(),
+  newest: Text = "",  // what follows those, until there's enough for another
+  pub readonly size: Size = 0,  // in bytes
   pub readonly history: ProofOnly<List<Message>> = proof_only([]),  // all that was ever added
 }
   // It's held in few pieces, so a limit on `size` is also one on its memory.
-  claim @texts.size() * min_piece_size <= @size
+  claim @pieces.size() * min_piece_size + @newest.size <= @size
+
+  // Each change to the client copies `newest`, so that stays small.
+  claim @newest.size < min_piece_size
 
 pub fn Outbox.new(owner: ClientId) -> Outbox { Outbox { owner } }
 
-pub fn Outbox.visit_tables(edit self, edit visitor: Visitor) { @texts.visit(edit visitor) }
+pub fn Outbox.visit_tables(edit self, edit visitor: Visitor) { @pieces.visit(edit visitor) }
 
 // A client can only tell searches apart by counting bestmoves. So what it's told after n of them
 // has to be about its own go number n + 1.
@@ -71,18 +75,25 @@ pub spec fn Outbox.is_due(self, ticket: Ticket) -> Bool {
 pub fn Outbox.add(edit self, message: Message) {
   proved require if subject(message) is some(ticket) { @is_due(ticket) }
 
-  claim @texts.get(old @texts.size()) == message.text()
+  claim if @newest.is_empty() and @pieces.get(old @pieces.size()) is some(piece) {
+    piece == old @newest + message.text()
+  } else {
+    @newest == old @newest + message.text()
+  }
+
   claim @history == old @history + [message] and @owner == old @owner
 
   text = message.text()
   @size = Size.of(@size + text.size) else panic("an outbox fits in memory")
-  @texts.push_back(text)
+  @newest.add(text)
+  if @newest.size >= min_piece_size { @pieces.push_back(replace(edit @newest, "")) }
   @history = proof_only(@history + [message])
 }
 
 pub fn Outbox.take_text(edit self) -> Text {
   var all = ""
-  while @texts.pop_front() is some(text) { all.add(text) }
+  while not @pieces.is_empty() { all.add(@pieces.pop_front() else panic("it has a piece")) }
+  all.add(replace(edit @newest, ""))
   @size = 0
   all
 }
