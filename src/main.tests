@@ -1630,3 +1630,135 @@ test "a client that keeps sending quick searches can't keep another from the eng
     expect_order("bestmove a1a2\n", long_then_quick, "bo cy")
   })
 }
+
+// Second tries
+
+fn retrying(move: Str) -> Text {
+  "info string retrying {move}: the search was cut short, since others are waiting\n"
+}
+
+// Ann's first try finds a mate, and outruns its turn on a free engine. Then Bo takes a quick look.
+fn interrupt_first_try() {
+  start_solve()
+  expect send("engine", "info score mate 2\n") == ""
+  wait(1500ms)
+  expect send("bo", "{morphy}go movetime 10\n") == ""
+  expect receive("ann") == retrying("a1a2") and receive("engine") == "stop\n"
+}
+
+fn start_solve() {
+  expect send("ann", "{morphy}go solve mate 2\n") == ""
+  expect_search("", morphy, "go mate 2 searchmoves a1a2\n")
+}
+
+const late_mate = "info score mate 1\nbestmove a1a2\n"
+
+test "a try that a quick look cuts short is made again, however the first one ends" {
+  with_short_turn(() => {
+    interrupt_first_try()
+    match each("bo waits", "bo quits", "it never ends") {
+      "bo waits" => {
+        expect_search(late_mate, morphy, "go movetime 10\n")
+        finish_morphy(answer_for("bo"), "a1a2")
+        expect receive("bo") == answer_for("bo")
+      }
+      "bo quits" => {
+        expect send("bo", "quit\n").ends_with("bestmove 0000\n")
+        finish_morphy(late_mate, "a1a2")
+      }
+      else => {
+        wait(5s)
+        expect receive("ann") == reconnecting("the engine didn't finish a stopped search")
+        start_engine_for(morphy, "go movetime 10\n")
+        finish_morphy(answer_for("bo"), "a1a2")
+      }
+    }
+
+    expect receive("ann") == usual_verdicts(morphy_moves) + ending("sound", "a1a6")
+  })
+}
+
+test "no score from a move's first try counts for its second" {
+  with_short_turn(() => {
+    interrupt_first_try()
+    expect_search(late_mate, morphy, "go movetime 10\n")
+    expect_search(answer_for("bo"), morphy, "go mate 2 searchmoves a1a2\n")
+    expect send("engine", "bestmove a1a2\n") == new_game
+    expect receive("ann") == "info string undecided a1a2: the engine gave no verdict\n"
+  })
+}
+
+test "the first move's second try has its messages passed on, but the first's late ones aren't" {
+  with_short_turn(() => {
+    interrupt_first_try()
+    expect_search("info string stopping\n{late_mate}", morphy, "go movetime 10\n")
+    expect_search(answer_for("bo"), morphy, "go mate 2 searchmoves a1a2\n")
+    expect send("engine", objections) == ""
+    expect receive("ann") == passed_objections
+  })
+}
+
+// Bo takes a quick look during Ann's try of `move`, which runs until it's stopped.
+fn outrun_turn(move: Str) {
+  _ = send("bo", "{morphy}go movetime 10\n")
+  expect write_bytes("engine", "", 1s).bytes() == "stop\n"
+  expect_search("bestmove {move}\n", morphy, "go movetime 10\n")
+}
+
+test "each move gets its own second try, and no third" {
+  with_short_turn(() => {
+    start_solve()
+    for (move, next) in [("a1a2", "a1a2"), ("a1a2", "a1a3"), ("a1a3", "a1a3")] {
+      outrun_turn(move)
+      expect_search(answer_for("bo"), morphy, "go mate 2 searchmoves {next}\n")
+    }
+
+    outrun_turn("a1a3")
+    finish_morphy(answer_for("bo"), "a1a4")
+    expect receive("ann")
+      == retrying("a1a2")
+        + cut_short("a1a2", ", since others are waiting")
+        + retrying("a1a3")
+        + cut_short("a1a3", ", since others are waiting")
+        + usual_verdicts(moves_from("a1a4"))
+        + ending("incomplete", "0000")
+  })
+}
+
+test "a stop ends a solve that's waiting for a second try" {
+  with_short_turn(() => {
+    interrupt_first_try()
+    expect send("ann", "stop\n") == ending("incomplete", "0000")
+    expect_order(late_mate, [("bo", "go movetime 10")], "bo")
+    expect receive("ann") == ""
+  })
+}
+
+test "a second try waits behind the searches that were queued before the cut" {
+  with_short_turn(() => {
+    start_solve()
+    expect send("cy", "{morphy}go depth 1\n") == ""
+    outrun_turn("a1a2")
+    expect send("di", "{morphy}go depth 2\n") == ""
+    expect_search(answer_for("bo"), morphy, "go depth 1\n")
+    expect_search(answer_for("cy"), morphy, "go mate 2 searchmoves a1a2\n")
+    expect_search(usual_answer("a1a2"), morphy, "go depth 2\n")
+  })
+}
+
+test "a try that reaches --max-search is undecided, whether it's the first or the second" {
+  scenarios.run(main, settings: "{addresses} --turn 1s --max-search 3s".words().list(), () => {
+    start_engine()
+    if each(true, false) {
+      start_solve()
+    } else {
+      interrupt_first_try()
+      expect_search(late_mate, morphy, "go movetime 10\n")
+      expect_search(answer_for("bo"), morphy, "go mate 2 searchmoves a1a2\n")
+    }
+
+    expect write_bytes("engine", "", 3s).bytes() == "stop\n"
+    expect receive("ann") == cut_short("a1a2", " at the bridge's time limit")
+    expect_search(late_mate, morphy, "go mate 2 searchmoves a1a3\n")
+  })
+}
