@@ -101,7 +101,8 @@ type Composer {
   last_line: Text = "",
   answer_count: Int = 0,
   verdicts: List<Text> = [],         // since the last bestmove
-  queued_at: Int = 0,                // the serial of its last go or verdict
+  is_retrying: Bool = false,         // whether the next of those is of a second try
+  queued_at: Int = 0,                // the serial of its last go, verdict or retry
   is_quick: Bool = false,            // whether its last go was
   passed_at: MonotonicTime? = none,  // when a quick search first had the engine in its place
   overdue_at: Int? = none,           // the serial at which one did so a whole turn later
@@ -123,12 +124,21 @@ fn Composer.is_solving(self) -> Bool {
   @owed.first() is some(some(asked)) and asked.ends_with(" solve")
 }
 
-// Each verdict has to be on the next move, and to come from that move's own try.
+const turn_over = "the search was cut short, since others are waiting"
+
+fn Composer.read_retry(edit self, notice: Str) {
+  expect @is_solving() and not @is_retrying
+  expect notice == "{legal_moves[@verdicts.size]}: {turn_over}"
+  (@is_retrying, @remark) = (true, none)
+}
+
+// Each verdict has to be on the next move, and to come from that move's latest try.
 fn Composer.read_verdict(edit self, verdict: Str) {
   expect @is_solving()
   some(some(asked)) = @owed.first() else panic("it's solving")
   move = legal_moves[@verdicts.size]
-  expected = match analysis("{asked.trim_suffix(" solve")} searchmoves {move}") {
+  mark = if @is_retrying { " again" } else { "" }
+  expected = match analysis("{asked.trim_suffix(" solve")}{mark} searchmoves {move}") {
     (none, _) => "undecided {move}: the engine gave no verdict"
     (some(score), pv) if score is "mate 1" | "mate 2" => "key {move} {score} pv {pv}"
     (_, pv) => "no mate {move} pv {pv}"
@@ -136,9 +146,13 @@ fn Composer.read_verdict(edit self, verdict: Str) {
 
   expect verdict == expected or verdict.starts_with("undecided {move}: the search was cut short")
 
+  // Others can only cost a move its verdict by cutting it short twice.
+  expect @is_retrying or not verdict.ends_with(turn_over)
+
   // As with a plain search, no answer comes without what the engine said of the position.
   expect verdict != expected or @remark is not none or not @verdicts.is_empty()
   @verdicts.push(verdict)
+  @is_retrying = false
 }
 
 // The result and the bestmove that its verdicts call for.
@@ -170,6 +184,9 @@ fn Composer.read_line(edit self, line: Str, serial: Int) {
       and verdict.words().first() is some("key" | "no" | "undecided") {
     @read_verdict(verdict)
     @join_queue(serial)
+  } else if line.strip_prefix("info string retrying ") is some(notice) {
+    @read_retry(notice)
+    @join_queue(serial)
   } else if line == "bestmove 0000" {
     expect @last_line.starts_with("info string error: ")
     expect @owed.pop_front() is not none
@@ -193,7 +210,7 @@ fn Composer.read_line(edit self, line: Str, serial: Int) {
     expect @awaited.take() == line
   }
 
-  if line.starts_with("bestmove") { (@remark, @verdicts) = (none, []) }
+  if line.starts_with("bestmove") { (@remark, @verdicts, @is_retrying) = (none, [], false) }
   @last_line = line
 }
 
@@ -314,6 +331,7 @@ type World {
   engine: ScriptedEngine = ScriptedEngine {},
   referee: Referee = Referee {},
   composers: List<Composer> = [],
+  try_counts: Map<Text, Int> = Map(),  // by the go that the engine is sent
   serial: Int = 0,
 }
 
@@ -410,6 +428,17 @@ fn World.see_handover(edit self, id: ClientId) {
   }
 }
 
+// No move is tried more than twice. A second try is marked, so that it has a score of its own.
+fn World.pass_to_engine(edit self, line: Str) {
+  if tried_move(line) is none { return @engine.input.push_back(line) }
+  edit count = @try_counts.get_or_insert(line, 0)
+  count += 1
+  expect count <= 2
+  @engine.input.push_back(
+    if count == 1 { line } else { line.replace(" searchmoves", " again searchmoves") }
+  )
+}
+
 fn World.advance(edit self) {
   @serial += 1  // A try that's cut short now is queued after the go that caused it.
   holder = @bridge.engine.holder()
@@ -417,7 +446,7 @@ fn World.advance(edit self) {
   if @bridge.engine.holder() is some(ticket) and holder != ticket { @see_handover(ticket.client) }
   for order in step.orders {
     @referee.see_order(order.line(), @now)
-    @engine.input.push_back(order.line())
+    @pass_to_engine(order.line())
 
     // Of each kind, whoever has waited longest goes next. A solve waits anew after each verdict.
     if order is :go(search) {
