@@ -18,7 +18,8 @@ Rules 1, 2, 9 and 10 need an engine that keeps to the limits in README.md.
 7. The engine is never sent an illegal position, an illegal move or a pass.
 8. A legal position or move is never refused as illegal.
 9. The engine searches the very position that my FEN and moves lead to.
-10. In a solve, a move's verdict comes only from that move's own try in this solve.
+10. In a solve, a move's verdict comes only from that move's latest try in this solve, and no move
+    is tried more than twice.
 11. I'm only told `sound`, `short` or `no solution` if every legal move was tried and decided.
 12. Among themselves, quick searches get the engine in the order that they were queued. So do the
     others.
@@ -43,6 +44,10 @@ Rules 1, 2, 9 and 10 need an engine that keeps to the limits in README.md.
 - A search that's cut short by `--turn` or `--max-search` fails, even if it's infinite. In a solve,
   only that try is lost. The engine's best move so far isn't passed on. A turn counts from the start
   of the search or try.
+- If `--turn` isn't less than `--max-search`, it's `--max-search` that cuts a try short, so no move
+  gets a second.
+- A solve passes on the engine's messages from both tries of its first move, but not those that come
+  after a try has been cut short.
 - Only the first queued search or try that isn't quick can be overdue. Its time counts from when a
   quick search first takes the engine in its place, and runs on through a reconnect. It's overdue once
   another does so `--turn` or more later. The quick searches that are queued by then stay ahead of it.

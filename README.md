@@ -78,10 +78,10 @@ it spent behind searches that aren't quick doesn't count.
 
 ## Is my problem sound?
 
-`go solve` tries each legal move, or just those in `searchmoves`, once each and in alphabetical
-order. It needs `mate N` exactly once, and may also have `depth`, `nodes` and `movetime`. Each *try*
-is an ordinary search of one move, with those limits. In place of the engine's lines, you get a
-verdict as each try ends, and then the result:
+`go solve` tries each legal move, or just those in `searchmoves`, in alphabetical order. It needs
+`mate N` exactly once, and may also have `depth`, `nodes` and `movetime`. Each *try* is an ordinary
+search of one move, with those limits. In place of the engine's lines, you get one verdict on each
+move as its try ends, and then the result:
 
     > position fen kbK5/pp6/1P6/8/8/8/8/R7 w - -
     > go solve mate 2 depth 20
@@ -109,7 +109,7 @@ have no other `multipv`.
 |-|-|
 | `key a1a6 mate K` | The score is `mate K`, with K from 1 to N. That line's `pv` follows, if it has one. |
 | `no mate a1a5` | It's any other `cp` or `mate` score. The `pv` follows here too. |
-| `undecided a1a5: ` and why | There's no such line, its score can't be read or is outdated, or the `bestmove` is another move. Or `--turn` or `--max-search` cut the try short. |
+| `undecided a1a5: ` and why | There's no such line, its score can't be read or is outdated, or the `bestmove` is another move. Or `--max-search` cut the try short, or `--turn` cut both of the move's tries short. |
 
 The result is the first of these that holds:
 
@@ -128,6 +128,14 @@ undecided try, and after a reconnect that it was queued for. `stop` ends it at o
 of the verdicts so far, and the running try gets no line. Whatever else fails a search fails the
 whole solve, with an error and `bestmove 0000`, and no result. That includes abandoning it, and
 losing the engine while a try has it.
+
+The first time that `--turn` cuts a move's try short, you get no verdict, but:
+
+    info string retrying a1a2: the search was cut short, since others are waiting
+
+The solve joins the back of the queue, and then tries that move afresh. Nothing that the engine said
+in the first try counts for the second. Each move gets its own second try, but never a third, and
+none after `--max-search`.
 
 ## Illegal positions and moves
 
@@ -164,6 +172,8 @@ fails with the same `illegal move` error, and your position stays set.
 - An engine's message changes no verdict, so a solve can say `sound` after
   `info string engine: invalid position`. It's up to you to read it. A solve passes on no message
   about a later move, and none that doesn't begin `info string`.
+- Solves that share the engine need a `--turn` longer than their tries. Otherwise each cuts the
+  other's tries short, second ones too, and both end `incomplete`.
 - A command that's left out takes the rest of its line with it. After a lost newline, as in
   `debug on position …`, you're told that `debug` isn't supported, and your next `go` searches your
   old position.

@@ -71,13 +71,18 @@ pub type Client {
         or @has_gone_on(old self))
   }
 
-// Whether the client is on the same solve as it was, and one try further.
+// Whether the client is on the same solve as it was, and one try further. That's the next move's
+// first try, or the same move's second, so no move has a third.
 pub spec fn Client.has_gone_on(self, was: Client) -> Bool {
   @solve is some(now)
     and was.solve is some(before)
     and now.ticket == before.ticket
     and now.moves == before.moves
-    and now.tries.size == before.tries.size + 1
+    and (if now.is_retry {
+      now.tries == before.tries and not before.is_retry
+    } else {
+      now.tries.size == before.tries.size + 1
+    })
     and @search?.ticket != was.search?.ticket
 }
 
@@ -204,17 +209,35 @@ pub fn Client.fail_search(edit self, why: Failure) {
   @outbox.add(:failure(search.ticket, why.message))
 }
 
-// The search has had its time. It fails, but a solve only loses its current try.
+// The search has had its time. It fails, but a solve only loses its current try. If that's a move's
+// first, and has to make way for others, the move is tried again.
 pub fn Client.cut_short(edit self, why: Failure) {
   claim @search is none or @has_gone_on(old self)
   claim if old @solve is some(solve) {
-    @has_had_verdict(old self, Verdict {
-      move: solve.moves[solve.tries.size],
-      finding: :undecided(why),
-    })
+    move = solve.moves[solve.tries.size]
+    if why is :turn_over and not solve.is_retry and old @outbox.size <= max_outbox_size {
+      @outbox.history == old @outbox.history + [:retrying(solve.ticket, move)]
+        and @solve?.is_retry == true
+    } else {
+      @has_had_verdict(old self, Verdict { move, finding: :undecided(why) })
+    }
   }
 
-  if @solve is some(solve) { @end_try(solve.give_up(why)) } else { @fail_search(why) }
+  match @solve {
+    some(solve) if why is :turn_over and not solve.is_retry => @retry_move()
+    some(solve) => @end_try(solve.give_up(why))
+    none => @fail_search(why)
+  }
+}
+
+fn Client.retry_move(edit self) {
+  proved require @solve?.is_retry == false
+
+  if @outbox.size > max_outbox_size { return @fail_search(:fell_behind) }
+  edit solve = @solve else panic("only a solve has tries")
+  solve.retry()
+  @outbox.add(:retrying(solve.ticket, solve.current_move()))
+  @search = solve.current_try()
 }
 
 // Says why there's no engine. The client's search fails, unless it keeps its place in the queue.

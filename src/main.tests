@@ -1353,6 +1353,15 @@ test "each try has a whole turn, and nothing of one that's cut short counts for 
     expect send("engine", "info score mate 2\n") == ""
     wait(1m)
     expect receive("engine") == "stop\n"
+    expect receive("ann") == retrying("a1a2")
+    expect_search("bestmove a1a2\n", morphy, "go depth 1\n")
+    expect_search("bestmove a1a6\n", morphy, "go mate 2 searchmoves a1a2\n")
+
+    expect send("bo", "go depth 1\n") == "bestmove a1a6\n"
+    wait(58s)
+    expect send("engine", "info score mate 2\n") == ""
+    wait(2s)
+    expect receive("engine") == "stop\n"
     expect receive("ann") == cut_short("a1a2", ", since others are waiting")
     expect_search("info score mate 1\nbestmove a1a3\n", morphy, "go depth 1\n")
     expect_search("bestmove a1a6\n", morphy, "go mate 2 searchmoves a1a3\n")
@@ -1363,8 +1372,14 @@ test "each try has a whole turn, and nothing of one that's cut short counts for 
     expect_search("bestmove a1a6\n", morphy, "go mate 2 searchmoves a1a4\n")
     expect receive("ann") == "info string undecided a1a3: the engine gave no verdict\n"
 
-    // The result doesn't wait for the engine to finish the last try.
     expect send("bo", "go depth 3\n") == "bestmove a1a6\n"
+    wait(1m)
+    expect receive("ann") == retrying("a1a4") and receive("engine") == "stop\n"
+    expect_search("bestmove a1a4\n", morphy, "go depth 3\n")
+    expect_search("bestmove a1a6\n", morphy, "go mate 2 searchmoves a1a4\n")
+
+    // The result doesn't wait for the engine to finish the last try.
+    expect send("bo", "go depth 4\n") == "bestmove a1a6\n"
     wait(1m)
     expect receive("ann")
       == cut_short("a1a4", ", since others are waiting") + ending("incomplete", "0000")

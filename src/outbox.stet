@@ -1,5 +1,6 @@
 // What a client has yet to be sent.
 import shared_state { Queue, Visitor }
+import ./failure { Failure }
 import ./search { ClientId, Ticket }
 import ./solve { Solve }
 import ./verdict { Verdict }
@@ -13,6 +14,7 @@ pub type Message =
   | bestmove(Ticket, line: Text)
   | failure(Ticket, why: Text)
   | remark(Ticket, words: Text)  // the engine's, during a solve
+  | retrying(Ticket, move: Text)
   | verdict(Ticket, Verdict)
   | outcome(Solve)  // its result and bestmove, which only its own tries can decide
 
@@ -24,6 +26,7 @@ fn Message.text(self) -> Text {
     :warning(message) => error_line(message)
     :failure(_, why) => "{error_line(why)}bestmove 0000\n"
     :remark(_, words) => "info string engine: {words}\n"
+    :retrying(_, move) => "info string retrying {move}: {Failure.turn_over.message}\n"
     :verdict(_, verdict) => "{verdict.line()}\n"
     :outcome(solve) => solve.outcome().text()
   }
@@ -36,7 +39,7 @@ pub fn error_line(message: Str) -> Text { "info string error: {message}\n" }
 pub spec fn subject(message: Message) -> Ticket? {
   match message {
     :info(ticket, _) | :bestmove(ticket, _) | :failure(ticket, _) => ticket
-    :remark(ticket, _) | :verdict(ticket, _) => ticket
+    :remark(ticket, _) | :retrying(ticket, _) | :verdict(ticket, _) => ticket
     :outcome(solve) => solve.ticket
     :id(_) | :uciok | :readyok | :warning(_) => none
   }

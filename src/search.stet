@@ -6,8 +6,9 @@ import ./position { Position }
 pub type ClientId = distinct Int
 
 // `number` is 1 for a client's first `go`, 2 for its second, and so on. The tries of a solve share
-// its number, and each has its own `move`.
-pub data Ticket { client: ClientId, number: Int, move: Text? = none }
+// its number, and each has its own `move`. A move's second try has a different ticket from its
+// first, which the engine may still be finishing.
+pub data Ticket { client: ClientId, number: Int, move: Text? = none, is_retry: Bool = false }
 
 pub type Search {
   pub readonly ticket: Ticket,

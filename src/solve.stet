@@ -12,13 +12,14 @@ pub type Solve {
   pub readonly limits: Limits,
   pub readonly goal: Int,
   pub readonly moves: List<Text>,        // all that are to be tried
-  pub readonly tries: List<Tried> = [],  // those that have ended
+  pub readonly tries: List<Tried> = [],  // the last of each move that has its verdict
+  pub readonly is_retry: Bool = false,   // whether the current try is its move's second
   pub readonly report: Report? = none,   // the latest from the current try
 }
   claim @limits.goal == @goal
   claim every move in @limits.first_moves { @position.allows(move) }
 
-  // Its moves are legal and asked for, and are tried once each in alphabetical order.
+  // Its moves are legal and asked for, and get one verdict each in alphabetical order.
   claim every move in @moves { is_part_of_go(move, @position, @limits) }
   claim every at in 1..@moves.size { @moves[at - 1] < @moves[at] }
   claim @tries.size <= @moves.size and every at, tried in @tries { tried.move == @moves[at] }
@@ -32,6 +33,7 @@ pub spec fn Solve.is_on(self, search: Search) -> Bool {
     and search.ticket.number == @ticket.number
     and @tries.size < @moves.size
     and search.ticket.move == @moves[@tries.size]
+    and search.ticket.is_retry == @is_retry
     and search.position == @position
     and search.limits == @limits
 }
@@ -39,7 +41,7 @@ pub spec fn Solve.is_on(self, search: Search) -> Bool {
 pub fn Solve.new(ticket: Ticket, position: Position, limits: Limits, goal: Int) -> Solve {
   proved require limits.goal == goal
   proved require every move in limits.first_moves { position.allows(move) }
-  claim result.tries.is_empty() and result.report is none
+  claim result.tries.is_empty() and result.report is none and not result.is_retry
 
   // No move that's asked for is left out.
   claim every move: Text {
@@ -62,10 +64,10 @@ pub fn Solve.current_try(self) -> Search? {
   claim if result is some(search) { @is_on(search) } else { @tries.size == @moves.size }
 
   move = try @moves.get(@tries.size)
-  Search.new(Ticket { ..@ticket, move }, @position, @limits)
+  Search.new(Ticket { ..@ticket, move, is_retry: @is_retry }, @position, @limits)
 }
 
-fn Solve.current_move(self) -> Str { @moves.get(@tries.size) else panic("a try is under way") }
+pub fn Solve.current_move(self) -> Str { @moves.get(@tries.size) else panic("a try is under way") }
 
 // Takes in an `info` line of the current try.
 pub fn Solve.hear(edit self, line: Str) {
@@ -96,11 +98,21 @@ pub fn Solve.give_up(self, why: Failure) -> Verdict {
   Verdict { move: @current_move(), finding: :undecided(why) }
 }
 
+// Sets the current try aside, so that its move is tried afresh.
+pub fn Solve.retry(edit self) {
+  proved require not @is_retry
+  claim identical(self, Solve { ..old self, is_retry: true, report: none })
+
+  @is_retry = true
+  @report = none
+}
+
 // Ends the current try.
 pub fn Solve.record(edit self, finding: Finding) {
   claim @has_recorded(old self, finding)
 
   @tries.push(Tried { move: @current_move(), finding })
+  @is_retry = false
   @report = none
 }
 
@@ -108,6 +120,7 @@ pub spec fn Solve.has_recorded(self, was: Solve, finding: Finding) -> Bool {
   @tries.size == was.tries.size + 1
     and was.tries.is_prefix_of(@tries)
     and @tries.last()?.finding == finding
+    and not @is_retry
 }
 
 pub fn Solve.outcome(self) -> Outcome {
