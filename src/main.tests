@@ -1777,3 +1777,70 @@ test "a try that reaches --max-search is undecided, whether it's the first or th
     expect_search(late_mate, morphy, "go mate 2 searchmoves a1a3\n")
   })
 }
+
+// Outages
+
+const engine_lost = "the connection to the engine was lost"
+const no_engine = "the engine can't be reached"
+
+// Ann's solve is queued behind Bo's search when the engine goes down. Cy then joins the queue.
+// Returns the time of the loss.
+fn start_outage() -> Int {
+  expect send("ann", "{morphy}go solve mate 2\n") == ""
+  key = start_tries(morphy, "go mate 2", "a1a2 a1a3 a1a4 a1a5 a1a6", usual_answer)
+  expect send("bo", "{morphy}go infinite\n") == ""
+  expect_search(key, morphy, "go infinite\n")
+  expect receive("ann") == usual_verdicts("a1a2 a1a3 a1a4 a1a5 a1a6")
+
+  lost_at = checkpoint().at
+  close("engine")
+  expect receive("bo") == failure(engine_lost)
+  expect write_bytes("cy", "{morphy}go depth 1\nisready\n", 1s).bytes()
+    == error(no_engine) + "readyok\n"
+  expect receive("ann") == reconnecting(engine_lost)
+  lost_at
+}
+
+test "queued searches keep their places through a brief outage, and so do newcomers" {
+  with_bridge(() => {
+    _ = start_outage()
+    wait(each(0s, 1s, 6s))
+    start_engine_for(morphy, "go mate 2 searchmoves a1a7\n")
+    expect_search(usual_answer("a1a7"), morphy, "go depth 1\n")
+    finish_morphy(answer_for("cy"), "a1b1")
+    expect receive("cy") == answer_for("cy")
+    expect receive("ann") == usual_verdicts(moves_from("a1a7")) + ending("sound", "a1a6")
+    expect receive("bo") == ""
+  })
+}
+
+test "they all fail once an outage has lasted for the reply timeout" {
+  scenarios.run(main, settings: "{addresses} --reply-timeout 2s".words().list(), () => {
+    start_engine()
+    lost_at = start_outage()
+    expect write_bytes("ann", "", 4s).bytes() == failure(no_engine)
+
+    // A write returns 100 ms after a reply.
+    expect 2000 <= checkpoint().at - 100 - lost_at <= 4000
+    expect receive("cy") == failure(no_engine)
+    expect write_bytes("cy", "go depth 1\n", 2100ms).bytes() == failure(no_engine)
+  })
+}
+
+test "an outage is timed from the loss of the last connection that finished its handshake" {
+  with_bridge(() => {
+    // This outage is over by the time of the next.
+    close("engine")
+    wait(20s)
+    start_engine()
+
+    close("engine")
+    expect send("ann", "{morphy}go mate 2\n") == ""
+    wait(6s)
+    accept_bridge()
+    close("engine")
+    expect receive("ann") == ""
+    wait(6s)
+    expect receive("ann") == failure(no_engine)
+  })
+}
