@@ -100,6 +100,7 @@ type Composer {
   remark: Text? = none,       // the position that the engine says it read, since the last bestmove
   last_line: Text = "",
   answer_count: Int = 0,
+  warning_count: Int = 0,            // that its search is waiting for a reconnect
   verdicts: List<Text> = [],         // since the last bestmove
   is_retrying: Bool = false,         // whether the next of those is of a second try
   queued_at: Int = 0,                // the serial of its last go, verdict or retry
@@ -206,6 +207,8 @@ fn Composer.read_line(edit self, line: Str, serial: Int) {
     @remark = position
   } else if line.strip_prefix("info ") is some(search) and not search.starts_with("string error") {
     expect @owed.first() is some(some(asked)) and asked == search
+  } else if line.ends_with("waiting for the bridge to reconnect") {
+    @warning_count += 1
   } else if line is "uciok" | "readyok" {
     expect @awaited.take() == line
   }
@@ -322,6 +325,7 @@ type Act =
   | seconds_pass(Few)
   | minutes_pass
   | connection_breaks
+  | outage(Few)  // It breaks, and so do this many attempts to connect, 4 s apart.
 
 type World {
   restart: Restart,
@@ -331,6 +335,7 @@ type World {
   engine: ScriptedEngine = ScriptedEngine {},
   referee: Referee = Referee {},
   composers: List<Composer> = [],
+  lost_at: MonotonicTime? = none,      // when a connection last ended after its handshake
   try_counts: Map<Text, Int> = Map(),  // by the go that the engine is sent
   serial: Int = 0,
 }
@@ -349,8 +354,23 @@ fn World.send(edit self, who: Who, line: Line) {
   @bridge.obey(edit @tx, composer.id, command.parse(composer.write(line, @serial)))
 }
 
+// Before a handshake, this is an attempt to connect that fails.
 fn World.break_connection(edit self, why: Failure) {
+  was_up = @bridge.is_engine_up()
+  if was_up { @lost_at = @now }
+  is_brief = @lost_at is some(time) and @now - time < timeouts.reply
+
+  // A queued search outlasts a brief outage, with one warning if it was there for the loss.
+  expected = @composers.map(composer => {
+    is_queued = @bridge.queue.has(composer.id)
+    (is_queued and is_brief, composer.warning_count + if is_queued and was_up { 1 } else { 0 })
+  })
+
   @bridge.lose_engine(edit @tx, why)
+  @deliver()
+  expect @composers.map(composer => (not composer.owed.is_empty(), composer.warning_count))
+    == expected
+
   @engine = @engine.reconnect(@restart)
   @referee = Referee { serial: @referee.serial, quick_serial: @referee.quick_serial }
 }
@@ -396,6 +416,13 @@ fn World.act(edit self, act: Act) {
     :seconds_pass(count) => @now += 2s * count
     :minutes_pass => @now += 2m
     :connection_breaks => @break_connection(:disconnected)
+    :outage(count) => {
+      @break_connection(:disconnected)
+      for _ in 0..count {
+        @now += 4s
+        @break_connection(:unreachable)
+      }
+    }
   }
 
   @deliver()
