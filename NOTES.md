@@ -58,8 +58,9 @@ Rules 1, 2, 9 and 10 need an engine that keeps to the limits in README.md.
   against the rules of chess.
 - A client that closes its connection, or only its sending side, abandons its search. So does one
   that quits or is disconnected. If it's still reading, it gets that search's failure first.
-- A search that has the engine when the connection is lost fails, and isn't tried again. Queued
-  ones are warned, and fail if the next try at connecting does. Tries are at most 2 s apart.
+- A search that has the engine when the connection is lost fails, and isn't tried again. Attempts
+  to connect are at most 2 s apart. One whose handshake isn't finished has failed too, and the queued
+  searches that it ends get its reason.
 - If a connection ended during a search, the next handshake sends `stop`, and then waits for a sign
   of that search for up to `--stop-timeout`. With a new process for each connection, it takes all of
   that time.

@@ -23,7 +23,7 @@ There's no sign-in, so listen only where you trust everyone who can connect.
 
 | Option | Default | How long |
 |-|-|-|
-| `--reply-timeout` | 10s | the engine has to accept a connection, to shake hands, to get ready for a search, or to read more of what it's sent |
+| `--reply-timeout` | 10s | the engine has to accept a connection, to shake hands, to get ready for a search, or to read more of what it's sent. Queued searches also outlast an outage for this long |
 | `--stop-timeout` | 5s | it has to finish a stopped search, before the bridge reconnects, and again afterward |
 | `--turn` | 1m | a search may run if another is waiting, and quick searches may keep passing another |
 | `--max-search` | 1h | any search may run |
@@ -56,7 +56,12 @@ bestmoves. Or send `isready` after the new position: nothing about the old searc
 `readyok`.
 
 If a stopped search never ends, the bridge reconnects, and tells both that search's client and the
-queued ones. The stopped search fails, and the queued ones only do if reconnecting does.
+queued ones. The stopped search fails, as does any that has the engine when its connection is lost.
+
+**Queued searches outlast a brief outage.** After the loss of a connection that had finished its
+handshake, they keep their places, with one warning. So do those that are queued meanwhile, with none.
+They all fail at the first attempt to connect that fails `--reply-timeout` or more after that loss.
+From then on, or if the bridge has never reached its engine, a `go` fails if the next attempt does.
 
 **Left out:** `setoption` and the engine's `option` lines (so MultiPV too: look for cooks with
 `go solve`), pondering, `debug`, `register`, copy protection, Chess960, fairy pieces, and commands

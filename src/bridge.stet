@@ -1,7 +1,7 @@
 // The state that all connections share. Nothing here waits or touches a socket.
 import shared_state { SharedState, Table, Tx, Visitor }
 import tasks
-import ./client { Client }
+import ./client { Client, Fate }
 import ./command { Command }
 import ./engine { Deadline, Engine, Timeouts }
 import ./failure { Failure }
@@ -24,6 +24,7 @@ pub type Bridge {
   joined_count: Int = 0,
   queue: SearchQueue = SearchQueue.new(),
   engine: Engine = Engine.new(),
+  lost_at: MonotonicTime? = none,       // when a connection last ended after its handshake
   pub readonly has_news: Bool = false,  // whether a client has acted since the last `advance`
 }
   // Each client goes by the id that it's filed under, which has been given out.
@@ -60,6 +61,9 @@ pub type Bridge {
 
   // Nothing but the end of a connection makes the bridge forget what was said on it.
   claim every method except [lose_engine] { (old self).traffic().is_prefix_of(@traffic()) }
+
+  // Nothing that a client does can move the start of an outage.
+  claim every method except [lose_engine] { @lost_at == old @lost_at }
 
   // Only `advance` gives orders, and it hands them all over.
   claim @engine.wire.unsent.is_empty()
@@ -205,16 +209,28 @@ fn Bridge.hear_one(edit self, edit tx: Tx, reply: Reply) {
 }
 
 // Call this when a connection to the engine has ended, or couldn't be made. A search that had the
-// engine isn't tried again, since it may be what broke it. The others get one try at reconnecting.
-pub fn Bridge.lose_engine(edit self, edit tx: Tx, why: Failure) {
+// engine isn't tried again, since it may be what broke it. The others outlast a brief outage.
+pub fn Bridge.lose_engine(
+  edit self,
+  edit tx: Tx,
+  why: Failure,
+  now: MonotonicTime,
+  timeouts: Timeouts,
+) {
   claim @traffic().is_empty()
 
-  // Each client that was waiting for a search is told. Only one that's in the queue goes on
-  // waiting, and only if the last try at connecting had worked.
-  claim every id: ClientId { @has_told_of_loss(old self, id, why) }
+  // An attempt to connect that fails doesn't start the outage again.
+  claim @lost_at == if (old self).is_engine_up() { now } else { old @lost_at }
+
+  // Only a search that's in the queue goes on waiting, and only for `timeouts.reply` after the
+  // loss. It's warned at the loss itself, and any other is told why it has failed.
+  claim every id: ClientId { @has_told_of_loss(old self, id, why, now, timeouts) }
 
   spec before = self
   was_up = @is_engine_up()
+  if was_up { @lost_at = now }
+  is_brief = @lost_at is some(loss) and now < loss + timeouts.reply
+  fate_if_queued: Fate = if was_up { :warned } else if is_brief { :kept } else { :failed }
   @engine = @engine.reconnect()
   ids = @clients.keys_where((_, client) => client.search is not none or client.question is not none)
   prove every id: ClientId {
@@ -225,28 +241,41 @@ pub fn Bridge.lose_engine(edit self, edit tx: Tx, why: Failure) {
     invariant @traffic().is_empty()
     invariant every other: ClientId {
       if ids[..at].has(other) {
-        @has_told_of_loss(before, other, why)
+        @has_told_of_loss(before, other, why, now, timeouts)
       } else {
         identical(@clients.get(other), before.clients.get(other))
           and @queue.has(other) == before.queue.has(other)
       }
     }
 
-    keeps_place = was_up and @queue.has(id)
-    @clients.at_to_edit(id).lose_engine(why, keeps_place)
-    if not keeps_place { @queue.remove(id) }
+    fate = if @queue.has(id) { fate_if_queued } else { Fate.failed }
+    @clients.at_to_edit(id).lose_engine(why, fate)
+    if fate is :failed { @queue.remove(id) }
     tx.wake_all(news_for(id))
   }
 }
 
-spec fn Bridge.has_told_of_loss(self, before: Bridge, id: ClientId, why: Failure) -> Bool {
+spec fn Bridge.has_told_of_loss(
+  self,
+  before: Bridge,
+  id: ClientId,
+  why: Failure,
+  now: MonotonicTime,
+  timeouts: Timeouts,
+) -> Bool {
   was = before.clients.get(id) else return true
   if was.search is none { return @clients.get(id)?.search is none }
-  keeps_place = before.engine.has_shaken_hands() and before.queue.has(id)
-  @queue.has(id) == keeps_place
+  fate: Fate = match before.lost_at {
+    _ if not before.queue.has(id) => :failed
+    _ if before.engine.has_shaken_hands() => :warned
+    some(loss) if now < loss + timeouts.reply => :kept
+    else => :failed
+  }
+
+  @queue.has(id) == (fate is not :failed)
     and @clients.get(id) is some(client)
     and client.commands == was.commands
-    and client.has_heard_of_loss(was, why, keeps_place)
+    and client.has_heard_of_loss(was, why, fate)
 }
 
 // What to send to the engine now, and when to call `advance` again if nothing happens.

@@ -366,7 +366,7 @@ fn World.break_connection(edit self, why: Failure) {
     (is_queued and is_brief, composer.warning_count + if is_queued and was_up { 1 } else { 0 })
   })
 
-  @bridge.lose_engine(edit @tx, why)
+  @bridge.lose_engine(edit @tx, why, @now, timeouts)
   @deliver()
   expect @composers.map(composer => (not composer.owed.is_empty(), composer.warning_count))
     == expected

@@ -240,28 +240,31 @@ fn Client.retry_move(edit self) {
   @search = solve.current_try()
 }
 
-// Says why there's no engine. The client's search fails, unless it keeps its place in the queue.
-pub fn Client.lose_engine(edit self, why: Failure, keeps_place: Bool) {
-  claim @has_heard_of_loss(old self, why, keeps_place)
+// What becomes of a search when there's no engine. One that doesn't fail keeps its place.
+pub type Fate = failed | warned | kept
 
-  if keeps_place {
-    @warn("{why.message}, so this search is waiting for the bridge to reconnect")
-  } else {
-    @fail_search(why)
+// Says why there's no engine, unless the client has nothing but a search that's quietly kept.
+pub fn Client.lose_engine(edit self, why: Failure, fate: Fate) {
+  claim @has_heard_of_loss(old self, why, fate)
+
+  match fate {
+    :failed => @fail_search(why)
+    :warned => @warn("{why.message}, so this search is waiting for the bridge to reconnect")
+    :kept => {}
   }
 
   if @question is not none { @warn(why.message) }
   @answer_question([])
 }
 
-// Whether the next thing that the client was told was a warning, or else its search's failure.
-pub spec fn Client.has_heard_of_loss(self, was: Client, why: Failure, keeps_place: Bool) -> Bool {
+// Whether the client's search has met this fate, and that's the next thing that it was told.
+pub spec fn Client.has_heard_of_loss(self, was: Client, why: Failure, fate: Fate) -> Bool {
   search = was.search else return true
   news = @told().get(was.told().size)
-  if keeps_place {
-    news is some(:warning(_)) and @search == search
-  } else {
-    news == :failure(search.ticket, why.message) and @search is none
+  match fate {
+    :failed => news == :failure(search.ticket, why.message) and @search is none
+    :warned => news is some(:warning(_)) and @search == search
+    :kept => (news is none or was.question is not none) and @search == search
   }
 }
 

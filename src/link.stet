@@ -27,10 +27,11 @@ pub fn keep_connected(address: settings.Peer, timeouts: Timeouts) {
     if tasks.is_canceled() { return }
 
     had_shaken_hands = shared_state.read(Shared, bridge => bridge.is_engine_up())
-    shared_state.change(Shared, (bridge, tx) => bridge.lose_engine(edit tx, why))
+    now = Clock.monotonic()
+    shared_state.change(Shared, (bridge, tx) => bridge.lose_engine(edit tx, why, now, timeouts))
     if had_shaken_hands or last_failure != why { Log.line("{why.message}, so reconnecting") }
     last_failure = why
-    if Clock.monotonic() - started > max_retry_delay { retries.reset() }
+    if now - started > max_retry_delay { retries.reset() }
     if not retries.wait() { return }
   }
 }

@@ -620,14 +620,23 @@ test "the bridge stays wary of a leftover search until it has ended, or another 
   })
 }
 
-test "a queued search fails if the engine is lost again while the bridge listens" {
+// Loses the connection while the bridge listens, at once and then after the reply timeout.
+fn lose_engine_again(client: Str) {
+  close("engine")
+  expect receive(client) == ""
+  wait(5s)
+  accept_wary_bridge()
+  wait(4500ms)
+  close("engine")
+}
+
+test "a queued search fails if the engine is lost again while the bridge listens, late enough" {
   with_bridge(() => {
     leave_search_unfinished()
+    expect receive("bo") == reconnecting("the engine didn't finish a stopped search")
     accept_wary_bridge()
-    close("engine")
-    expect receive("bo")
-      == reconnecting("the engine didn't finish a stopped search")
-        + failure("the connection to the engine was lost")
+    lose_engine_again("bo")
+    expect receive("bo") == failure("the connection to the engine was lost")
   })
 }
 
@@ -1308,7 +1317,7 @@ test "a queued solve goes on from its next move after a reconnect, or fails if t
       finish_morphy("readyok\n", "a1b1")
       expect receive("ann") == usual_verdicts(moves_from("a1b1")) + ending("sound", "a1a6")
     } else {
-      close("engine")
+      lose_engine_again("ann")
       expect receive("ann") == failure(lost)
     }
   })
