@@ -253,6 +253,18 @@ pub fn Bridge.lose_engine(
     if fate is :failed { @queue.remove(id) }
     tx.wake_all(news_for(id))
   }
+
+  prove @engine.holder() is none
+  prove every id: ClientId { @has_told_of_loss(before, id, why, now, timeouts) }
+  prove every id: ClientId {
+    is_placed(before.clients.get(id), before.queue.has(id), before.engine)
+  }
+
+  prove every id: ClientId {
+    if @clients.get(id) is some(client) and client.search is not none {
+      @queue.has(id) and not has_stopped(client.commands)
+    }
+  }
 }
 
 spec fn Bridge.has_told_of_loss(

@@ -264,7 +264,7 @@ pub spec fn Client.has_heard_of_loss(self, was: Client, why: Failure, fate: Fate
   match fate {
     :failed => news == :failure(search.ticket, why.message) and @search is none
     :warned => news is some(:warning(_)) and @search == search
-    :kept => (news is none or was.question is not none) and @search == search
+    :kept => (news is none or was.question is not none) and @search == search and @question is none
   }
 }
 
