@@ -1,20 +1,18 @@
 # Notes
 
 ## Open questions about the spec
-- How long may quick searches keep another waiting? The ticket always puts them first, but then one
-  client that sends `go movetime 1000` again and again keeps the rest from the engine forever, against
-  rule 6. The rule wins: after `--turn` of that, the waiting search is *overdue*, as below. Is `--turn`
-  the right length?
+None.
 
 ## Rules that must always hold
-Rules 1, 2, 9 and 10 need an engine that keeps to the limits in README.md.
+Rules 1, 2, 9, 10 and 14 need an engine that keeps to the limits in README.md.
 1. I never get a line from someone else's search, or from one of mine that I've abandoned.
 2. The answer that I get is for the position that I set, whoever used the engine before me.
 3. Each `go` of mine gets exactly one `bestmove`, in the order that I sent them.
 4. If my search fails or is cut short, I'm told why, and I get no move that looks like an answer.
 5. An engine that never finishes a stopped search gets no more work on that connection.
-6. Once I'm connected, no other client can keep me from the engine forever, whether it's slow, greedy
-   or gone. Nor can an engine that has stopped reading keep me waiting forever.
+6. Once I'm connected and have sent a whole line, no other client can keep me from the engine forever,
+   whether it's slow, greedy or gone. Nor can an engine that has stopped reading keep me waiting
+   forever.
 7. The engine is never sent an illegal position, an illegal move or a pass.
 8. A legal position or move is never refused as illegal.
 9. The engine searches the very position that my FEN and moves lead to.
@@ -75,4 +73,4 @@ Rules 1, 2, 9 and 10 need an engine that keeps to the limits in README.md.
 - An engine's line may be 64 KiB, and a longer one ends that connection. Its words are passed on
   with single spaces between them.
 - At SIGTERM, searches fail, and each client that's reading is told before it's disconnected. That's
-  at once, or within 4 s if some client has stopped reading.
+  at once, or within 4 s if some client has stopped reading or has sent half a line.

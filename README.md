@@ -183,7 +183,9 @@ fails with the same `illegal move` error, and your position stays set.
   `debug on position …`, you're told that `debug` isn't supported, and your next `go` searches your
   old position.
 - An address may hold any number of connections, so one client's idle ones can keep newcomers out.
-  Only clients that are connected are sure of a turn.
+- A full bridge may drop a client that hasn't finished its first line. Only clients that have are
+  sure of a turn.
+- Half a line from any client can delay the news of a shutdown by up to 4 s.
 
 ## How it tells searches apart
 
