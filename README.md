@@ -241,9 +241,11 @@ the rules of chess is only tested,** against a separate model and against publis
 
 **Failures (4).**
 - Once the engine has been told to stop a search, its move only goes to a client that sent `stop`.
-- When a connection to the engine ends or can't be made, each client with a search is told. That
-  search fails, unless it's queued and the connection had got through its handshake. Telling whether
-  it had, and the reason that's given, are only tested.
+- When a connection to the engine ends or can't be made, each search that isn't queued fails, and its
+  client is told. A queued one is kept with a warning if that connection had got through its
+  handshake. Otherwise it's kept with none if the last such loss was less than `--reply-timeout` ago,
+  and else it fails too. Telling whether there was a handshake, reading the clock and the option, and
+  the reason that's given, are only tested.
 
 **A stopped search that never ends (5).**
 - The bridge sets its timer for `--stop-timeout` after it ordered the `stop`, and nothing that the
@@ -276,14 +278,22 @@ the rules of chess is only tested,** against a separate model and against publis
   passes do. With no pass, they're just what the client gave. Reading a FEN into a board, and writing
   the one after a pass, are only tested.
 
-**Whose verdict it is (10).**
+**Whose verdict it is (10 and 14).**
 - A solve's moves are just the legal ones, or those of its `searchmoves`, once each and in
   alphabetical order. Each try asks the engine for its own move alone.
-- A solve only takes lines from its current try, and no score outlasts its try.
-- A move is decided just if its try has a readable score, and a `bestmove` of that move. It's then a
-  key just if that score is a mate in 1 to N. Which `info` line gives the score, and reading the
-  score and the `pv` from it, are only tested.
-- A try that's cut short is undecided, whatever the engine has said.
+- A solve only takes lines from its current try, and no score or bound outlasts its try. A move's
+  second try is never taken for its first, and there's no third.
+- A move is decided just if its latest try has a readable score that no bound has outdated, and a
+  `bestmove` of that move. It's then a key just if that score is a mate in 1 to N.
+- Until the next exact score, a try keeps the shortest mate that a lower bound has shown. If that's
+  within N, the move is undecided, or a key that's no longer.
+- Which `info` lines give a score or a bound, and reading those and the `pv`, are only tested. **So
+  rule 14 as a whole is only tested.**
+- A move's first try gets `retrying` and no verdict if it's cut short for others. Any other try that's
+  cut short is undecided, whatever the engine has said. Either way, a client that's too far behind
+  loses the solve instead. Telling which limit cut a try short is only tested.
+- A solve queues each message from its first move's tries for its client, and no other `info` line,
+  unless that client is too far behind. Telling which lines are messages is only tested.
 - The verdict that a solve records is the one that's queued for its client, unless that client is too
   far behind and loses the solve.
 
@@ -303,6 +313,9 @@ the rules of chess is only tested,** against a separate model and against publis
 - The queue hands out the first search of its front part, or else the first of its back part.
 - Rule 12 itself, that each part keeps its order, through a reconnect too, is only tested.
 
+**Slow clients (15).** What's queued for a client is held in at most one piece for each 4 KiB, and
+one more, however short its lines are. **That the bridge stays within its memory is only tested.**
+
 No index or conversion in the bridge's own code can fail. It can still panic at a few stated
 assumptions, such as that a queued client has a search, which are **checked as it runs**.
 
@@ -313,5 +326,7 @@ the options; the lengths of the other time limits; the limits on slow clients an
 shutting down. src/main.tests runs the whole program on a simulated network. src/bridge.tests tries
 generated orders of events, with clients that send every kind of command but `quit`, and engines that
 are fresh on each connection or outlive it. src/search_queue.tests holds the queue against a plain
-list. src/client.tests holds drawn positions, moves and passes against the model of chess.
-test/load.py runs the built program with 200 clients, the longest lines, the largest solves and floods.
+list. src/client.tests holds drawn positions, moves and passes against the model of chess, and
+src/solve.tests holds verdicts and results against drawn scores and bounds. test/load.py runs the
+built program with 200 clients, the longest lines, the largest solves and floods. test/memory.py runs
+it under a memory limit, with clients that have stopped reading.
