@@ -285,8 +285,8 @@ the rules of chess is only tested,** against a separate model and against publis
   second try is never taken for its first, and there's no third.
 - A move is decided just if its latest try has a readable score that no bound has outdated, and a
   `bestmove` of that move. It's then a key just if that score is a mate in 1 to N.
-- Until the next exact score, a try keeps the shortest mate that a lower bound has shown. If that's
-  within N, the move is undecided, or a key that's no longer.
+- A try keeps the shortest mate that a lower bound has shown since its last exact score. If that's
+  within N, the move is undecided, or is a key that mates at least as soon.
 - Which `info` lines give a score or a bound, and reading those and the `pv`, are only tested. **So
   rule 14 as a whole is only tested.**
 - A move's first try gets `retrying` and no verdict if it's cut short for others. Any other try that's

@@ -74,9 +74,11 @@ pub fn Solve.hear(edit self, line: Str) {
   claim identical(self, Solve { ..old self, report: @report })
 
   // Only an exact score sets a bound aside. Until then, the shortest is kept.
+  claim if verdict.read_report(line) is some(exact) { @report == exact and exact.bound is none }
   claim if verdict.read_report(line) is none and old @report is some(was) {
     @report is some(now)
       and now.score == was.score
+      and (now.bound == was.bound or now.bound == verdict.read_bound(line))
       and (if was.bound is some(earlier) { now.bound is some(kept) and kept <= earlier })
       and (if verdict.read_bound(line) is some(shown) { now.bound is some(kept) and kept <= shown })
   }
