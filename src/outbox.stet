@@ -59,8 +59,8 @@ pub type Outbox {
   pub readonly size: Size = 0,  // in bytes
   pub readonly history: ProofOnly<List<Message>> = proof_only([]),  // all that was ever added
 }
-  // It's held in few pieces, so a limit on `size` is also one on its memory.
-  claim @pieces.size() * min_piece_size + @newest.size <= @size
+  // It has at most one piece for each 4 KiB, so a limit on `size` is also one on its memory.
+  claim @pieces.size() * 4096 + @newest.size <= @size
 
   // Each change to the client copies `newest`, so that stays small.
   claim @newest.size < min_piece_size
@@ -84,6 +84,7 @@ pub fn Outbox.add(edit self, message: Message) {
     @newest == old @newest + message.text()
   }
 
+  claim @size == old @size + message.text().size
   claim @history == old @history + [message] and @owner == old @owner
 
   text = message.text()
