@@ -219,7 +219,7 @@ the rules of chess is only tested,** against a separate model and against publis
 - Once a client sends `position`, `go` or `ucinewgame`, no more lines of its old search are queued
   for it.
 
-**Which position it's for (2 and 13).**
+**Which position it's for (2).**
 - While a client is connected, each of its searches goes to the engine with the limits of its own
   `go`, and the position that was set when that `go` came. A try has that `go`'s numbered limits, and
   one of the moves that it asks for.
@@ -269,7 +269,7 @@ the rules of chess is only tested,** against a separate model and against publis
 - That a search runs to its answer when nothing is wrong is only tested too. The proofs would allow a
   bridge that cut every search short, or dropped its `info` lines.
 
-**Legal positions (7, 8 and 9).**
+**Legal positions (2, 7 and 8).**
 - Each position that the engine is given is legal and has no pass, and each of its moves is legal in
   its turn. Each of a search's `searchmoves` is legal in that search's position, and isn't a pass.
 - No legal move or pass leads to a position that has one of the five flaws.
@@ -278,7 +278,7 @@ the rules of chess is only tested,** against a separate model and against publis
   passes do. With no pass, they're just what the client gave. Reading a FEN into a board, and writing
   the one after a pass, are only tested.
 
-**Whose verdict it is (10 and 14).**
+**Whose verdict it is (9 and 10).**
 - A solve's moves are just the legal ones, or those of its `searchmoves`, once each and in
   alphabetical order. Each try asks the engine for its own move alone.
 - A solve only takes lines from its current try, and no score or bound outlasts its try. A move's
@@ -288,7 +288,7 @@ the rules of chess is only tested,** against a separate model and against publis
 - A try keeps the shortest mate that a lower bound has shown since its last exact score. If that's
   within N, the move is undecided, or is a key that mates at least as soon.
 - Which `info` lines give a score or a bound, and reading those and the `pv`, are only tested. **So
-  rule 14 as a whole is only tested.**
+  the second half of rule 10 as a whole is only tested.**
 - A move's first try gets `retrying` and no verdict if it's cut short for others. Any other try that's
   cut short is undecided, whatever the engine has said. Either way, a client that's too far behind
   loses the solve instead. Telling which limit cut a try short is only tested.
@@ -297,7 +297,7 @@ the rules of chess is only tested,** against a separate model and against publis
 - The verdict that a solve records is the one that's queued for its client, unless that client is too
   far behind and loses the solve.
 
-**The result (11).**
+**The result (10).**
 - A result is only `sound`, `short` or `no solution` if every legal move was tried and decided.
 - Each result is given just when its table says, and a key that goes with it is a shortest one. Which
   of those wins a tie is only tested.
@@ -307,13 +307,13 @@ the rules of chess is only tested,** against a separate model and against publis
 - That a solve goes on to its last move, and that each try joins the back of the queue, are only
   tested.
 
-**Going ahead (12).** The queue has a front part, for quick and overdue searches, and a back part.
+**Going ahead (11).** The queue has a front part, for quick and overdue searches, and a back part.
 - A `go` counts as quick just as "A quick look" says. If it's accepted, it joins the front part just
   if it's quick, whatever it abandons.
 - The queue hands out the first search of its front part, or else the first of its back part.
-- Rule 12 itself, that each part keeps its order, through a reconnect too, is only tested.
+- Rule 11 itself, that each part keeps its order, through a reconnect too, is only tested.
 
-**Slow clients (15).** What's queued for a client is held in at most one piece for each 4 KiB, and
+**Slow clients (6).** What's queued for a client is held in at most one piece for each 4 KiB, and
 one more, however short its lines are. **That the bridge stays within its memory is only tested.**
 
 No index or conversion in the bridge's own code can fail. It can still panic at a few stated
