@@ -179,6 +179,7 @@ fails with the same `illegal move` error, and your position stays set.
   about a later move, and none that doesn't begin `info string`.
 - Solves that share the engine need a `--turn` longer than their tries. Otherwise each cuts the
   other's tries short, second ones too, and both end `incomplete`.
+- Steady quick searches can cost a solve a whole `--turn` for each move.
 - A command that's left out takes the rest of its line with it. After a lost newline, as in
   `debug on position …`, you're told that `debug` isn't supported, and your next `go` searches your
   old position.
