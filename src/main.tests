@@ -7,15 +7,18 @@ import server/scenarios {
 
 with scenarios
 
-const addresses = "--listen 127.0.0.1:8090 --engine 127.0.0.1:9000"
-
-// Runs a scene that begins with no engine to connect to.
-fn with_bridge_alone(scene: fn()) {
-  scenarios.run(main, settings: addresses.words().list(), scene)
+fn command_line(options: Str) -> Text {
+  "--listen 127.0.0.1:8090 --engine 127.0.0.1:9000 {options}"
 }
 
-fn with_bridge(scene: fn()) {
-  with_bridge_alone(() => {
+// Runs a scene that begins with no engine to connect to.
+fn with_bridge_alone(options: Str = "", scene: fn()) {
+  scenarios.run(main, settings: command_line(options).words().list(), scene)
+}
+
+// Runs a scene that begins with an idle engine.
+fn with_bridge(options: Str = "", scene: fn()) {
+  with_bridge_alone(options, () => {
     start_engine()
     scene()
   })
@@ -52,6 +55,10 @@ fn start_engine() {
   shake_hands()
 }
 
+const engine_lost = "the connection to the engine was lost"
+const no_engine = "the engine can't be reached"
+const never_stopped = "the engine didn't finish a stopped search"
+
 fn error(message: Str) -> Text { "info string error: {message}\n" }
 
 fn failure(message: Str) -> Text { error(message) + "bestmove 0000\n" }
@@ -76,6 +83,9 @@ fn accept_wary_bridge() {
   accept_bridge()
   expect send("engine", "uciok\n") == "stop\n"
 }
+
+// Stays silent until the bridge stops listening. Only the `readyok` is then left of the handshake.
+fn outwait_wary_bridge() { expect write_bytes("engine", "", 5s).bytes() == "isready\n" }
 
 // Replaces an engine that was searching with a new one, which is expected to be given this search.
 fn start_engine_for(position: Str, go: Str) {
@@ -112,7 +122,7 @@ test "a readiness check says that the engine is down, until it's back" {
   with_bridge(() => {
     close("engine")
     reply = write_bytes("ann", "isready\n", 3s)
-    expect reply.bytes() == error("the engine can't be reached") + "readyok\n"
+    expect reply.bytes() == error(no_engine) + "readyok\n"
     start_engine()
     expect send("ann", "isready\n") == "readyok\n"
   })
@@ -266,9 +276,8 @@ test "a lost engine fails its search, and the next one runs after a reconnect" {
     start_engine_for(fools_mate, "go mate 1\n")
     _ = send("engine", "bestmove d8h4\n")
 
-    lost = "the connection to the engine was lost"
-    expect receive("ann") == failure(lost)
-    expect receive("bo") == reconnecting(lost) + "bestmove d8h4\n"
+    expect receive("ann") == failure(engine_lost)
+    expect receive("bo") == reconnecting(engine_lost) + "bestmove d8h4\n"
   })
 }
 
@@ -361,13 +370,13 @@ fn leave_search_unfinished() {
   expect send("engine", "info nodes 9\n") == "stop\n"  // This doesn't buy it more time.
   wait(1s)
   expect is_closed("engine")
-  expect receive("ann") == "info nodes 9\n" + failure("the engine didn't finish a stopped search")
+  expect receive("ann") == "info nodes 9\n" + failure(never_stopped)
 }
 
 test "if a stopped search never ends, the bridge reconnects before the next" {
   with_bridge(() => {
     leave_search_unfinished()
-    expect receive("bo") == reconnecting("the engine didn't finish a stopped search")
+    expect receive("bo") == reconnecting(never_stopped)
     start_engine_for(fools_mate, "go mate 1\n")
     _ = send("engine", "bestmove d8h4\n")
     expect receive("bo") == "bestmove d8h4\n"
@@ -397,15 +406,13 @@ test "if that reconnect fails, the waiting client is told" {
     leave_search_unfinished()
     wait(10s)
     expect receive("bo")
-      == reconnecting("the engine didn't finish a stopped search")
-        + failure("the engine didn't finish its handshake")
+      == reconnecting(never_stopped) + failure("the engine didn't finish its handshake")
   })
 }
 
 test "a search fails while the engine is down, and works once it's back" {
   with_bridge_alone(() => {
-    expect write_bytes("ann", "{morphy}go mate 2\n", 3s).bytes()
-      == failure("the engine can't be reached")
+    expect write_bytes("ann", "{morphy}go mate 2\n", 3s).bytes() == failure(no_engine)
     start_engine()
     expect send("ann", "go mate 2\n") == ""
     expect_search("", morphy, "go mate 2\n")
@@ -416,20 +423,17 @@ test "the bridge tries to connect every 2 s, however long the engine has been do
   with_bridge_alone(() => {
     wait(2m)
     for _ in 0..10 {
-      expect write_bytes("ann", "{morphy}go mate 2\n", 2100ms).bytes()
-        == failure("the engine can't be reached")
+      expect write_bytes("ann", "{morphy}go mate 2\n", 2100ms).bytes() == failure(no_engine)
     }
   })
 }
 
 test "each time limit follows its own option" {
-  options = "{addresses} --reply-timeout 20s --stop-timeout 30s --turn 40s --max-search 50s"
-  scenarios.run(main, settings: options.words().list(), () => {
-    start_engine()
+  with_bridge("--reply-timeout 20s --stop-timeout 30s --turn 40s --max-search 50s", () => {
     expect send("ann", "{morphy}go infinite\n") == ""
     (client, commands, limit, why) = each(
       ("", "", 20s, "the engine didn't get ready for the search"),
-      ("ann", "stop\n", 30s, "the engine didn't finish a stopped search"),
+      ("ann", "stop\n", 30s, never_stopped),
       ("bo", "{morphy}go mate 2\n", 40s, "the search was cut short, since others are waiting"),
       ("bo", "", 50s, "the search was cut short at the bridge's time limit"),
     )
@@ -555,7 +559,7 @@ test "a shutdown doesn't wait for the engine's handshake" {
 // After a reconnect, the engine shows that it's still on Ann's search. Bo's is set up behind it.
 fn meet_leftover_search() {
   leave_search_unfinished()
-  expect receive("bo") == reconnecting("the engine didn't finish a stopped search")
+  expect receive("bo") == reconnecting(never_stopped)
   accept_wary_bridge()
   expect send("engine", "info nodes 10\n") == "isready\n"
   expect send("engine", "readyok\n") == new_game
@@ -597,7 +601,7 @@ test "if that search never ends, the waiting client is told" {
   with_bridge(() => {
     meet_leftover_search()
     wait(10s)
-    expect receive("bo") == failure("the engine didn't finish a stopped search")
+    expect receive("bo") == failure(never_stopped)
     expect is_closed("engine")
   })
 }
@@ -610,7 +614,7 @@ test "the bridge stays wary of a leftover search until it has ended, or another 
     if each(true, false) {
       expect send("engine", "bestmove a1a6\n") == "isready\n"
     } else {
-      expect write_bytes("engine", "", 5s).bytes() == "isready\n"
+      outwait_wary_bridge()
       expect send("engine", "readyok\n") == ""
       start_search("cy", morphy, "go mate 2\n")
       expect send("engine", "bestmove a1a6\n") == ""
@@ -633,10 +637,10 @@ fn lose_engine_again(client: Str) {
 test "a queued search fails if the engine is lost again while the bridge listens, late enough" {
   with_bridge(() => {
     leave_search_unfinished()
-    expect receive("bo") == reconnecting("the engine didn't finish a stopped search")
+    expect receive("bo") == reconnecting(never_stopped)
     accept_wary_bridge()
     lose_engine_again("bo")
-    expect receive("bo") == failure("the connection to the engine was lost")
+    expect receive("bo") == failure(engine_lost)
   })
 }
 
@@ -648,7 +652,7 @@ test "an engine can't put off the reply timeout by talking" {
       ("", "the engine didn't finish its handshake"),
       ("uciok\n", "the engine didn't finish its handshake"),
       ("uciok\n|readyok\n", "the engine didn't get ready for the search"),
-      ("uciok\n|info depth 1\nreadyok\n|readyok\n", "the engine didn't finish a stopped search"),
+      ("uciok\n|info depth 1\nreadyok\n|readyok\n", never_stopped),
     )
     for lines in said.split('|') { _ = send("engine", lines) }
 
@@ -756,8 +760,8 @@ test "clients that abandon searches at the same time each get their own answer" 
   })
 }
 
-// Ann has Morphy's problem solved, so both she and the engine have an old position to fall back on.
-fn solve_morphy() {
+// Ann runs a plain search, so both she and the engine have an old position to fall back on.
+fn search_morphy() {
   start_search("ann", morphy, "go mate 2\n")
   expect send("engine", "bestmove a1a6\n") == ""
   expect receive("ann") == "bestmove a1a6\n"
@@ -778,7 +782,7 @@ fn expect_searched(given: Str, sent: Str) {
 
 test "an illegal position is refused, and doesn't get the last problem's answer" {
   with_bridge(() => {
-    solve_morphy()
+    search_morphy()
     (fen, why) = each(
       ("8/8/8/8/8/8/8/R3K3 w - -", "a side hasn't exactly one king"),
       ("4k3/8/8/8/8/8/8/P3K3 w - -", "a pawn is on the first or eighth rank"),
@@ -818,7 +822,7 @@ const morphy_fen = "kbK5/pp6/1P6/8/8/8/8/R7 w - -"
 
 test "the first illegal move is named, and the engine hears of none" {
   with_bridge(() => {
-    solve_morphy()
+    search_morphy()
     (fen, moves, illegal) = each(
       (morphy_fen, "a1a6 b7b5", "b7b5"),
       (morphy_fen, "a1a6 b7b5 h1h2", "b7b5"),
@@ -870,7 +874,7 @@ test "the engine gets the diagram after the last pass, and the moves since" {
 
 test "a go with an illegal try fails, and the position stays set" {
   with_bridge(() => {
-    solve_morphy()
+    search_morphy()
     (tries, illegal) = each(("a1a5 a1b2", "a1b2"), ("0000 a1b2", "0000"), ("a1a6 b7a6", "b7a6"))
     expect send("ann", "go mate 2 searchmoves {tries}\n") == failure("illegal move {illegal}")
     expect receive("engine") == ""
@@ -892,7 +896,7 @@ test "a go with an illegal try abandons the last search" {
 
 test "a word after a command that takes none makes the line an unknown command" {
   with_bridge(() => {
-    solve_morphy()
+    search_morphy()
     name = each("uci", "isready", "ucinewgame", "stop", "quit")
     expect_refused("ann", "{name} position startpos", "unknown command, so set the position again")
   })
@@ -923,7 +927,7 @@ fn serve_deaf_engine() {
 }
 
 test "an engine that stops reading is dropped after the reply timeout" {
-  options = "{addresses} --reply-timeout 20s"
+  options = command_line("--reply-timeout 20s")
   scenarios.run(main, settings: options.words().list(), beside: serve_deaf_engine, () => {
     wait(3s)
     var answer_count = 0
@@ -937,11 +941,11 @@ test "an engine that stops reading is dropped after the reply timeout" {
     wait(18s)
     expect receive("ann") == ""
     wait(2s)
-    expect receive("ann") == failure("the connection to the engine was lost")
+    expect receive("ann") == failure(engine_lost)
 
     accept_wary_bridge()
     expect send("ann", "{fools_mate}go mate 1\n") == ""
-    expect write_bytes("engine", "", 5s).bytes() == "isready\n"
+    outwait_wary_bridge()
     play_engine("readyok\n")
     expect receive("ann") == "info pv g2g4\nbestmove g2g4\n"
   })
@@ -973,6 +977,16 @@ fn usual_verdicts(moves: Str) -> Text {
 
 fn ending(name: Str, move: Str) -> Text { "info string result: {name}\nbestmove {move}\n" }
 
+fn ask_for_solve(client: Str, limits: Str = "mate 2") {
+  expect send(client, "{morphy}go solve {limits}\n") == ""
+}
+
+// Has Ann start a solve on an idle engine, and leaves its first try running.
+fn start_solve(limits: Str = "mate 2") {
+  ask_for_solve("ann", limits)
+  expect_search("", morphy, "go {limits} searchmoves a1a2\n")
+}
+
 // Expects a try of each move in turn, and returns the answer to the last, which is left running.
 fn start_tries(
   position: Str,
@@ -996,7 +1010,7 @@ fn play_tries(position: Str, go: Str, moves: Str, answer: fn(Str) -> Text) {
 }
 
 fn expect_sound_solve(client: Str) {
-  expect send(client, "{morphy}go solve mate 2\n") == ""
+  ask_for_solve(client)
   play_tries(morphy, "go mate 2", morphy_moves, usual_answer)
   expect receive(client) == usual_verdicts(morphy_moves) + ending("sound", "a1a6")
 }
@@ -1018,7 +1032,7 @@ test "a solve tries each legal move, and says whether the problem is sound" {
     expect receive("ann") == usual_verdicts(morphy_moves).replace(morphy_key, fifth) + end
 
     // A plain search is passed on as ever.
-    solve_morphy()
+    search_morphy()
   })
 }
 
@@ -1109,7 +1123,7 @@ test "a try is judged by its own last exact score, and the solve goes on without
   with_bridge(() => {
     (bound, verdict) =
       each((2, "undecided a1a2: the engine gave no verdict"), (3, "no mate a1a2 pv a1a2 b8f4"))
-    expect send("ann", "{morphy}go solve mate 2\n") == ""
+    ask_for_solve("ann")
     play_tries(morphy, "go mate 2", morphy_moves, move => match move {
       "a1a2" => "info score mate 2\ninfo score mate -3 pv a1a2 b8f4 nodes 9\n"
         + "info score mate {bound} lowerbound\ninfo multipv 2 score mate 1\n"
@@ -1130,7 +1144,7 @@ test "a try is judged by its own last exact score, and the solve goes on without
 
 // Solves Morphy's problem, with these lines from the try of `move`. Returns all that Ann is told.
 fn solve_with(move: Str, lines: Str) -> Text {
-  expect send("ann", "{morphy}go solve mate 2\n") == ""
+  ask_for_solve("ann")
   play_tries(morphy, "go mate 2", morphy_moves, tried => if tried == move {
     "{lines}bestmove {move}\n"
   } else {
@@ -1212,8 +1226,7 @@ test "a solve passes on the engine's messages about its first move, and about no
 
 test "a message is passed on at once, and has to begin with just the words info string" {
   with_bridge(() => {
-    expect send("ann", "{morphy}go solve mate 2\n") == ""
-    expect_search("", morphy, "go mate 2 searchmoves a1a2\n")
+    start_solve()
     expect send("engine", " info\tstring  no   book\r\ninfo strings 2\ninfo\ninfo string\n") == ""
     expect receive("ann") == "info string engine: no book\ninfo string engine: \n"
   })
@@ -1221,12 +1234,12 @@ test "a message is passed on at once, and has to begin with just the words info 
 
 test "solves alternate, and a plain search needn't wait for a whole one" {
   with_bridge(() => {
-    expect send("ann", "{morphy}go solve mate 2\n") == ""
+    ask_for_solve("ann")
     var last_words = ""
     for move in morphy_moves.words() {
       expect_search(last_words, morphy, "go mate 2 searchmoves {move}\n")
       if move == "a1a2" {
-        expect send("bo", "{morphy}go solve mate 2\n") == ""
+        ask_for_solve("bo")
         expect send("cy", "{morphy}go depth 1\n") == ""
       }
 
@@ -1248,7 +1261,7 @@ test "solves alternate, and a plain search needn't wait for a whole one" {
 
 // Leaves Ann's try of a1a7 running, with a score that would make it a second key.
 fn start_sixth_try() {
-  expect send("ann", "{morphy}go solve mate 2\n") == ""
+  ask_for_solve("ann")
   _ = start_tries(morphy, "go mate 2", "a1a2 a1a3 a1a4 a1a5 a1a6 a1a7", usual_answer)
   expect send("engine", "info score mate 1\n") == ""
   expect receive("ann") == usual_verdicts("a1a2 a1a3 a1a4 a1a5 a1a6")
@@ -1291,10 +1304,10 @@ test "losing the engine fails a solve whose try has it, even before that try's g
     }
 
     close("engine")
-    expect receive("ann") == failure("the connection to the engine was lost")
+    expect receive("ann") == failure(engine_lost)
     if is_running {
       accept_wary_bridge()
-      expect write_bytes("engine", "", 5s).bytes() == "isready\n"
+      outwait_wary_bridge()
       expect send("engine", "readyok\n") == ""
     } else {
       start_engine()
@@ -1310,15 +1323,14 @@ test "a queued solve goes on from its next move after a reconnect, or fails if t
     expect send("bo", "{morphy}go infinite\n") == ""
     expect_search(usual_answer("a1a7"), morphy, "go infinite\n")
     accept_wary_bridge()
-    lost = "the connection to the engine was lost"
-    expect receive("ann") == usual_verdicts("a1a7") + reconnecting(lost)
+    expect receive("ann") == usual_verdicts("a1a7") + reconnecting(engine_lost)
     if each(true, false) {
-      expect write_bytes("engine", "", 5s).bytes() == "isready\n"
+      outwait_wary_bridge()
       finish_morphy("readyok\n", "a1b1")
       expect receive("ann") == usual_verdicts(moves_from("a1b1")) + ending("sound", "a1a6")
     } else {
       lose_engine_again("ann")
-      expect receive("ann") == failure(lost)
+      expect receive("ann") == failure(engine_lost)
     }
   })
 }
@@ -1334,19 +1346,17 @@ fn cut_short(move: Str, why: Str) -> Text {
 }
 
 test "a try that's out of time is undecided at once, and the solve goes on" {
-  scenarios.run(main, settings: "{addresses} --max-search 1s".words().list(), () => {
-    start_engine()
-    expect send("ann", "{morphy}go solve mate 2\n") == ""
-    expect_search("", morphy, "go mate 2 searchmoves a1a2\n")
+  with_bridge("--max-search 1s", () => {
+    start_solve()
     expect write_bytes("engine", each("", "info score mate 2\n"), 1s).bytes() == "stop\n"
     expect receive("ann") == cut_short("a1a2", " at the bridge's time limit")
     if each(true, false) {
       finish_morphy("info score mate 2\nbestmove a1a2\n", "a1a3")
     } else {
       wait(5s)
-      expect receive("ann") == reconnecting("the engine didn't finish a stopped search")
+      expect receive("ann") == reconnecting(never_stopped)
       accept_wary_bridge()
-      expect write_bytes("engine", "", 5s).bytes() == "isready\n"
+      outwait_wary_bridge()
       finish_morphy("readyok\n", "a1a3")
     }
 
@@ -1430,13 +1440,6 @@ test "a client that stops reading its verdicts loses its solve" {
 // A client, and the `go` that it sends.
 type Request = (Text, Text)
 
-fn with_short_turn(scene: fn()) {
-  scenarios.run(main, settings: "{addresses} --turn 1s".words().list(), () => {
-    start_engine()
-    scene()
-  })
-}
-
 fn queue_behind_ann(requests: [Request]) {
   start_search("ann", morphy, "go infinite\n")
   for (client, go) in requests {
@@ -1513,7 +1516,7 @@ test "a go that abandons another is placed by its own limits" {
 const long_then_quick: List<Request> = [("bo", "go depth 2"), ("cy", "go movetime 100")]
 
 test "a waiting quick search leaves the running one its whole turn, and no more" {
-  with_short_turn(() => {
+  with_bridge("--turn 1s", () => {
     (requests, order) = each((long_then_quick[..], "cy bo"), (long_then_quick[1..], "cy"))
     queue_behind_ann(requests)
     so_far = 100ms + 200ms * requests.size  // A send returns 100 ms after a reply.
@@ -1528,10 +1531,9 @@ test "a quick search stays ahead through a reconnect" {
   with_bridge(() => {
     queue_behind_ann(long_then_quick)
     accept_wary_bridge()
-    lost = "the connection to the engine was lost"
-    expect receive("ann") == failure(lost)
-    expect receive("bo") == reconnecting(lost) and receive("cy") == reconnecting(lost)
-    expect write_bytes("engine", "", 5s).bytes() == "isready\n"
+    expect receive("ann") == failure(engine_lost)
+    expect receive("bo") == reconnecting(engine_lost) and receive("cy") == reconnecting(engine_lost)
+    outwait_wary_bridge()
     expect_order("readyok\n", long_then_quick, "cy bo")
   })
 }
@@ -1562,14 +1564,14 @@ test "a queued quick search is stopped or abandoned as any other is" {
 
 test "a solve's tries are never quick, and a quick search goes ahead of them" {
   with_bridge(() => {
-    expect send("ann", "{morphy}go solve mate 2 movetime 100\n") == ""
+    ask_for_solve("ann", "mate 2 movetime 100")
     var last_words = ""
     for move in morphy_moves.words() {
       go = "go mate 2 movetime 100 searchmoves {move}\n"
       expect_search(last_words, morphy, go)
       last_words = usual_answer(move)
       if move == "a1a2" {
-        expect send("bo", "{morphy}go solve mate 2 movetime 100\n") == ""
+        ask_for_solve("bo", "mate 2 movetime 100")
         expect send("cy", "{morphy}go mate 2 movetime 100\n") == ""
         expect_search(last_words, morphy, "go mate 2 movetime 100\n")
         expect_search(answer_for("cy"), morphy, go)
@@ -1589,8 +1591,7 @@ test "a solve's tries are never quick, and a quick search goes ahead of them" {
 test "a quick search that's queued during a try makes no difference to its verdict" {
   with_bridge(() => {
     go = "go mate 2 movetime 100"
-    expect send("ann", "{morphy}go solve mate 2 movetime 100\n") == ""
-    expect_search("", morphy, "{go} searchmoves a1a2\n")
+    start_solve("mate 2 movetime 100")
     expect send("engine", "info score mate 2\n") == ""
     expect send("cy", "{morphy}{go}\n") == ""
     expect_search("info score mate x\nbestmove a1a2\n", morphy, "{go}\n")
@@ -1606,9 +1607,7 @@ test "a quick search that's queued during a try makes no difference to its verdi
 
 test "each of a composer's looks goes ahead of five solves, however long those have waited" {
   with_bridge(() => {
-    for number in 0..5 {
-      expect send("solver-{number}", "{morphy}go solve mate 2\n") == ""
-    }
+    for number in 0..5 { ask_for_solve("solver-{number}") }
 
     var last_words = ""
     for number in 0..10 {
@@ -1624,7 +1623,7 @@ test "each of a composer's looks goes ahead of five solves, however long those h
 }
 
 test "quick searches that are queued together all go first, even if they take over a turn" {
-  with_short_turn(() => {
+  with_bridge("--turn 1s", () => {
     queue_behind_ann([("bo", "go depth 2")])
     stop_ann()
     for time in 991..=1000 {
@@ -1640,7 +1639,7 @@ test "quick searches that are queued together all go first, even if they take ov
 }
 
 test "a client that keeps sending quick searches can't keep another from the engine" {
-  with_short_turn(() => {
+  with_bridge("--turn 1s", () => {
     queue_behind_ann(long_then_quick)
     stop_ann()
 
@@ -1670,15 +1669,10 @@ fn interrupt_first_try() {
   expect receive("ann") == retrying("a1a2") and receive("engine") == "stop\n"
 }
 
-fn start_solve() {
-  expect send("ann", "{morphy}go solve mate 2\n") == ""
-  expect_search("", morphy, "go mate 2 searchmoves a1a2\n")
-}
-
 const late_mate = "info score mate 1\nbestmove a1a2\n"
 
 test "a try that a quick look cuts short is made again, however the first one ends" {
-  with_short_turn(() => {
+  with_bridge("--turn 1s", () => {
     interrupt_first_try()
     match each("bo waits", "bo quits", "it never ends") {
       "bo waits" => {
@@ -1692,7 +1686,7 @@ test "a try that a quick look cuts short is made again, however the first one en
       }
       else => {
         wait(5s)
-        expect receive("ann") == reconnecting("the engine didn't finish a stopped search")
+        expect receive("ann") == reconnecting(never_stopped)
         start_engine_for(morphy, "go movetime 10\n")
         finish_morphy(answer_for("bo"), "a1a2")
       }
@@ -1703,7 +1697,7 @@ test "a try that a quick look cuts short is made again, however the first one en
 }
 
 test "no score from a move's first try counts for its second" {
-  with_short_turn(() => {
+  with_bridge("--turn 1s", () => {
     interrupt_first_try()
     expect_search(late_mate, morphy, "go movetime 10\n")
     expect_search(answer_for("bo"), morphy, "go mate 2 searchmoves a1a2\n")
@@ -1713,7 +1707,7 @@ test "no score from a move's first try counts for its second" {
 }
 
 test "the first move's second try has its messages passed on, but the first's late ones aren't" {
-  with_short_turn(() => {
+  with_bridge("--turn 1s", () => {
     interrupt_first_try()
     expect_search("info string stopping\n{late_mate}", morphy, "go movetime 10\n")
     expect_search(answer_for("bo"), morphy, "go mate 2 searchmoves a1a2\n")
@@ -1730,7 +1724,7 @@ fn outrun_turn(move: Str) {
 }
 
 test "each move gets its own second try, and no third" {
-  with_short_turn(() => {
+  with_bridge("--turn 1s", () => {
     start_solve()
     for (move, next) in [("a1a2", "a1a2"), ("a1a2", "a1a3"), ("a1a3", "a1a3")] {
       outrun_turn(move)
@@ -1750,7 +1744,7 @@ test "each move gets its own second try, and no third" {
 }
 
 test "a stop ends a solve that's waiting for a second try" {
-  with_short_turn(() => {
+  with_bridge("--turn 1s", () => {
     interrupt_first_try()
     expect send("ann", "stop\n") == ending("incomplete", "0000")
     expect_order(late_mate, [("bo", "go movetime 10")], "bo")
@@ -1759,7 +1753,7 @@ test "a stop ends a solve that's waiting for a second try" {
 }
 
 test "a second try waits behind the searches that were queued before the cut" {
-  with_short_turn(() => {
+  with_bridge("--turn 1s", () => {
     start_solve()
     expect send("cy", "{morphy}go depth 1\n") == ""
     outrun_turn("a1a2")
@@ -1771,8 +1765,7 @@ test "a second try waits behind the searches that were queued before the cut" {
 }
 
 test "a try that reaches --max-search is undecided, whether it's the first or the second" {
-  scenarios.run(main, settings: "{addresses} --turn 1s --max-search 3s".words().list(), () => {
-    start_engine()
+  with_bridge("--turn 1s --max-search 3s", () => {
     if each(true, false) {
       start_solve()
     } else {
@@ -1789,13 +1782,10 @@ test "a try that reaches --max-search is undecided, whether it's the first or th
 
 // Outages
 
-const engine_lost = "the connection to the engine was lost"
-const no_engine = "the engine can't be reached"
-
 // Ann's solve is queued behind Bo's search when the engine goes down. Cy then joins the queue.
 // Returns the time of the loss.
 fn start_outage() -> Int {
-  expect send("ann", "{morphy}go solve mate 2\n") == ""
+  ask_for_solve("ann")
   key = start_tries(morphy, "go mate 2", "a1a2 a1a3 a1a4 a1a5 a1a6", usual_answer)
   expect send("bo", "{morphy}go infinite\n") == ""
   expect_search(key, morphy, "go infinite\n")
@@ -1824,8 +1814,7 @@ test "queued searches keep their places through a brief outage, and so do newcom
 }
 
 test "they all fail once an outage has lasted for the reply timeout" {
-  scenarios.run(main, settings: "{addresses} --reply-timeout 2s".words().list(), () => {
-    start_engine()
+  with_bridge("--reply-timeout 2s", () => {
     lost_at = start_outage()
     expect write_bytes("ann", "", 4s).bytes() == failure(no_engine)
 
