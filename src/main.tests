@@ -197,7 +197,7 @@ test "a search's lines reach its client as they come, and nobody else" {
   })
 }
 
-test "clients take turns in order, each with the position that it set" {
+test "searches that aren't quick take turns in order, each with its own client's position" {
   with_bridge(() => {
     start_search("ann", morphy, "go mate 2\n")
     expect send("bo", "{fools_mate}go mate 1\n") == ""
@@ -322,7 +322,7 @@ test "a late answer isn't passed off as the one for the client's next position" 
   })
 }
 
-test "a second go abandons the first, and goes to the back of the queue" {
+test "a second go abandons the first, and loses its place in the queue" {
   with_bridge(() => {
     start_search("ann", morphy, "go depth 1\n")
     expect send("bo", "{morphy}go depth 2\n") == ""
@@ -384,7 +384,7 @@ test "if a stopped search never ends, the bridge reconnects before the next" {
   })
 }
 
-test "an engine can't put off that reconnect by talking" {
+test "an engine can't put off the stop timeout by talking" {
   with_bridge(() => {
     start_search("ann", morphy, "go infinite\n")
     expect send("ann", "ucinewgame\n") == failure("the search was abandoned")
@@ -401,7 +401,7 @@ test "an engine can't put off that reconnect by talking" {
   })
 }
 
-test "if that reconnect fails, the waiting client is told" {
+test "a queued search fails if an unfinished stop is followed by an unfinished handshake" {
   with_bridge(() => {
     leave_search_unfinished()
     wait(10s)
@@ -410,7 +410,7 @@ test "if that reconnect fails, the waiting client is told" {
   })
 }
 
-test "a search fails while the engine is down, and works once it's back" {
+test "a search fails if the bridge has never reached its engine, and works once it has" {
   with_bridge_alone(() => {
     expect write_bytes("ann", "{morphy}go mate 2\n", 3s).bytes() == failure(no_engine)
     start_engine()
@@ -419,7 +419,7 @@ test "a search fails while the engine is down, and works once it's back" {
   })
 }
 
-test "the bridge tries to connect every 2 s, however long the engine has been down" {
+test "the bridge tries to connect at least every 2 s, however long the engine has been down" {
   with_bridge_alone(() => {
     wait(2m)
     for _ in 0..10 {
@@ -577,7 +577,7 @@ test "a search that outlives its connection has to end before the next begins" {
   })
 }
 
-test "what trails that search's bestmove isn't credited to the next" {
+test "what trails a leftover search's bestmove isn't credited to the next" {
   with_bridge(() => {
     meet_leftover_search()
     _ = send("engine", "bestmove a1a6\n")
@@ -587,7 +587,7 @@ test "what trails that search's bestmove isn't credited to the next" {
   })
 }
 
-test "a leftover search that only shows itself by ending is also set aside" {
+test "a leftover search that only shows itself by ending is set aside" {
   with_bridge(() => {
     expect send("ann", "{morphy}go mate 2\n") == ""
     expect receive("engine") == new_game
@@ -597,7 +597,7 @@ test "a leftover search that only shows itself by ending is also set aside" {
   })
 }
 
-test "if that search never ends, the waiting client is told" {
+test "if a leftover search never ends, the waiting client is told" {
   with_bridge(() => {
     meet_leftover_search()
     wait(10s)
@@ -634,7 +634,7 @@ fn lose_engine_again(client: Str) {
   close("engine")
 }
 
-test "a queued search fails if the engine is lost again while the bridge listens, late enough" {
+test "losing a wary handshake only fails a queued search once the reply timeout has passed" {
   with_bridge(() => {
     leave_search_unfinished()
     expect receive("bo") == reconnecting(never_stopped)
@@ -872,7 +872,7 @@ test "the engine gets the diagram after the last pass, and the moves since" {
   })
 }
 
-test "a go with an illegal try fails, and the position stays set" {
+test "a go with an illegal move in its searchmoves fails, and the position stays set" {
   with_bridge(() => {
     search_morphy()
     (tries, illegal) = each(("a1a5 a1b2", "a1b2"), ("0000 a1b2", "0000"), ("a1a6 b7a6", "b7a6"))
@@ -883,7 +883,7 @@ test "a go with an illegal try fails, and the position stays set" {
   })
 }
 
-test "a go with an illegal try abandons the last search" {
+test "a go with an illegal move in its searchmoves abandons the last search" {
   with_bridge(() => {
     start_search("ann", morphy, "go infinite\n")
     expect send("ann", "go searchmoves a1b2\n")
@@ -902,7 +902,7 @@ test "a word after a command that takes none makes the line an unknown command" 
   })
 }
 
-test "such a line leaves a running search alone" {
+test "stop, ucinewgame or quit with a further word leaves a running search alone" {
   with_bridge(() => {
     start_search("ann", morphy, "go mate 2\n")
     name = each("stop", "ucinewgame", "quit")
@@ -1119,7 +1119,7 @@ test "a solve is refused as any go is" {
   })
 }
 
-test "a try is judged by its own last exact score, and the solve goes on without one" {
+test "a try needs an exact score of its own that isn't outdated, but the solve goes on without" {
   with_bridge(() => {
     (bound, verdict) =
       each((2, "undecided a1a2: the engine gave no verdict"), (3, "no mate a1a2 pv a1a2 b8f4"))
@@ -1174,7 +1174,7 @@ test "a lower bound that shows a cook leaves its move undecided, until an exact 
   })
 }
 
-test "other bounds don't count" {
+test "a bound only counts if it's a lower one that shows the best line mating within N" {
   with_bridge(() => {
     bound = each(
       "info score mate 3 lowerbound",
@@ -1224,7 +1224,7 @@ test "a solve passes on the engine's messages about its first move, and about no
   })
 }
 
-test "a message is passed on at once, and has to begin with just the words info string" {
+test "a solve passes a message on at once, if it begins with just the words info string" {
   with_bridge(() => {
     start_solve()
     expect send("engine", " info\tstring  no   book\r\ninfo strings 2\ninfo\ninfo string\n") == ""
@@ -1283,7 +1283,7 @@ test "a stop ends a solve at once with its result, and abandoning it gives none"
   })
 }
 
-test "a stop also ends a solve that's queued, with the keys so far" {
+test "a stop ends a solve that's queued, with the keys so far" {
   with_bridge(() => {
     start_sixth_try()
     expect send("bo", "{morphy}go infinite\n") == ""
@@ -1317,7 +1317,7 @@ test "losing the engine fails a solve whose try has it, even before that try's g
   })
 }
 
-test "a queued solve goes on from its next move after a reconnect, or fails if that does" {
+test "a queued solve goes on from its next move after an outage, unless that lasts too long" {
   with_bridge(() => {
     start_sixth_try()
     expect send("bo", "{morphy}go infinite\n") == ""
@@ -1345,7 +1345,7 @@ fn cut_short(move: Str, why: Str) -> Text {
   "info string undecided {move}: the search was cut short{why}\n"
 }
 
-test "a try that's out of time is undecided at once, and the solve goes on" {
+test "a try that reaches --max-search is undecided at once, and the solve goes on" {
   with_bridge("--max-search 1s", () => {
     start_solve()
     expect write_bytes("engine", each("", "info score mate 2\n"), 1s).bytes() == "stop\n"
@@ -1764,7 +1764,7 @@ test "a second try waits behind the searches that were queued before the cut" {
   })
 }
 
-test "a try that reaches --max-search is undecided, whether it's the first or the second" {
+test "--max-search gives a move no further try, whether it cuts the first or the second" {
   with_bridge("--turn 1s --max-search 3s", () => {
     if each(true, false) {
       start_solve()
@@ -1813,7 +1813,7 @@ test "queued searches keep their places through a brief outage, and so do newcom
   })
 }
 
-test "they all fail once an outage has lasted for the reply timeout" {
+test "the queued searches all fail once an outage has lasted for the reply timeout" {
   with_bridge("--reply-timeout 2s", () => {
     lost_at = start_outage()
     expect write_bytes("ann", "", 4s).bytes() == failure(no_engine)
