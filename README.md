@@ -324,7 +324,7 @@ assumptions, such as that a queued client has a search, which are **checked as i
 including which lines show a leftover search; waiting for one after a reconnect; writing positions,
 limits, replies, verdicts and results as text, and passing that to the sockets; `uci` and `isready`;
 the options; the lengths of the other time limits; the limits on slow clients and long lines; and
-shutting down. src/main.tests runs the whole program on a simulated network. src/bridge.tests tries
+shutting down. src/scenes/ runs the whole program on a simulated network. src/bridge.tests tries
 generated orders of events, with clients that send every kind of command but `quit`, and engines that
 are fresh on each connection or outlive it. src/search_queue.tests holds the queue against a plain
 list. src/client.tests holds drawn positions, moves and passes against the model of chess, and
