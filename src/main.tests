@@ -1,6 +1,6 @@
 // Starts the real main on a simulated network and clock, and tests its options and its shutdown.
 // The other scenes are in scenes/, by topic.
-import server/scenarios { checkpoint, send_sigterm, wait }
+import server/scenarios { checkpoint, run_command, send_sigterm, wait }
 import ./scenes/steps {
   accept_bridge, expect_search, failure, fools_mate, morphy, never_stopped, receive, send,
   start_engine, start_search,
@@ -8,14 +8,15 @@ import ./scenes/steps {
 
 with scenarios
 
+const addresses = "--listen 127.0.0.1:8090 --engine 127.0.0.1:9000"
+
 // Runs a scene that begins with no engine to connect to, unless `beside` serves as one.
 pub fn with_bridge_alone(
   options: Str = "",
   beside: concurrent fn() = scenarios.no_service,
   scene: fn(),
 ) {
-  arguments = "--listen 127.0.0.1:8090 --engine 127.0.0.1:9000 {options}"
-  scenarios.run(main, settings: arguments.words().list(), beside: beside, scene)
+  scenarios.run(main, settings: "{addresses} {options}".words().list(), beside: beside, scene)
 }
 
 // Runs a scene that begins with an idle engine.
@@ -44,6 +45,22 @@ test "each time limit follows its own option" {
     expect receive("ann") == ""
     wait(2s)
     expect receive("ann") == failure(why)
+  })
+}
+
+test "a time limit of 0s is refused, with exit code 2" {
+  scenarios.run(main, autostart: false, () => {
+    option = each("--reply-timeout", "--stop-timeout", "--turn", "--max-search")
+    ended = run_command("{addresses} {option} 0s")
+    expect ended.exit_code == 2 and ended.stdout == ""
+    expect ended.stderr.contains("has to be more than 0s")
+  })
+}
+
+test "a port that's in use gives exit code 1" {
+  with_bridge_alone(() => {
+    second = run_command(addresses)
+    expect second.exit_code == 1 and second.stdout == ""
   })
 }
 

@@ -1,10 +1,10 @@
 // Commands other than a search's own, and lines that can't be read.
-import server/scenarios { send_sigterm, write_bytes }
+import server/scenarios { close, send_sigterm, write_bytes }
 import ../main { with_bridge, with_bridge_alone }
 import ./solve_steps { start_sixth_try, usual_answer, usual_verdicts }
 import ./steps {
-  accept_bridge, error, expect_refused, expect_search, failure, fools_mate, morphy, receive,
-  search_morphy, send, shake_hands, start_search,
+  accept_bridge, error, expect_refused, expect_search, failure, fools_mate, morphy, morphy_fen,
+  receive, search_morphy, send, shake_hands, start_search,
 }
 
 with scenarios
@@ -14,6 +14,18 @@ test "a client learns the engine's name, and quits" {
     expect send("ann", "uci\r\n\nisready\n")
       == "id name Fish 1\nid author A. Angler\nuciok\nreadyok\n"
     expect write_bytes("ann", "quit\n", 200ms).is_closed()
+  })
+}
+
+test "a client gets the id lines of the latest connection, with unknown for any that it lacked" {
+  with_bridge_alone(() => {
+    for (said, name) in [("", "unknown"), ("id name Fish 2\n", "Fish 2")] {
+      accept_bridge()
+      expect send("engine", "{said}uciok\n") == "stop\nisready\n"
+      expect send("engine", "readyok\n") == ""
+      expect send("ann", "uci\n") == "id name {name}\nid author unknown\nuciok\n"
+      close("engine")
+    }
   })
 }
 
@@ -31,6 +43,27 @@ test "a command that's left out or unknown gets an error, and the client carries
     expect send("ann", "debug on\n") == "info string error: debug isn't supported\n"
     expect send("ann", "xboard\nisready\n")
       == error("unknown command, so set the position again") + "readyok\n"
+  })
+}
+
+test "a command that's left out takes the rest of its line, and leaves search and position alone" {
+  with_bridge(() => {
+    expect send("ann", "position fen {morphy_fen}\ngo mate 2\n") == ""
+    expect_search("", morphy, "go mate 2\n")
+    expect send("ann", "debug on position startpos\n") == error("debug isn't supported")
+    expect send("engine", usual_answer("a1a6")) == ""
+    expect send("ann", "go depth 1\n") == usual_answer("a1a6")
+    expect_search("", morphy, "go depth 1\n")
+  })
+}
+
+test "a go fails for want of a position first, then for its limits, and then for an illegal move" {
+  with_bridge(() => {
+    expect send("ann", "go searchmoves a1b2 depth 0\n") == failure("no position is set")
+    expect send("ann", "position fen {morphy_fen}\ngo searchmoves a1b2 depth 0\n")
+      == failure("the search's limits can't be read")
+    expect send("ann", "go searchmoves a1b2 depth 1\n") == failure("illegal move a1b2")
+    expect receive("engine") == ""
   })
 }
 

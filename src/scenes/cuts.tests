@@ -1,7 +1,7 @@
 // Searches and tries that --turn or --max-search cuts short.
 import server/scenarios { wait, write_bytes }
 import ../main { with_bridge }
-import ./queue_steps { answer_for, expect_order, long_then_quick, queue_behind_ann }
+import ./queue_steps { answer_for, expect_order, long_then_quick, queue_behind_ann, stop_ann }
 import ./solve_steps {
   ending, finish_morphy, morphy_moves, moves_from, objections, passed_objections, start_solve,
   usual_answer, usual_verdicts,
@@ -83,6 +83,24 @@ test "an engine that hangs in a search doesn't keep its client waiting forever" 
 
     heard = write_bytes("engine", "", 200ms)
     expect heard.bytes() == "stop\n" and heard.is_closed()
+  })
+}
+
+test "a search that its client has stopped keeps its answer, even past the end of its turn" {
+  with_bridge("--turn 2s", () => {
+    start_search("ann", morphy, "go infinite\n")
+    wait(100ms)  // A send returns 100 ms after a reply, and otherwise after 200 ms.
+    expect send("bo", "{morphy}go depth 1\n") == ""
+    wait(600ms)
+    stop_ann()
+
+    // The turn ends halfway through this, and there's no second stop.
+    expect write_bytes("engine", "", 1700ms).bytes().is_empty()
+    key = usual_answer("a1a6")
+    expect_search(key, morphy, "go depth 1\n")
+    expect receive("ann") == key
+    expect send("engine", key) == ""
+    expect receive("bo") == key
   })
 }
 
@@ -249,5 +267,21 @@ test "--max-search gives a move no further try, whether it cuts the first or the
     expect write_bytes("engine", "", 3s).bytes() == "stop\n"
     expect receive("ann") == cut_short("a1a2", " at the bridge's time limit")
     expect_search(late_mate, morphy, "go mate 2 searchmoves a1a3\n")
+  })
+}
+
+test "no move gets a second try if --turn is as long as --max-search" {
+  with_bridge("--turn 1s --max-search 1s", () => {
+    start_solve()
+    wait(200ms)
+    expect send("bo", "{morphy}go depth 1\n") == ""
+    expect write_bytes("engine", "", 1s).bytes() == "stop\n"
+    expect receive("ann") == cut_short("a1a2", " at the bridge's time limit")
+
+    key = usual_answer("a1a6")
+    expect_search(usual_answer("a1a2"), morphy, "go depth 1\n")
+    finish_morphy(key, "a1a3")
+    expect receive("bo") == key
+    expect receive("ann") == usual_verdicts(moves_from("a1a3")) + ending("incomplete", "0000")
   })
 }
