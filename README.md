@@ -97,8 +97,8 @@ move as its try ends, and then the result:
     info string result: sound
     bestmove a1a6
 
-While the first move is being tried, each engine line that begins `info string` is passed on at once,
-as in `info string engine: invalid position`. Engines repeat themselves, so later moves' aren't.
+An engine's line that begins `info string` is a *remark*. Those from the first move's tries are passed
+on at once, as in `info string engine: invalid position`. Engines repeat themselves, so later moves' aren't.
 
 **A verdict is only as good as the engine's search.** One that's too shallow can miss a key or a
 cook. And an engine that never ends a `go mate` which finds no mate needs a further limit, such as
@@ -174,8 +174,8 @@ fails with the same `illegal move` error, and your position stays set.
   a search that never ends.
 - An engine may refuse a strange position that the bridge accepts, such as one with nine pawns. It
   may then answer for its last position, and you're only warned if it sends an `info` line about it.
-- An engine's message changes no verdict, so a solve can say `sound` after
-  `info string engine: invalid position`. It's up to you to read it. A solve passes on no message
+- An engine's remark changes no verdict, so a solve can say `sound` after
+  `info string engine: invalid position`. It's up to you to read it. A solve passes on no remark
   about a later move, and none that doesn't begin `info string`.
 - Solves that share the engine need a `--turn` longer than their tries. Otherwise each cuts the
   other's tries short, second ones too, and both end `incomplete`.
@@ -293,8 +293,8 @@ the rules of chess is only tested,** against a separate model and against publis
 - A move's first try gets `retrying` and no verdict if it's cut short for others. Any other try that's
   cut short is undecided, whatever the engine has said. Either way, a client that's too far behind
   loses the solve instead. Telling which limit cut a try short is only tested.
-- A solve queues each message from its first move's tries for its client, and no other `info` line,
-  unless that client is too far behind. Telling which lines are messages is only tested.
+- A solve queues each remark from its first move's tries for its client, and no other `info` line,
+  unless that client is too far behind. Telling which lines are remarks is only tested.
 - The verdict that a solve records is the one that's queued for its client, unless that client is too
   far behind and loses the solve.
 

@@ -200,9 +200,9 @@ fn Composer.read_line(edit self, line: Str, serial: Int) {
     expect @owed.first() is some(some(asked)) and asked.starts_with("{position} go")
     expect not @is_solving()
     @remark = position
-  } else if line.strip_prefix("info string engine: ") is some(message) {
+  } else if line.strip_prefix("info string engine: ") is some(words) {
     expect @is_solving() and @verdicts.is_empty() and @remark is none
-    position = message.strip_prefix("read ") else panic("a search has no other message")
+    position = words.strip_prefix("read ") else panic("a search has no other remark")
     expect @owed.first() is some(some(asked)) and asked.starts_with("{position} go")
     @remark = position
   } else if line.strip_prefix("info ") is some(search) and not search.starts_with("string error") {

@@ -269,7 +269,7 @@ pub spec fn Client.has_heard_of_loss(self, was: Client, why: Failure, fate: Fate
 }
 
 // Passes on a line from the search with this ticket, unless the client has stopped waiting for it.
-// A solve keeps its lines, and gives a verdict instead. It only passes on the messages about its
+// A solve keeps its lines, and gives a verdict instead. It only passes on the remarks about its
 // first move, since an engine repeats itself.
 pub fn Client.relay(edit self, ticket: Ticket, reply: Reply) {
   claim if old @search?.ticket != ticket { identical(self, old self) }
@@ -283,12 +283,12 @@ pub fn Client.relay(edit self, ticket: Ticket, reply: Reply) {
     @has_had_verdict(old self, solve.judge(line))
   }
 
-  // A solve passes on each message about its first move at once, and no other line.
+  // A solve passes on each remark about its first move at once, and no other line.
   claim if old @search?.ticket == ticket
       and old @solve is some(solve)
       and reply is :info(_)
       and old @outbox.size <= max_outbox_size {
-    if solve.tries.is_empty() and reply.message() is some(words) {
+    if solve.tries.is_empty() and reply.remark() is some(words) {
       @outbox.history == old @outbox.history + [:remark(ticket, words)]
     } else {
       @outbox.history == old @outbox.history
@@ -308,7 +308,7 @@ pub fn Client.relay(edit self, ticket: Ticket, reply: Reply) {
     :info(_) if @outbox.size > max_outbox_size => @fail_search(:fell_behind)
     :info(line) if edit @solve is some(solve) => {
       solve.hear(line)
-      if solve.tries.is_empty() and reply.message() is some(words) {
+      if solve.tries.is_empty() and reply.remark() is some(words) {
         @outbox.add(:remark(ticket, words))
       }
     }

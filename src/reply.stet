@@ -23,8 +23,8 @@ pub fn parse(text: Str) -> Reply? {
   }
 }
 
-// Returns the remaining words of a line that begins `info string`.
-pub fn Reply.message(self) -> Str? {
+// A remark is a line that begins `info string`. Returns its remaining words.
+pub fn Reply.remark(self) -> Str? {
   :info(line) = self else return none
   if line == "info string" { "" } else { line.strip_prefix("info string ") }
 }
@@ -49,7 +49,7 @@ type Field =
   | currline
   | string
 
-// Returns whether only an engine that's searching would say this. Any may send a message, which is
+// Returns whether only an engine that's searching would say this. Any may send free text, which is
 // all that follows the word `string`, and which some send without it.
 pub fn Reply.shows_progress(self) -> Bool {
   :info(line) = self else return false

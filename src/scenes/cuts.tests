@@ -203,7 +203,7 @@ test "no score from a move's first try counts for its second" {
   })
 }
 
-test "the first move's second try has its messages passed on, but the first's late ones aren't" {
+test "the first move's second try has its remarks passed on, but the first's late ones aren't" {
   with_bridge("--turn 1s", () => {
     interrupt_first_try()
     expect_search("info string stopping\n{late_mate}", morphy, "go movetime 10\n")

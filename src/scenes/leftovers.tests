@@ -110,7 +110,7 @@ test "an info string isn't taken for a leftover search" {
   })
 }
 
-test "an engine's message isn't taken for a leftover search if it lacks the word string" {
+test "an engine's free text isn't taken for a leftover search if it lacks the word string" {
   with_bridge(() => {
     _ = send("engine", "info Loading book\n")
     start_search("ann", morphy, "go mate 2\n")

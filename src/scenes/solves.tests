@@ -255,9 +255,9 @@ test "a key only outlasts a lower bound that shows no shorter mate" {
   })
 }
 
-// The engine's messages
+// The engine's remarks
 
-test "a solve passes on the engine's messages about its first move, and about no other" {
+test "a solve passes on the engine's remarks about its first move, and about no other" {
   with_bridge(() => {
     (asked, moves, end) = each(
       ("", morphy_moves, ending("sound", "a1a6")),
@@ -274,7 +274,7 @@ test "a solve passes on the engine's messages about its first move, and about no
   })
 }
 
-test "a solve passes a message on at once, if it begins with just the words info string" {
+test "a solve passes a remark on at once, if it begins with just the words info string" {
   with_bridge(() => {
     start_solve()
     expect send("engine", " info\tstring  no   book\r\ninfo strings 2\ninfo\ninfo string\n") == ""
