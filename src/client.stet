@@ -219,7 +219,7 @@ pub fn Client.cut_short(edit self, why: Failure) {
       @outbox.history == old @outbox.history + [:retrying(solve.ticket, move)]
         and @solve?.is_retry == true
     } else {
-      @has_had_verdict(old self, Verdict { move, finding: :undecided(why) })
+      @has_had_verdict(old self, Verdict { move, finding: :undecided(:cut_short(why)) })
     }
   }
 

@@ -1,4 +1,4 @@
-// Why a search ends with no answer, in the words that a client is told.
+// Why a search or a try ends with no answer, in the words that a client is told.
 
 pub table Failure | message: Literal {
   no_position     | "no position is set"
@@ -9,7 +9,6 @@ pub table Failure | message: Literal {
   turn_over       | "the search was cut short, since others are waiting"
   took_too_long   | "the search was cut short at the bridge's time limit"
   fell_behind     | "the search was cut short, since its lines aren't being read"
-  no_verdict      | "the engine gave no verdict"
   shutting_down   | "the bridge is shutting down"
 
   // These also end the connection to the engine.

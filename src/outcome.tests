@@ -24,7 +24,7 @@ test "a cook gives the shortest key, and the first of those that tie" {
 }
 
 test "a move that's undecided or untried leaves the result incomplete, unless it's cooked" {
-  gap: Finding? = each(none, :undecided(:no_verdict), :undecided(:turn_over))
+  gap: Finding? = each(none, :undecided(:no_verdict), :undecided(:cut_short(:turn_over)))
   at = each(0..3)
   var findings: List<Finding?> = [each(:no_mate, :key(1), :key(3)), :no_mate]
   findings.insert(at, gap)

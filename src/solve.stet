@@ -97,7 +97,7 @@ pub fn Solve.judge(self, bestmove: Str) -> Verdict {
 
 // Returns the verdict on the current try if it's cut short, whatever the engine has said.
 pub fn Solve.give_up(self, why: Failure) -> Verdict {
-  Verdict { move: @current_move(), finding: :undecided(why) }
+  Verdict { move: @current_move(), finding: :undecided(:cut_short(why)) }
 }
 
 // Sets the current try aside, so that its move is tried afresh.

@@ -56,7 +56,10 @@ fn Report.is_outdated(self, goal: Int) -> Bool {
   bound <= goal and not (@score is :mate(length) and 1 <= length <= bound)
 }
 
-pub type Finding = key(length: Int) | no_mate | undecided(Failure)
+pub type Finding = key(length: Int) | no_mate | undecided(Doubt)
+
+// Why a move is undecided: its try ran to the end and settled nothing, or didn't get that far.
+pub type Doubt = no_verdict | cut_short(Failure)
 
 pub data Verdict { move: Text, finding: Finding, pv: Text = "" }
 
@@ -104,6 +107,7 @@ pub fn Verdict.line(self) -> Text {
   match @finding {
     :key(length) => "info string key {@move} mate {length}{pv}"
     :no_mate => "info string no mate {@move}{pv}"
-    :undecided(why) => "info string undecided {@move}: {why.message}"
+    :undecided(:no_verdict) => "info string undecided {@move}: the engine gave no verdict"
+    :undecided(:cut_short(why)) => "info string undecided {@move}: {why.message}"
   }
 }
