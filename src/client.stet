@@ -79,9 +79,9 @@ pub spec fn Client.has_gone_on(self, was: Client) -> Bool {
     and now.ticket == before.ticket
     and now.moves == before.moves
     and (if now.is_retry {
-      now.tries == before.tries and not before.is_retry
+      now.verdicts == before.verdicts and not before.is_retry
     } else {
-      now.tries.size == before.tries.size + 1
+      now.verdicts.size == before.verdicts.size + 1
     })
     and @search?.ticket != was.search?.ticket
 }
@@ -214,7 +214,7 @@ pub fn Client.fail_search(edit self, why: Failure) {
 pub fn Client.cut_short(edit self, why: Failure) {
   claim @search is none or @has_gone_on(old self)
   claim if old @solve is some(solve) {
-    move = solve.moves[solve.tries.size]
+    move = solve.moves[solve.verdicts.size]
     if why is :turn_over and not solve.is_retry and old @outbox.size <= max_outbox_size {
       @outbox.history == old @outbox.history + [:retrying(solve.ticket, move)]
         and @solve?.is_retry == true
@@ -288,7 +288,7 @@ pub fn Client.relay(edit self, ticket: Ticket, reply: Reply) {
       and old @solve is some(solve)
       and reply is :info(_)
       and old @outbox.size <= max_outbox_size {
-    if solve.tries.is_empty() and reply.remark() is some(words) {
+    if solve.verdicts.is_empty() and reply.remark() is some(words) {
       @outbox.history == old @outbox.history + [:remark(ticket, words)]
     } else {
       @outbox.history == old @outbox.history
@@ -308,7 +308,7 @@ pub fn Client.relay(edit self, ticket: Ticket, reply: Reply) {
     :info(_) if @outbox.size > max_outbox_size => @fail_search(:fell_behind)
     :info(line) if edit @solve is some(solve) => {
       solve.hear(line)
-      if solve.tries.is_empty() and reply.remark() is some(words) {
+      if solve.verdicts.is_empty() and reply.remark() is some(words) {
         @outbox.add(:remark(ticket, words))
       }
     }
@@ -329,8 +329,8 @@ fn Client.end_try(edit self, verdict: Verdict) {
 
   if @outbox.size > max_outbox_size { return @fail_search(:fell_behind) }
   edit solve = @solve else panic("only a solve has tries")
+  @outbox.add(:verdict(solve.ticket, verdict, solve.pv()))
   solve.record(verdict.finding)
-  @outbox.add(:verdict(solve.ticket, verdict))
   @search = try_or_end(edit @solve, edit @outbox)
 }
 
@@ -343,7 +343,7 @@ spec fn Client.has_had_verdict(self, was: Client, verdict: Verdict) -> Bool {
     news is some(:failure(_, _)) and @solve is none
   } else {
     after = if @told().last() is some(:outcome(ended)) { ended } else { @solve }
-    news == :verdict(solve.ticket, verdict)
+    news == :verdict(solve.ticket, verdict, solve.pv())
       and after is some(next)
       and next.has_recorded(solve, verdict.finding)
   }

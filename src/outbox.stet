@@ -15,8 +15,8 @@ pub type Message =
   | failure(Ticket, why: Text)
   | remark(Ticket, words: Text)  // the engine's, during a solve
   | retrying(Ticket, move: Text)
-  | verdict(Ticket, Verdict)
-  | outcome(Solve)  // its result and bestmove, which only its own tries can decide
+  | verdict(Ticket, Verdict, pv: Text)
+  | outcome(Solve)  // its result and bestmove, which only its own verdicts can decide
 
 fn Message.text(self) -> Text {
   match self {
@@ -27,7 +27,7 @@ fn Message.text(self) -> Text {
     :failure(_, why) => "{error_line(why)}bestmove 0000\n"
     :remark(_, words) => "info string engine: {words}\n"
     :retrying(_, move) => "info string retrying {move}: {Failure.turn_over.message}\n"
-    :verdict(_, verdict) => "{verdict.line()}\n"
+    :verdict(_, verdict, pv) => "{verdict.line(pv)}\n"
     :outcome(solve) => solve.outcome().text()
   }
 }
@@ -39,7 +39,7 @@ pub fn error_line(message: Str) -> Text { "info string error: {message}\n" }
 pub spec fn subject(message: Message) -> Ticket? {
   match message {
     :info(ticket, _) | :bestmove(ticket, _) | :failure(ticket, _) => ticket
-    :remark(ticket, _) | :retrying(ticket, _) | :verdict(ticket, _) => ticket
+    :remark(ticket, _) | :retrying(ticket, _) | :verdict(ticket, _, _) => ticket
     :outcome(solve) => solve.ticket
     :id(_) | :uciok | :readyok | :warning(_) => none
   }

@@ -1,14 +1,16 @@
+import ./verdict { Finding }
+
 const moves: List<Text> = ["a1a2", "a1b1", "a1b2"]
 
 // The result of a mate in 3 whose legal moves are `moves`. A move with no finding is untried.
 fn result_of(findings: [Finding?]) -> Text {
   kings = position.parse("fen 8/8/8/8/8/8/8/K6k w - -".words().list()).position()
-  var tries = List<Tried>()
+  var verdicts = List<Verdict>()
   for at, found in findings {
-    if found is some(finding) { tries.push(Tried { move: moves[at], finding }) }
+    if found is some(finding) { verdicts.push(Verdict { move: moves[at], finding }) }
   }
 
-  conclude(kings else panic("this is legal"), 3, tries).text()
+  conclude(kings else panic("this is legal"), 3, verdicts).text()
 }
 
 fn ending(name: Str, move: Str) -> Text { "info string result: {name}\nbestmove {move}\n" }

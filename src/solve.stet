@@ -1,7 +1,7 @@
 // One `go solve`, and how far it has got. Each of its tries is an ordinary search of one move.
 import ./failure { Failure }
 import ./limits { Limits }
-import ./outcome { Outcome, Tried, covers_every_move }
+import ./outcome { Outcome, covers_every_move }
 import ./position { Position }
 import ./search { Search, Ticket, is_part_of_go }
 import ./verdict { Finding, Report, Verdict }
@@ -11,10 +11,10 @@ pub type Solve {
   pub readonly position: Position,
   pub readonly limits: Limits,
   pub readonly goal: Int,
-  pub readonly moves: List<Text>,        // all that are to be tried
-  pub readonly tries: List<Tried> = [],  // the last of each move that has its verdict
-  pub readonly is_retry: Bool = false,   // whether the current try is its move's second
-  pub readonly report: Report? = none,   // the latest from the current try
+  pub readonly moves: List<Text>,             // all that are to be tried
+  pub readonly verdicts: List<Verdict> = [],  // on the first so many of those
+  pub readonly is_retry: Bool = false,        // whether the current try is its move's second
+  pub readonly report: Report? = none,        // the latest from the current try
 }
   claim @limits.goal == @goal
   claim every move in @limits.first_moves { @position.allows(move) }
@@ -22,7 +22,7 @@ pub type Solve {
   // Its moves are legal and asked for, and get one verdict each in alphabetical order.
   claim every move in @moves { is_part_of_go(move, @position, @limits) }
   claim every at in 1..@moves.size { @moves[at - 1] < @moves[at] }
-  claim @tries.size <= @moves.size and every at, tried in @tries { tried.move == @moves[at] }
+  claim @verdicts.size <= @moves.size and every at, given in @verdicts { given.move == @moves[at] }
 
   // Only `hear` gives a try a report, and no report outlasts its try.
   claim every method except [hear] { @report is none or identical(self, old self) }
@@ -31,8 +31,8 @@ pub type Solve {
 pub spec fn Solve.is_on(self, search: Search) -> Bool {
   search.ticket.client == @ticket.client
     and search.ticket.number == @ticket.number
-    and @tries.size < @moves.size
-    and search.ticket.move == @moves[@tries.size]
+    and @verdicts.size < @moves.size
+    and search.ticket.move == @moves[@verdicts.size]
     and search.ticket.is_retry == @is_retry
     and search.position == @position
     and search.limits == @limits
@@ -41,7 +41,7 @@ pub spec fn Solve.is_on(self, search: Search) -> Bool {
 pub fn Solve.new(ticket: Ticket, position: Position, limits: Limits, goal: Int) -> Solve {
   proved require limits.goal == goal
   proved require every move in limits.first_moves { position.allows(move) }
-  claim result.tries.is_empty() and result.report is none and not result.is_retry
+  claim result.verdicts.is_empty() and result.report is none and not result.is_retry
 
   // No move that's asked for is left out.
   claim every move: Text {
@@ -61,13 +61,15 @@ pub fn Solve.new(ticket: Ticket, position: Position, limits: Limits, goal: Int) 
 
 // Returns none once every move has been tried.
 pub fn Solve.current_try(self) -> Search? {
-  claim if result is some(search) { @is_on(search) } else { @tries.size == @moves.size }
+  claim if result is some(search) { @is_on(search) } else { @verdicts.size == @moves.size }
 
-  move = try @moves.get(@tries.size)
+  move = try @moves.get(@verdicts.size)
   Search.new(Ticket { ..@ticket, move, is_retry: @is_retry }, @position, @limits)
 }
 
-pub fn Solve.current_move(self) -> Str { @moves.get(@tries.size) else panic("a try is under way") }
+pub fn Solve.current_move(self) -> Str {
+  @moves.get(@verdicts.size) else panic("a try is under way")
+}
 
 // Takes in an `info` line of the current try.
 pub fn Solve.hear(edit self, line: Str) {
@@ -95,6 +97,11 @@ pub fn Solve.judge(self, bestmove: Str) -> Verdict {
   verdict.judge(@current_move(), @goal, @report, bestmove)
 }
 
+// The pv that goes with the current try's verdict.
+pub fn Solve.pv(self) -> Str {
+  if @report is some(report) { report.pv } else { "" }
+}
+
 // Returns the verdict on the current try if it's cut short, whatever the engine has said.
 pub fn Solve.give_up(self, why: Failure) -> Verdict {
   Verdict { move: @current_move(), finding: :undecided(:cut_short(why)) }
@@ -113,20 +120,22 @@ pub fn Solve.retry(edit self) {
 pub fn Solve.record(edit self, finding: Finding) {
   claim @has_recorded(old self, finding)
 
-  @tries.push(Tried { move: @current_move(), finding })
+  @verdicts.push(Verdict { move: @current_move(), finding })
   @is_retry = false
   @report = none
 }
 
 pub spec fn Solve.has_recorded(self, was: Solve, finding: Finding) -> Bool {
-  @tries.size == was.tries.size + 1
-    and was.tries.is_prefix_of(@tries)
-    and @tries.last()?.finding == finding
+  @verdicts.size == was.verdicts.size + 1
+    and was.verdicts.is_prefix_of(@verdicts)
+    and @verdicts.last()?.finding == finding
     and not @is_retry
 }
 
 pub fn Solve.outcome(self) -> Outcome {
-  claim if result is :sound(_) | :short(_) | :no_solution { covers_every_move(@position, @tries) }
+  claim if result is :sound(_) | :short(_) | :no_solution {
+    covers_every_move(@position, @verdicts)
+  }
 
-  outcome.conclude(@position, @goal, @tries)
+  outcome.conclude(@position, @goal, @verdicts)
 }

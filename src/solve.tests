@@ -64,7 +64,7 @@ test "each try is judged by its own last exact score, and the lower bounds after
   first: List<Line>,
   second: List<Line>,
 ) {
-  expect solved(goal, first, second).tries.map(tried => tried.finding)
+  expect solved(goal, first, second).verdicts.map(given => given.finding)
     == [expected_finding(goal, first), expected_finding(goal, second)]
 }
 

@@ -61,7 +61,8 @@ pub type Finding = key(length: Int) | no_mate | undecided(Doubt)
 // Why a move is undecided: its try ran to the end and settled nothing, or didn't get that far.
 pub type Doubt = no_verdict | cut_short(Failure)
 
-pub data Verdict { move: Text, finding: Finding, pv: Text = "" }
+// It has no pv. A solve keeps all of its verdicts, and each pv may be as long as an engine's line.
+pub data Verdict { move: Text, finding: Finding }
 
 // Judges a try in a mate in `goal`, by its last report and its `bestmove` line.
 pub fn judge(move: Str, goal: Int, last: Report?, bestmove: Str) -> Verdict {
@@ -96,17 +97,18 @@ pub fn judge(move: Str, goal: Int, last: Report?, bestmove: Str) -> Verdict {
       else => :no_mate
     }
 
-    return Verdict { move, finding, pv: report.pv }
+    return Verdict { move, finding }
   }
 
   Verdict { move, finding: :undecided(:no_verdict) }
 }
 
-pub fn Verdict.line(self) -> Text {
-  pv = if @pv.is_empty() { "" } else { " pv {@pv}" }
+// `pv` is that of the try's last exact score, and is only shown if the move is decided.
+pub fn Verdict.line(self, pv: Str) -> Text {
+  ending = if pv.is_empty() { "" } else { " pv {pv}" }
   match @finding {
-    :key(length) => "info string key {@move} mate {length}{pv}"
-    :no_mate => "info string no mate {@move}{pv}"
+    :key(length) => "info string key {@move} mate {length}{ending}"
+    :no_mate => "info string no mate {@move}{ending}"
     :undecided(:no_verdict) => "info string undecided {@move}: the engine gave no verdict"
     :undecided(:cut_short(why)) => "info string undecided {@move}: {why.message}"
   }

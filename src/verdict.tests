@@ -1,6 +1,7 @@
 // The verdict on a1a6 in a mate in 3, without its `info string`.
 fn verdict_for(info: Str, bestmove: Str = "bestmove a1a6") -> Text {
-  judge("a1a6", 3, read_report(info), bestmove).line().trim_prefix("info string ")
+  report = read_report(info)
+  judge("a1a6", 3, report, bestmove).line(report?.pv else "").trim_prefix("info string ")
 }
 
 const undecided = "undecided a1a6: the engine gave no verdict"
