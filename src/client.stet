@@ -57,7 +57,9 @@ pub type Client {
   }
 
   // A solve only learns of the engine's lines through `relay`, and so from its current try.
-  claim every method except [relay] { @solve?.report is none or @solve == old @solve }
+  claim every method except [relay] {
+    if @solve is some(solve) { solve.evidence.is_empty() or @solve == old @solve }
+  }
 
   // What it has been told stays told.
   claim every method { (old self).told().is_prefix_of(@told()) }
@@ -329,7 +331,7 @@ fn Client.end_try(edit self, verdict: Verdict) {
 
   if @outbox.size > max_outbox_size { return @fail_search(:fell_behind) }
   edit solve = @solve else panic("only a solve has tries")
-  @outbox.add(:verdict(solve.ticket, verdict, solve.pv()))
+  @outbox.add(:verdict(solve.ticket, verdict, solve.evidence.pv))
   solve.record(verdict.finding)
   @search = try_or_end(edit @solve, edit @outbox)
 }
@@ -343,7 +345,7 @@ spec fn Client.has_had_verdict(self, was: Client, verdict: Verdict) -> Bool {
     news is some(:failure(_, _)) and @solve is none
   } else {
     after = if @told().last() is some(:outcome(ended)) { ended } else { @solve }
-    news == :verdict(solve.ticket, verdict, solve.pv())
+    news == :verdict(solve.ticket, verdict, solve.evidence.pv)
       and after is some(next)
       and next.has_recorded(solve, verdict.finding)
   }

@@ -24,7 +24,7 @@ pub spec fn covers_every_move(position: Position, verdicts: [Verdict]) -> Bool {
   }
 }
 
-// Sums up the verdicts of a mate in `goal`. No move is in `verdicts` twice.
+// Sums up the verdicts on a mate in `goal`. No move is in `verdicts` twice.
 pub fn conclude(position: Position, goal: Int, verdicts: [Verdict]) -> Outcome {
   claim match result {
     :cooked(_) => key_count(verdicts) >= 2

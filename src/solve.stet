@@ -4,17 +4,17 @@ import ./limits { Limits }
 import ./outcome { Outcome, covers_every_move }
 import ./position { Position }
 import ./search { Search, Ticket, is_part_of_go }
-import ./verdict { Finding, Report, Verdict }
+import ./verdict { Evidence, Finding, Verdict }
 
 pub type Solve {
   pub readonly ticket: Ticket,  // of the go as a whole
   pub readonly position: Position,
   pub readonly limits: Limits,
   pub readonly goal: Int,
-  pub readonly moves: List<Text>,             // all that are to be tried
-  pub readonly verdicts: List<Verdict> = [],  // on the first so many of those
-  pub readonly is_retry: Bool = false,        // whether the current try is its move's second
-  pub readonly report: Report? = none,        // the latest from the current try
+  pub readonly moves: List<Text>,                    // all that are to be tried
+  pub readonly verdicts: List<Verdict> = [],         // on the first so many of those
+  pub readonly is_retry: Bool = false,               // whether the current try is its move's second
+  pub readonly evidence: Evidence = Evidence.new(),  // from the current try
 }
   claim @limits.goal == @goal
   claim every move in @limits.first_moves { @position.allows(move) }
@@ -24,8 +24,8 @@ pub type Solve {
   claim every at in 1..@moves.size { @moves[at - 1] < @moves[at] }
   claim @verdicts.size <= @moves.size and every at, given in @verdicts { given.move == @moves[at] }
 
-  // Only `hear` gives a try a report, and no report outlasts its try.
-  claim every method except [hear] { @report is none or identical(self, old self) }
+  // Only `hear` gives a try evidence, and none outlasts its try.
+  claim every method except [hear] { @evidence.is_empty() or identical(self, old self) }
 
 // Whether this search is the solve's current try.
 pub spec fn Solve.is_on(self, search: Search) -> Bool {
@@ -41,7 +41,7 @@ pub spec fn Solve.is_on(self, search: Search) -> Bool {
 pub fn Solve.new(ticket: Ticket, position: Position, limits: Limits, goal: Int) -> Solve {
   proved require limits.goal == goal
   proved require every move in limits.first_moves { position.allows(move) }
-  claim result.verdicts.is_empty() and result.report is none and not result.is_retry
+  claim result.verdicts.is_empty() and result.evidence.is_empty() and not result.is_retry
 
   // No move that's asked for is left out.
   claim every move: Text {
@@ -73,33 +73,26 @@ pub fn Solve.current_move(self) -> Str {
 
 // Takes in an `info` line of the current try.
 pub fn Solve.hear(edit self, line: Str) {
-  claim identical(self, Solve { ..old self, report: @report })
+  claim identical(self, Solve { ..old self, evidence: @evidence })
 
   // Only an exact score sets a bound aside. Until then, the shortest is kept.
-  claim if verdict.read_report(line) is some(exact) { @report == exact and exact.bound is none }
-  claim if verdict.read_report(line) is none and old @report is some(was) {
-    @report is some(now)
-      and now.score == was.score
-      and (now.bound == was.bound or now.bound == verdict.read_bound(line))
-      and (if was.bound is some(earlier) { now.bound is some(kept) and kept <= earlier })
-      and (if verdict.read_bound(line) is some(shown) { now.bound is some(kept) and kept <= shown })
+  claim match verdict.read_report(line) {
+    some(:exact(score, pv)) =>
+      @evidence.score == score and @evidence.pv == pv and @evidence.bound is none
+    some(:lower_bound(shown)) => @evidence.score == old @evidence.score
+      and @evidence.bound is some(kept)
+      and (kept == shown or kept == old @evidence.bound)
+      and kept <= shown
+      and if old @evidence.bound is some(earlier) { kept <= earlier }
+    none => @evidence == old @evidence
   }
 
-  if verdict.read_report(line) is some(report) {
-    @report = report
-  } else if verdict.read_bound(line) is some(length) and edit @report is some(report) {
-    report.bound = min(report.bound else length, length)
-  }
+  if verdict.read_report(line) is some(report) { @evidence.add(report) }
 }
 
 // Returns the verdict on the current try, which has ended with this line.
 pub fn Solve.judge(self, bestmove: Str) -> Verdict {
-  verdict.judge(@current_move(), @goal, @report, bestmove)
-}
-
-// The pv that goes with the current try's verdict.
-pub fn Solve.pv(self) -> Str {
-  if @report is some(report) { report.pv } else { "" }
+  verdict.judge(@current_move(), @goal, @evidence, bestmove)
 }
 
 // Returns the verdict on the current try if it's cut short, whatever the engine has said.
@@ -110,10 +103,10 @@ pub fn Solve.give_up(self, why: Failure) -> Verdict {
 // Sets the current try aside, so that its move is tried afresh.
 pub fn Solve.retry(edit self) {
   proved require not @is_retry
-  claim identical(self, Solve { ..old self, is_retry: true, report: none })
+  claim identical(self, Solve { ..old self, is_retry: true, evidence: Evidence.new() })
 
   @is_retry = true
-  @report = none
+  @evidence = Evidence.new()
 }
 
 // Ends the current try.
@@ -122,7 +115,7 @@ pub fn Solve.record(edit self, finding: Finding) {
 
   @verdicts.push(Verdict { move: @current_move(), finding })
   @is_retry = false
-  @report = none
+  @evidence = Evidence.new()
 }
 
 pub spec fn Solve.has_recorded(self, was: Solve, finding: Finding) -> Bool {

@@ -1,7 +1,8 @@
 // The verdict on a1a6 in a mate in 3, without its `info string`.
 fn verdict_for(info: Str, bestmove: Str = "bestmove a1a6") -> Text {
-  report = read_report(info)
-  judge("a1a6", 3, report, bestmove).line(report?.pv else "").trim_prefix("info string ")
+  var evidence = Evidence.new()
+  if read_report(info) is some(report) { evidence.add(report) }
+  judge("a1a6", 3, evidence, bestmove).line(evidence.pv).trim_prefix("info string ")
 }
 
 const undecided = "undecided a1a6: the engine gave no verdict"
@@ -19,16 +20,17 @@ test "any other score is no mate" {
 test "a score that can't be read still counts as the last, and decides nothing" {
   score = each("", "mate", "cp", "mate two", "cp 1.5", "wdl 1", "2", "mate 99999999999999999999")
   line = "info score {score} {each("", "pv a1a6", "string 2")}"
-  expect read_report(line) is not none
+  expect read_report(line) is some(:exact(_, _))
   expect verdict_for(line) == undecided
 }
 
-test "a line doesn't count without an exact score for the best line" {
+test "a line doesn't count unless it gives the best line an exact score, or a mate as a lower bound" {
   line = each(
     "info depth 3 pv a1a6",
     "info string score mate 1",
     "info depth 3 string score mate 1",
-    "info score mate 2 lowerbound",
+    "info score cp 2 lowerbound",
+    "info score mate 0 lowerbound",
     "info upperbound score cp 2",
     "info score mate 2 pv a1a6 upperbound",
     "info multipv 2 score mate 1",
@@ -38,6 +40,12 @@ test "a line doesn't count without an exact score for the best line" {
     "info score mate 1 multipv",
   )
   expect read_report(line) is none
+  expect verdict_for(line) == undecided
+}
+
+test "a lower bound isn't an exact score, and decides nothing by itself" {
+  line = "info score mate 2 lowerbound"
+  expect read_report(line) == :lower_bound(2)
   expect verdict_for(line) == undecided
 }
 
