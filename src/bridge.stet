@@ -44,7 +44,7 @@ pub type Bridge {
 
   // The move from a search that was stopped only goes to a client that asked for the stop.
   claim if open_search(@engine.wire.traffic) is some(ticket) {
-    if @clients.get(ticket.client) is some(client) and client.search?.ticket == ticket {
+    if @clients.get(ticket.client) is some(client) and client.job.ticket() == ticket {
       stopped_at(@engine.wire.traffic) is none or has_stopped(client.commands)
     }
   }
@@ -72,9 +72,9 @@ spec fn Bridge.traffic(self) -> [Event] { @engine.wire.traffic }
 
 spec fn is_placed(row: Client?, is_queued: Bool, engine: Engine) -> Bool {
   client = row else return true
-  search = client.search else return true
-  is_queued != (engine.holder() == search.ticket)
-    and (engine.running() == search.ticket or not has_stopped(client.commands))
+  ticket = client.job.ticket() else return true
+  is_queued != (engine.holder() == ticket)
+    and (engine.running() == ticket or not has_stopped(client.commands))
 }
 
 // Whether the client that this search is named after asked for it, or else has left for good.
@@ -121,11 +121,11 @@ pub fn Bridge.dismiss(edit self, edit tx: Tx, id: ClientId, why: Failure) -> Tex
   claim @clients.get(id) is some(gone) and bestmove_count(gone.told()) == go_count(gone.commands)
 
   edit client = @clients.at_to_edit(id)
-  if client.search is none and why is :shutting_down { client.warn(why.message) }
+  if client.job is :idle and why is :shutting_down { client.warn(why.message) }
   client.fail_search(why)
   output = client.take_output()
   @queue.remove(id)
-  prove @clients.get(id) is some(row) and row.search is none
+  prove @clients.get(id) is some(row) and row.job is :idle
   prove every other: ClientId {
     other == id or identical(@clients.get(other), (old @clients).get(other))
   }
@@ -147,7 +147,7 @@ pub fn Bridge.obey(edit self, edit tx: Tx, id: ClientId, command: Command) {
   }
 
   // A go that's accepted is queued by its own limits, whatever it abandons.
-  claim if command is :go(some(limits)) and @clients.get(id)?.search is not none {
+  claim if command is :go(some(limits)) and @clients.get(id)?.job.ticket() is not none {
     @queue.has(id) and @queue.is_ahead(id) == limits.is_quick()
   }
 
@@ -158,8 +158,8 @@ pub fn Bridge.obey(edit self, edit tx: Tx, id: ClientId, command: Command) {
 
   client.obey(command, @engine.running())
   if @engine.has_shaken_hands() { client.answer_question(@engine.identity()) }
-  if client.search is none { @queue.remove(id) }
-  if command is :go(_) and client.search is some(search) { @queue.add(id, search.limits) }
+  if client.job is :idle { @queue.remove(id) }
+  if command is :go(_) and client.job.limits() is some(limits) { @queue.add(id, limits) }
   prove every other: ClientId {
     other == id or identical(@clients.get(other), (old @clients).get(other))
   }
@@ -197,7 +197,7 @@ fn Bridge.hear_one(edit self, edit tx: Tx, reply: Reply) {
   client.relay(ticket, reply)
 
   // A solve's next try goes to the back of the queue.
-  if ends_search and client.search is some(next_try) { @queue.add(id, next_try.limits) }
+  if ends_search and client.job.limits() is some(limits) { @queue.add(id, limits) }
   prove every other: ClientId {
     other == id or identical(@clients.get(other), (old @clients).get(other))
   }
@@ -232,9 +232,9 @@ pub fn Bridge.lose_engine(
   is_brief = @lost_at is some(loss) and now < loss + timeouts.reply
   fate_if_queued: Fate = if was_up { :warned } else if is_brief { :kept } else { :failed }
   @engine = @engine.reconnect()
-  ids = @clients.keys_where((_, client) => client.search is not none or client.question is not none)
+  ids = @clients.keys_where((_, client) => client.job is not :idle or client.question is not none)
   prove every id: ClientId {
-    if @clients.get(id) is some(client) and client.search is not none { ids.has(id) }
+    if @clients.get(id) is some(client) and client.job is not :idle { ids.has(id) }
   }
 
   for at, id in ids {
@@ -261,7 +261,7 @@ pub fn Bridge.lose_engine(
   }
 
   prove every id: ClientId {
-    if @clients.get(id) is some(client) and client.search is not none {
+    if @clients.get(id) is some(client) and client.job is not :idle {
       @queue.has(id) and not has_stopped(client.commands)
     }
   }
@@ -276,7 +276,7 @@ spec fn Bridge.has_told_of_loss(
   timeouts: Timeouts,
 ) -> Bool {
   was = before.clients.get(id) else return true
-  if was.search is none { return @clients.get(id)?.search is none }
+  if was.job is :idle { return @clients.get(id)?.job.ticket() is none }
   fate: Fate = match before.lost_at {
     _ if not before.queue.has(id) => :failed
     _ if before.engine.has_shaken_hands() => :warned
@@ -338,7 +338,7 @@ pub fn Bridge.advance(edit self, edit tx: Tx, now: MonotonicTime, timeouts: Time
   spec queued = @queue
   if @engine.is_idle() and @queue.pop_front(now, timeouts.turn) is some(id) {
     prove every other: ClientId { @queue.has(other) == (other != id and queued.has(other)) }
-    search = @clients.at(id).search else panic("a client in the queue has a search")
+    search = @clients.at(id).job.search() else panic("a client in the queue has a search")
     prove search.ticket.client == id
     @engine.prepare(search, now)
   }
@@ -367,7 +367,7 @@ fn Bridge.cut_short(edit self, edit tx: Tx, why: Failure) {
   if @engine.running() is some(ticket) and @is_wanted(ticket) {
     edit client = @clients.at_to_edit(ticket.client)
     client.cut_short(why)
-    if client.search is some(next_try) { @queue.add(ticket.client, next_try.limits) }
+    if client.job.limits() is some(limits) { @queue.add(ticket.client, limits) }
     tx.wake_all(news_for(ticket.client))
   }
 }

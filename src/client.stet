@@ -2,15 +2,13 @@
 import shared_state { Visitor }
 import ./command { Command }
 import ./failure { Failure }
+import ./job { Job, max_outbox_size }
 import ./outbox { Message, Outbox, bestmove_count }
-import ./position { Position, Refusal }
+import ./position { Position }
 import ./reply { Reply }
-import ./search { ClientId, Search, Ticket }
-import ./solve { Solve }
+import ./search { ClientId, Ticket }
 import ./transcript { asks_for, go_count, has_moved_on, has_stopped, position_after }
 import ./verdict { Verdict }
-
-pub const max_outbox_size = 1 << 20  // A client that falls further behind loses its search.
 
 // The commands that can't be answered until it's known whether the engine is there.
 pub type Question = uci | isready
@@ -19,46 +17,45 @@ pub type Client {
   outbox: Outbox,
   position: Position? = none,
   go_count: Int = 0,
-  pub readonly search: Search? = none,  // the one that's still owed a bestmove
-  pub readonly solve: Solve? = none,    // if `search` is its current try
-  stopped_number: Int? = none,          // of the latest search that it asked to stop
+  pub readonly job: Job = :idle,
   pub readonly question: Question? = none,
   pub readonly commands: ProofOnly<List<Command>> = proof_only([]),  // all that it has sent
 }
   // The record sums up the commands so far.
   claim @go_count == go_count(@commands) and @position == position_after(@commands)
-  claim if @stopped_number is some(number) { number <= @go_count }
-  claim if @search is not none { (@stopped_number == @go_count) == has_stopped(@commands) }
+  claim @job is :idle or (@job is :stopped(_)) == has_stopped(@commands)
 
   // Each go has had exactly one bestmove, apart from the one that's being waited for.
-  claim bestmove_count(@outbox.history) == @go_count - if @search is none { 0 } else { 1 }
+  claim bestmove_count(@outbox.history) == @go_count - if @job is :idle { 0 } else { 1 }
 
   // That's always the latest go, and no other position has been set since.
-  claim if @search is some(search) {
+  claim if @job.search() is some(search) {
     search.ticket.client == @outbox.owner
       and search.ticket.number == @go_count
       and (@position is none or @position == search.position)
   }
 
   // It's just what that go asked for, and the client hasn't abandoned it.
-  claim if @search is some(search) { asks_for(@commands, search) and not has_moved_on(@commands) }
+  claim if @job.search() is some(search) {
+    asks_for(@commands, search) and not has_moved_on(@commands)
+  }
 
   // A solve is always on its current try, and doesn't outlast a stop.
-  claim if @solve is some(solve) {
-    @search is some(search) and solve.is_on(search) and not has_stopped(@commands)
+  claim if @job is :solving(solve) {
+    @job.search() is some(search) and solve.is_on(search) and not has_stopped(@commands)
   } else {
-    @search?.ticket.move is none
+    @job.ticket()?.move is none
   }
 
   // Only a command adds to `commands`, or starts a search that isn't a solve's next try.
   claim every method except [obey] {
     @commands == old @commands
-      and (@search is none or @search == old @search or @has_gone_on(old self))
+      and (@job is :idle or @job.search() == old @job.search() or @has_gone_on(old self))
   }
 
   // A solve only learns of the engine's lines through `relay`, and so from its current try.
   claim every method except [relay] {
-    if @solve is some(solve) { solve.evidence.is_empty() or @solve == old @solve }
+    if @job is :solving(solve) { solve.evidence.is_empty() or @job == old @job }
   }
 
   // What it has been told stays told.
@@ -67,8 +64,8 @@ pub type Client {
   // So a search that has ended or been abandoned is never waited for again.
   claim every method {
     @go_count >= old @go_count
-      and (@search is none
-        or @search == old @search
+      and (@job is :idle
+        or @job.search() == old @job.search()
         or @go_count > old @go_count
         or @has_gone_on(old self))
   }
@@ -76,8 +73,8 @@ pub type Client {
 // Whether the client is on the same solve as it was, and one try further. That's the next move's
 // first try, or the same move's second, so no move has a third.
 pub spec fn Client.has_gone_on(self, was: Client) -> Bool {
-  @solve is some(now)
-    and was.solve is some(before)
+  @job is :solving(now)
+    and was.job is :solving(before)
     and now.ticket == before.ticket
     and now.moves == before.moves
     and (if now.is_retry {
@@ -85,7 +82,7 @@ pub spec fn Client.has_gone_on(self, was: Client) -> Bool {
     } else {
       now.verdicts.size == before.verdicts.size + 1
     })
-    and @search?.ticket != was.search?.ticket
+    and @job.ticket() != was.job.ticket()
 }
 
 pub fn Client.new(id: ClientId) -> Client { Client { outbox: Outbox.new(id) } }
@@ -104,7 +101,7 @@ pub fn Client.warn(edit self, message: Str) { @outbox.add(:warning(message)) }
 
 // `identity` is the engine's `id` lines.
 pub fn Client.answer_question(edit self, identity: [Text]) {
-  claim @question is none and @search == old @search
+  claim @question is none and @job == old @job
 
   question = @question.take() else return
   match question {
@@ -116,10 +113,10 @@ pub fn Client.answer_question(edit self, identity: [Text]) {
   }
 }
 
-pub fn Client.awaits(self, ticket: Ticket) -> Bool { @search?.ticket == ticket }
+pub fn Client.awaits(self, ticket: Ticket) -> Bool { @job.ticket() == ticket }
 
 pub fn Client.wants_more_of(self, ticket: Ticket) -> Bool {
-  @awaits(ticket) and @stopped_number != ticket.number
+  @awaits(ticket) and @job is not :stopped(_)
 }
 
 // `running` is the search that the engine is in the middle of. If the client stops that one, it
@@ -130,7 +127,7 @@ pub fn Client.obey(edit self, command: Command, running: Ticket?) {
   // A go is only refused for want of a position or limits, or for an illegal move. A solve needs
   // no search if there's no move to try.
   claim if command is :go(limits) {
-    (@search is not none)
+    (@job is not :idle)
       == (limits is some(asked)
         and old @position is some(position)
         and asked.first_moves.all(move => position.allows(move))
@@ -138,30 +135,24 @@ pub fn Client.obey(edit self, command: Command, running: Ticket?) {
   }
 
   // A search only outlasts a stop if it's running.
-  claim if @search is some(search) {
+  claim if @job.search() is some(search) {
     match command {
       :go(limits) => not has_stopped(@commands) and limits == search.limits
-      :stop => has_stopped(@commands) and @search == old @search and running == search.ticket
-      else => has_stopped(@commands) == has_stopped(old @commands) and @search == old @search
+      :stop =>
+        has_stopped(@commands) and @job.search() == old @job.search() and running == search.ticket
+      else => has_stopped(@commands) == has_stopped(old @commands) and @job == old @job
     }
   }
 
   // A stop ends a solve at once, with the verdicts so far.
-  claim if command is :stop and old @solve is some(solve) {
-    @search is none and @outbox.history == old @outbox.history + [:outcome(solve)]
+  claim if command is :stop and old @job is :solving(solve) {
+    @job is :idle and @outbox.history == old @outbox.history + [:outcome(solve)]
   }
 
   // Only these commands can end a search.
-  claim if command is not :ucinewgame | :position(_) | :go(_) | :stop { @search == old @search }
+  claim if command is not :ucinewgame | :position(_) | :go(_) | :stop { @job == old @job }
 
   if command is :ucinewgame | :position(_) | :go(_) { @fail_search(:abandoned) }
-  if command is :stop and @solve is not none {
-    end_solve(edit @solve, edit @outbox)
-    @search = none
-  }
-
-  if command is :stop and @search?.ticket != running { @fail_search(:stopped_early) }
-
   @commands = proof_only(@commands + [command])
   match command {
     :uci => @question = :uci
@@ -173,22 +164,9 @@ pub fn Client.obey(edit self, command: Command, running: Ticket?) {
     :go(limits) => {
       @go_count += 1  // One that couldn't be read is still owed a bestmove.
       ticket = Ticket { client: @outbox.owner, number: @go_count }
-      match (@position, limits) {
-        (none, _) => @outbox.add(:failure(ticket, Failure.no_position.message))
-        (_, none) => @outbox.add(:failure(ticket, Failure.bad_limits.message))
-        (some(position), some(asked)) => {
-          match asked.first_moves.first_where(move => not position.allows(move)) {
-            some(move) => @outbox.add(:failure(ticket, Refusal.illegal_move(move).message()))
-            none if asked.goal is some(goal) => {
-              @solve = Solve.new(ticket, position, asked, goal)
-              @search = try_or_end(edit @solve, edit @outbox)
-            }
-            none => @search = Search.new(ticket, position, asked)
-          }
-        }
-      }
+      @job.start(ticket, @position, limits, edit @outbox)
     }
-    :stop => if @search is some(search) { @stopped_number = search.ticket.number }
+    :stop => @job.stop(running, edit @outbox)
     :unsupported(name) => @outbox.add(:warning("{name} isn't supported"))
     :unknown => {
       // The line may have been a mistyped `position`, so the next `go` mustn't search the old one.
@@ -201,45 +179,29 @@ pub fn Client.obey(edit self, command: Command, running: Ticket?) {
 
 // Ends the search that the client is waiting for, if there is one.
 pub fn Client.fail_search(edit self, why: Failure) {
-  claim @search is none
-  claim if old @search is some(search) {
+  claim @job is :idle
+  claim if old @job.search() is some(search) {
     @outbox.history == old @outbox.history + [:failure(search.ticket, why.message)]
   }
 
-  @solve = none
-  search = @search.take() else return
-  @outbox.add(:failure(search.ticket, why.message))
+  @job.end_with(why, edit @outbox)
 }
 
-// The search has had its time. It fails, but a solve only loses its current try. If that's a move's
-// first, and has to make way for others, the move is tried again.
+// The running search has had its time.
 pub fn Client.cut_short(edit self, why: Failure) {
-  claim @search is none or @has_gone_on(old self)
-  claim if old @solve is some(solve) {
+  claim @job is :idle or @has_gone_on(old self)
+  claim if old @job is :solving(solve) {
     move = solve.moves[solve.verdicts.size]
     if why is :turn_over and not solve.is_retry and old @outbox.size <= max_outbox_size {
       @outbox.history == old @outbox.history + [:retrying(solve.ticket, move)]
-        and @solve?.is_retry == true
+        and @job is :solving(next)
+        and next.is_retry
     } else {
       @has_had_verdict(old self, Verdict { move, finding: :undecided(:cut_short(why)) })
     }
   }
 
-  match @solve {
-    some(solve) if why is :turn_over and not solve.is_retry => @retry_move()
-    some(solve) => @end_try(solve.give_up(why))
-    none => @fail_search(why)
-  }
-}
-
-fn Client.retry_move(edit self) {
-  proved require @solve?.is_retry == false
-
-  if @outbox.size > max_outbox_size { return @fail_search(:fell_behind) }
-  edit solve = @solve else panic("only a solve has tries")
-  solve.retry()
-  @outbox.add(:retrying(solve.ticket, solve.current_move()))
-  @search = solve.current_try()
+  @job.cut_short(why, edit @outbox)
 }
 
 // What becomes of a search when there's no engine. One that doesn't fail keeps its place.
@@ -261,33 +223,33 @@ pub fn Client.lose_engine(edit self, why: Failure, fate: Fate) {
 
 // Whether the client's search has met this fate, and that's the next thing that it was told.
 pub spec fn Client.has_heard_of_loss(self, was: Client, why: Failure, fate: Fate) -> Bool {
-  search = was.search else return true
+  search = was.job.search() else return true
   news = @told().get(was.told().size)
   match fate {
-    :failed => news == :failure(search.ticket, why.message) and @search is none
-    :warned => news is some(:warning(_)) and @search == search
-    :kept => (news is none or was.question is not none) and @search == search and @question is none
+    :failed => news == :failure(search.ticket, why.message) and @job is :idle
+    :warned => news is some(:warning(_)) and @job == was.job
+    :kept => (news is none or was.question is not none) and @job == was.job and @question is none
   }
 }
 
 // Passes on a line from the search with this ticket, unless the client has stopped waiting for it.
-// A solve keeps its lines, and gives a verdict instead. It only passes on the remarks about its
-// first move, since an engine repeats itself.
 pub fn Client.relay(edit self, ticket: Ticket, reply: Reply) {
-  claim if old @search?.ticket != ticket { identical(self, old self) }
-  claim if old @search?.ticket == ticket and old @solve is none and reply is :bestmove(line) {
+  claim if old @job.ticket() != ticket { identical(self, old self) }
+  claim if old @job.ticket() == ticket
+      and old @job is not :solving(_)
+      and reply is :bestmove(line) {
     @outbox.history == old @outbox.history + [:bestmove(ticket, line)]
   }
 
-  claim if old @search?.ticket == ticket
-      and old @solve is some(solve)
+  claim if old @job.ticket() == ticket
+      and old @job is :solving(solve)
       and reply is :bestmove(line) {
     @has_had_verdict(old self, solve.judge(line))
   }
 
   // A solve passes on each remark about its first move at once, and no other line.
-  claim if old @search?.ticket == ticket
-      and old @solve is some(solve)
+  claim if old @job.ticket() == ticket
+      and old @job is :solving(solve)
       and reply is :info(_)
       and old @outbox.size <= max_outbox_size {
     if solve.verdicts.is_empty() and reply.remark() is some(words) {
@@ -298,71 +260,29 @@ pub fn Client.relay(edit self, ticket: Ticket, reply: Reply) {
   }
 
   // Only a try's bestmove leads to the next try.
-  claim @search is none
-    or if reply is :bestmove(_) and old @search?.ticket == ticket {
+  claim @job is :idle
+    or if reply is :bestmove(_) and old @job.ticket() == ticket {
       @has_gone_on(old self)
     } else {
-      @search == old @search
+      @job.search() == old @job.search()
     }
 
-  if not @awaits(ticket) { return }
-  match reply {
-    :info(_) if @outbox.size > max_outbox_size => @fail_search(:fell_behind)
-    :info(line) if edit @solve is some(solve) => {
-      solve.hear(line)
-      if solve.verdicts.is_empty() and reply.remark() is some(words) {
-        @outbox.add(:remark(ticket, words))
-      }
-    }
-    :info(line) => @outbox.add(:info(ticket, line))
-    :bestmove(line) if @solve is some(solve) => @end_try(solve.judge(line))
-    :bestmove(line) => {
-      @outbox.add(:bestmove(ticket, line))
-      @search = none
-    }
-    :name(_) | :author(_) | :uciok | :readyok => {}
-  }
-}
-
-fn Client.end_try(edit self, verdict: Verdict) {
-  proved require @solve is not none
-  claim @search is none or @has_gone_on(old self)
-  claim @has_had_verdict(old self, verdict)
-
-  if @outbox.size > max_outbox_size { return @fail_search(:fell_behind) }
-  edit solve = @solve else panic("only a solve has tries")
-  @outbox.add(:verdict(solve.ticket, verdict, solve.evidence.pv))
-  solve.record(verdict.finding)
-  @search = try_or_end(edit @solve, edit @outbox)
+  if @awaits(ticket) { @job.hear(ticket, reply, edit @outbox) }
 }
 
 // Whether the next thing that the client was told was this verdict, or else that it's too far
 // behind.
 spec fn Client.has_had_verdict(self, was: Client, verdict: Verdict) -> Bool {
-  solve = was.solve else return false
+  :solving(solve) = was.job else return false
   news = @told().get(was.told().size)
   if was.outbox.size > max_outbox_size {
-    news is some(:failure(_, _)) and @solve is none
+    news is some(:failure(_, _)) and @job is :idle
   } else {
-    after = if @told().last() is some(:outcome(ended)) { ended } else { @solve }
     news == :verdict(solve.ticket, verdict, solve.evidence.pv)
-      and after is some(next)
-      and next.has_recorded(solve, verdict.finding)
+      and if @told().last() is some(:outcome(ended)) {
+        ended.has_recorded(solve, verdict.finding)
+      } else {
+        @job is :solving(next) and next.has_recorded(solve, verdict.finding)
+      }
   }
-}
-
-// Returns the solve's current try, or ends the solve if none is left.
-fn try_or_end(edit solve: Solve?, edit outbox: Outbox) -> Search? {
-  proved require if solve is some(going) { outbox.is_due(going.ticket) }
-
-  current = solve?.current_try()
-  if current is none { end_solve(edit solve, edit outbox) }
-  current
-}
-
-fn end_solve(edit solve: Solve?, edit outbox: Outbox) {
-  proved require if solve is some(ending) { outbox.is_due(ending.ticket) }
-  claim if old solve is some(ended) { outbox.history == old outbox.history + [:outcome(ended)] }
-
-  if solve.take() is some(ended) { outbox.add(:outcome(ended)) }
 }

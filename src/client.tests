@@ -9,7 +9,7 @@ fn outcome(lines: [Text]) -> Text {
   var client = Client.new(ClientId(1))
   for line in lines { client.obey(command.parse(line), none) }
   told = client.take_output()
-  search = client.search else return told
+  search = client.job.search() else return told
   "{told}{Order.position(search.position).line()}\n{Order.go(search).line()}\n"
 }
 

@@ -219,7 +219,7 @@ pub fn Engine.advance(edit self, is_wanted: Bool, now: MonotonicTime, timeouts: 
 }
 
 // Each search is a new game, so that its result doesn't depend on what the engine saw before.
-pub fn Engine.prepare(edit self, search: Search, now: MonotonicTime) {
+pub fn Engine.prepare(edit self, take search: Search, now: MonotonicTime) {
   require @is_idle()
   claim @upcoming() == search
   claim @wire.has_only_added_orders(old @wire, now)

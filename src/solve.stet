@@ -63,8 +63,12 @@ pub fn Solve.new(ticket: Ticket, position: Position, limits: Limits, goal: Int) 
 pub fn Solve.current_try(self) -> Search? {
   claim if result is some(search) { @is_on(search) } else { @verdicts.size == @moves.size }
 
+  Search.new(try @current_ticket(), @position, @limits)
+}
+
+pub fn Solve.current_ticket(self) -> Ticket? {
   move = try @moves.get(@verdicts.size)
-  Search.new(Ticket { ..@ticket, move, is_retry: @is_retry }, @position, @limits)
+  Ticket { ..@ticket, move, is_retry: @is_retry }
 }
 
 pub fn Solve.current_move(self) -> Str {

@@ -5,9 +5,9 @@ import shared_state
 import tasks
 import server/listener
 import ./bridge { Bridge, Shared, news_for }
-import ./client { max_outbox_size }
 import ./command
 import ./failure { Failure }
+import ./job { max_outbox_size }
 import ./outbox { error_line }
 import ./search { ClientId }
 
