@@ -23,7 +23,7 @@ pub type Bridge {
   clients: Table<ClientId, Client> = Table(),
   joined_count: Int = 0,
   queue: SearchQueue = SearchQueue.new(),
-  engine: Engine = Engine.new(),
+  pub readonly engine: Engine = Engine.new(),
   lost_at: MonotonicTime? = none,       // when a connection last ended after its handshake
   pub readonly has_news: Bool = false,  // whether a client has acted since the last `advance`
 }
@@ -95,8 +95,6 @@ fn Bridge.visit_tables(edit self, edit visitor: Visitor) {
 pub fn new() -> SharedState<Bridge> { shared_state.new(Bridge {}, Bridge.visit_tables) }
 
 pub fn Bridge.client(self, id: ClientId) -> read Client { @clients.at(id) }
-
-pub fn Bridge.is_engine_up(self) -> Bool { @engine.has_shaken_hands() }
 
 // What clients do
 
@@ -178,10 +176,10 @@ fn Bridge.wake_link(edit self, edit tx: Tx) {
 // What the engine does
 
 pub fn Bridge.hear(edit self, edit tx: Tx, replies: [Reply]) {
-  was_up = @is_engine_up()
+  had_shaken_hands = @engine.has_shaken_hands()
   for reply in replies { @hear_one(edit tx, reply) }
 
-  if @is_engine_up() and not was_up {
+  if @engine.has_shaken_hands() and not had_shaken_hands {
     for id in @clients.keys_where((_, client) => client.question is not none) {
       @clients.at_to_edit(id).answer_question(@engine.identity())
       tx.wake_all(news_for(id))
@@ -220,17 +218,17 @@ pub fn Bridge.lose_engine(
   claim @traffic().is_empty()
 
   // An attempt to connect that fails doesn't start the outage again.
-  claim @lost_at == if (old self).is_engine_up() { now } else { old @lost_at }
+  claim @lost_at == if (old @engine).has_shaken_hands() { now } else { old @lost_at }
 
   // Only a search that's in the queue goes on waiting, and only for `timeouts.reply` after the
   // loss. It's warned at the loss itself, and any other is told why it has failed.
   claim every id: ClientId { @has_told_of_loss(old self, id, why, now, timeouts) }
 
   spec before = self
-  was_up = @is_engine_up()
-  if was_up { @lost_at = now }
+  had_shaken_hands = @engine.has_shaken_hands()
+  if had_shaken_hands { @lost_at = now }
   is_brief = @lost_at is some(loss) and now < loss + timeouts.reply
-  fate_if_queued: Fate = if was_up { :warned } else if is_brief { :kept } else { :failed }
+  fate_if_queued: Fate = if had_shaken_hands { :warned } else if is_brief { :kept } else { :failed }
   @engine = @engine.reconnect()
   ids = @clients.keys_where((_, client) => client.job is not :idle or client.question is not none)
   prove every id: ClientId {

@@ -356,14 +356,17 @@ fn World.send(edit self, who: Who, line: Line) {
 
 // Before a handshake, this is an attempt to connect that fails.
 fn World.break_connection(edit self, why: Failure) {
-  was_up = @bridge.is_engine_up()
-  if was_up { @lost_at = @now }
+  had_shaken_hands = @bridge.engine.has_shaken_hands()
+  if had_shaken_hands { @lost_at = @now }
   is_brief = @lost_at is some(time) and @now - time < timeouts.reply
 
   // A queued search outlasts a brief outage, with one warning if it was there for the loss.
   expected = @composers.map(composer => {
     is_queued = @bridge.queue.has(composer.id)
-    (is_queued and is_brief, composer.warning_count + if is_queued and was_up { 1 } else { 0 })
+    (
+      is_queued and is_brief,
+      composer.warning_count + if is_queued and had_shaken_hands { 1 } else { 0 },
+    )
   })
 
   @bridge.lose_engine(edit @tx, why, @now, timeouts)
@@ -436,7 +439,7 @@ fn World.deliver(edit self) {
 
     // A search that can't be answered fails at once, and a question only waits for a handshake.
     expect composer.owed.all(asked => asked is not none)
-    expect composer.awaited is none or not @bridge.is_engine_up()
+    expect composer.awaited is none or not @bridge.engine.has_shaken_hands()
     expect not (composer.is_solving() and composer.has_stopped)
   }
 }

@@ -26,11 +26,15 @@ pub fn keep_connected(address: settings.Peer, timeouts: Timeouts) {
     why = connect_and_relay(address, timeouts) catch e { e }
     if tasks.is_canceled() { return }
 
-    had_shaken_hands = shared_state.read(Shared, bridge => bridge.is_engine_up())
+    had_shaken_hands = shared_state.read(Shared, bridge => bridge.engine.has_shaken_hands())
     now = Clock.monotonic()
     shared_state.change(Shared, (bridge, tx) => bridge.lose_engine(edit tx, why, now, timeouts))
     if had_shaken_hands or last_failure != why { Log.line("{why.message}, so reconnecting") }
     last_failure = why
+
+    // An attempt that outlasted the longest delay has done its own waiting, so the delays start
+    // afresh. A handshake isn't enough for that, or an engine that crashes just after each would be
+    // restarted at full speed.
     if now - started > max_retry_delay { retries.reset() }
     if not retries.wait() { return }
   }
