@@ -5,6 +5,7 @@ import ./client { Client, Fate }
 import ./command { Command }
 import ./engine { Deadline, Engine, Timeouts }
 import ./failure { Failure }
+import ./job { Job }
 import ./outbox { bestmove_count }
 import ./reply { Reply }
 import ./search { ClientId, Search, Ticket }
@@ -77,6 +78,16 @@ spec fn is_placed(row: Client?, is_queued: Bool, engine: Engine) -> Bool {
     and (engine.running() == ticket or not has_stopped(client.commands))
 }
 
+// Whether every other client is as it was, and is queued just if it was. A method that edits one
+// client proves this as a step, so that the claims on every client only need proving for that one.
+spec fn Bridge.has_only_changed(self, id: ClientId, before: Bridge) -> Bool {
+  every other: ClientId {
+    other == id
+      or (identical(@clients.get(other), before.clients.get(other))
+        and @queue.has(other) == before.queue.has(other))
+  }
+}
+
 // Whether the client that this search is named after asked for it, or else has left for good.
 spec fn is_asked_for(clients: Table<ClientId, Client>, joined_count: Int, search: Search) -> Bool {
   id = search.ticket.client
@@ -124,11 +135,7 @@ pub fn Bridge.dismiss(edit self, edit tx: Tx, id: ClientId, why: Failure) -> Tex
   output = client.take_output()
   @queue.remove(id)
   prove @clients.get(id) is some(row) and row.job is :idle
-  prove every other: ClientId {
-    other == id or identical(@clients.get(other), (old @clients).get(other))
-  }
-
-  prove every other: ClientId { other == id or @queue.has(other) == (old @queue).has(other) }
+  prove @has_only_changed(id, old self)
   @wake_link(edit tx)
   output
 }
@@ -158,11 +165,7 @@ pub fn Bridge.obey(edit self, edit tx: Tx, id: ClientId, command: Command) {
   if @engine.has_shaken_hands() { client.answer_question(@engine.identity()) }
   if client.job is :idle { @queue.remove(id) }
   if command is :go(_) and client.job.limits() is some(limits) { @queue.add(id, limits) }
-  prove every other: ClientId {
-    other == id or identical(@clients.get(other), (old @clients).get(other))
-  }
-
-  prove every other: ClientId { other == id or @queue.has(other) == (old @queue).has(other) }
+  prove @has_only_changed(id, old self)
   prove is_placed((old @clients).get(id), (old @queue).has(id), @engine)
   prove is_placed(@clients.get(id), @queue.has(id), @engine)
   @wake_link(edit tx)
@@ -193,17 +196,17 @@ fn Bridge.hear_one(edit self, edit tx: Tx, reply: Reply) {
   edit client = @clients.get_to_edit(id) else return
   ends_search = reply is :bestmove(_) and client.awaits(ticket)
   client.relay(ticket, reply)
-
-  // A solve's next try goes to the back of the queue.
-  if ends_search and client.job.limits() is some(limits) { @queue.add(id, limits) }
-  prove every other: ClientId {
-    other == id or identical(@clients.get(other), (old @clients).get(other))
-  }
-
-  prove every other: ClientId { other == id or @queue.has(other) == (old @queue).has(other) }
+  if ends_search { queue_next_try(edit @queue, id, client.job) }
+  prove @has_only_changed(id, old self)
   prove is_placed((old @clients).get(id), (old @queue).has(id), old @engine)
   prove is_placed(@clients.get(id), @queue.has(id), @engine)
   tx.wake_all(news_for(id))
+}
+
+// Call this when a client's search has ended or been cut short. A solve that goes on joins the back
+// of the queue, so that it takes a turn for each try, and nobody waits for all of it.
+fn queue_next_try(edit queue: SearchQueue, id: ClientId, job: Job) {
+  if job is :solving(solve) { queue.add(id, solve.limits) }
 }
 
 // Call this when a connection to the engine has ended, or couldn't be made. A search that had the
@@ -365,7 +368,7 @@ fn Bridge.cut_short(edit self, edit tx: Tx, why: Failure) {
   if @engine.running() is some(ticket) and @is_wanted(ticket) {
     edit client = @clients.at_to_edit(ticket.client)
     client.cut_short(why)
-    if client.job.limits() is some(limits) { @queue.add(ticket.client, limits) }
+    queue_next_try(edit @queue, ticket.client, client.job)
     tx.wake_all(news_for(ticket.client))
   }
 }
