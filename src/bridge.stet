@@ -209,8 +209,16 @@ fn queue_next_try(edit queue: SearchQueue, id: ClientId, job: Job) {
   if job is :solving(solve) { queue.add(id, solve.limits) }
 }
 
-// Call this when a connection to the engine has ended, or couldn't be made. A search that had the
-// engine isn't tried again, since it may be what broke it. The others outlast a brief outage.
+// Says who outlasts an outage, when a connection has just ended or couldn't be made. A search that
+// had the engine isn't tried again, since it may be what broke it. A queued one is warned as the
+// outage begins, and is then kept for `timeouts.reply`.
+fn Bridge.fate(self, id: ClientId, now: MonotonicTime, timeouts: Timeouts) -> Fate {
+  if not @queue.has(id) { return :failed }
+  if @engine.has_shaken_hands() { return :warned }
+  if @lost_at is some(loss) and now < loss + timeouts.reply { :kept } else { :failed }
+}
+
+// Call this when a connection to the engine has ended, or couldn't be made.
 pub fn Bridge.lose_engine(
   edit self,
   edit tx: Tx,
@@ -227,45 +235,29 @@ pub fn Bridge.lose_engine(
   // loss. It's warned at the loss itself, and any other is told why it has failed.
   claim every id: ClientId { @has_told_of_loss(old self, id, why, now, timeouts) }
 
-  spec before = self
-  had_shaken_hands = @engine.has_shaken_hands()
-  if had_shaken_hands { @lost_at = now }
-  is_brief = @lost_at is some(loss) and now < loss + timeouts.reply
-  fate_if_queued: Fate = if had_shaken_hands { :warned } else if is_brief { :kept } else { :failed }
-  @engine = @engine.reconnect()
   ids = @clients.keys_where((_, client) => client.job is not :idle or client.question is not none)
-  prove every id: ClientId {
-    if @clients.get(id) is some(client) and client.job is not :idle { ids.has(id) }
-  }
-
   for at, id in ids {
-    invariant @traffic().is_empty()
     invariant every other: ClientId {
       if ids[..at].has(other) {
-        @has_told_of_loss(before, other, why, now, timeouts)
+        @has_told_of_loss(old self, other, why, now, timeouts)
       } else {
-        identical(@clients.get(other), before.clients.get(other))
-          and @queue.has(other) == before.queue.has(other)
+        identical(@clients.get(other), (old @clients).get(other))
+          and @queue.has(other) == (old @queue).has(other)
       }
     }
 
-    fate = if @queue.has(id) { fate_if_queued } else { Fate.failed }
-    @clients.at_to_edit(id).lose_engine(why, fate)
-    if fate is :failed { @queue.remove(id) }
-    tx.wake_all(news_for(id))
+    @tell_of_loss(edit tx, id, why, @fate(id, now, timeouts))
   }
 
-  prove @engine.holder() is none
-  prove every id: ClientId { @has_told_of_loss(before, id, why, now, timeouts) }
-  prove every id: ClientId {
-    is_placed(before.clients.get(id), before.queue.has(id), before.engine)
-  }
+  // This comes last, since each fate depends on how things stood before.
+  if @engine.has_shaken_hands() { @lost_at = now }
+  @engine = @engine.reconnect()
+}
 
-  prove every id: ClientId {
-    if @clients.get(id) is some(client) and client.job is not :idle {
-      @queue.has(id) and not has_stopped(client.commands)
-    }
-  }
+fn Bridge.tell_of_loss(edit self, edit tx: Tx, id: ClientId, why: Failure, fate: Fate) {
+  @clients.at_to_edit(id).lose_engine(why, fate)
+  if fate is :failed { @queue.remove(id) }
+  tx.wake_all(news_for(id))
 }
 
 spec fn Bridge.has_told_of_loss(
