@@ -235,11 +235,13 @@ pub fn Bridge.lose_engine(
   // loss. It's warned at the loss itself, and any other is told why it has failed.
   claim every id: ClientId { @has_told_of_loss(old self, id, why, now, timeouts) }
 
-  ids = @clients.keys_where((_, client) => client.job is not :idle or client.question is not none)
+  ids = waiting_ids(@clients)
   for at, id in ids {
+    invariant identical(@engine, old @engine) and @lost_at == old @lost_at
     invariant every other: ClientId {
       if ids[..at].has(other) {
         @has_told_of_loss(old self, other, why, now, timeouts)
+          and (@queue.has(other) or @clients.get(other)?.job == :idle)
       } else {
         identical(@clients.get(other), (old @clients).get(other))
           and @queue.has(other) == (old @queue).has(other)
@@ -247,6 +249,12 @@ pub fn Bridge.lose_engine(
     }
 
     @tell_of_loss(edit tx, id, why, @fate(id, now, timeouts))
+    prove @has_told_of_loss(old self, id, why, now, timeouts)
+  }
+
+  prove every id: ClientId { @has_told_of_loss(old self, id, why, now, timeouts) }
+  prove every id: ClientId {
+    if @clients.get(id) is some(client) and client.job is not :idle { @queue.has(id) }
   }
 
   // This comes last, since each fate depends on how things stood before.
@@ -254,9 +262,27 @@ pub fn Bridge.lose_engine(
   @engine = @engine.reconnect()
 }
 
+fn waiting_ids(clients: Table<ClientId, Client>) -> List<ClientId> {
+  claim every id: ClientId {
+    if clients.get(id) is some(client) and client.job is not :idle { result.has(id) }
+  }
+
+  clients.keys_where((_, client) => client.job is not :idle or client.question is not none)
+}
+
 fn Bridge.tell_of_loss(edit self, edit tx: Tx, id: ClientId, why: Failure, fate: Fate) {
+  claim @has_only_changed(id, old self) and identical(@engine, old @engine)
+  claim @queue.has(id) == ((old @queue).has(id) and fate is not :failed)
+  claim (old @clients).get(id) is some(was)
+    and @clients.get(id) is some(client)
+    and client.commands == was.commands
+    and was.told().is_prefix_of(client.told())
+    and (was.job is not :idle or client.job is :idle)
+    and client.has_heard_of_loss(was, why, fate)
+
   @clients.at_to_edit(id).lose_engine(why, fate)
   if fate is :failed { @queue.remove(id) }
+  prove @has_only_changed(id, old self)
   tx.wake_all(news_for(id))
 }
 

@@ -223,6 +223,7 @@ pub fn Client.lose_engine(edit self, why: Failure, fate: Fate) {
 
 // Whether the client's search has met this fate, and that's the next thing that it was told.
 pub spec fn Client.has_heard_of_loss(self, was: Client, why: Failure, fate: Fate) -> Bool {
+  opaque
   search = was.job.search() else return true
   news = @told().get(was.told().size)
   match fate {
