@@ -192,6 +192,13 @@ pub fn Bridge.hear(edit self, edit tx: Tx, replies: [Reply]) {
 
 fn Bridge.hear_one(edit self, edit tx: Tx, reply: Reply) {
   ticket = @engine.hear(reply) else return
+
+  // The line's search had the engine, and keeps it until a bestmove. This speeds the proof up.
+  prove (old @engine).holder() == ticket
+    and (old @engine).running() == ticket
+    and @engine.holder() == (if reply is :bestmove(_) { none } else { ticket })
+    and @engine.running() == @engine.holder()
+
   id = ticket.client
   edit client = @clients.get_to_edit(id) else return
   ends_search = reply is :bestmove(_) and client.awaits(ticket)
@@ -262,6 +269,7 @@ pub fn Bridge.lose_engine(
   @engine = @engine.reconnect()
 }
 
+// Returns the clients that are waiting for the engine, with a search or a question.
 fn waiting_ids(clients: Table<ClientId, Client>) -> List<ClientId> {
   claim every id: ClientId {
     if clients.get(id) is some(client) and client.job is not :idle { result.has(id) }
