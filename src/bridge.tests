@@ -121,9 +121,10 @@ fn Composer.place(self) -> (Int, Int, Int) {
 
 const legal_moves: List<Text> = ["a1a2", "a1b1", "a1b2"]  // in each of the composers' positions
 
-fn Composer.is_solving(self) -> Bool {
-  @owed.first() is some(some(asked)) and asked.ends_with(" solve")
-}
+// The position and the go that its next lines should be about, if there's such a search.
+fn Composer.asked(self) -> Text? { try @owed.first() }
+
+fn Composer.is_solving(self) -> Bool { @asked() is some(asked) and asked.ends_with(" solve") }
 
 const turn_over = "the search was cut short, since others are waiting"
 
@@ -136,7 +137,7 @@ fn Composer.read_retry(edit self, notice: Str) {
 // Each verdict has to be on the next move, and to come from that move's latest try.
 fn Composer.read_verdict(edit self, verdict: Str) {
   expect @is_solving()
-  some(some(asked)) = @owed.first() else panic("it's solving")
+  asked = @asked() else panic("it's solving")
   move = legal_moves[@verdicts.size]
   mark = if @is_retrying { " again" } else { "" }
   expected = match analysis("{asked.trim_suffix(" solve")}{mark} searchmoves {move}") {
@@ -173,44 +174,72 @@ fn Composer.abandon(edit self) {
   for at in 0..@owed.size { @owed[at] = none }
 }
 
+// A result is checked along with the line after it, which has to be its bestmove.
+fn Composer.read_ending(edit self, line: Str) {
+  expect @is_solving() and (@has_stopped or @verdicts.size == 3)
+  (name, move) = @ending()
+  expect (@last_line, line) == ("info string result: {name}", "bestmove {move}")
+  @owed.pop_front()
+  @answer_count += 1
+}
+
+fn Composer.read_failure(edit self) {
+  expect @last_line.starts_with("info string error: ")
+  expect @owed.pop_front() is not none
+}
+
+// The engine's move is the text of the search that it ran.
+fn Composer.read_answer(edit self, search: Str) {
+  expect @asked() == search.trim_suffix(" stopped")
+  expect @has_stopped or not search.ends_with(" stopped")
+  expect @remark is some(position) and search.starts_with("{position} go")
+  @owed.pop_front()
+  @answer_count += 1
+}
+
+// The engine's only remark during a search says which position it has read.
+fn Composer.read_remark(edit self, words: Str) {
+  position = words.strip_prefix("read ") else panic("a search has no other remark")
+  expect @asked() is some(asked) and asked.starts_with("{position} go")
+  @remark = position
+}
+
+// Reads the words after `info string`.
+fn Composer.read_string(edit self, words: Str, serial: Int) {
+  match words.cut(' ') {
+    ("key" | "no" | "undecided", _) => {
+      @read_verdict(words)
+      @join_queue(serial)
+    }
+    ("retrying", some(notice)) => {
+      @read_retry(notice)
+      @join_queue(serial)
+    }
+    ("engine:", some(remark)) => {
+      expect @is_solving() and @verdicts.is_empty() and @remark is none
+      @read_remark(remark)
+    }
+    ("error:", _) => if words.ends_with("waiting for the bridge to reconnect") {
+      @warning_count += 1
+    }
+    ("result:", some(_)) => {}
+    else => {
+      expect not @is_solving()
+      @read_remark(words)
+    }
+  }
+}
+
 fn Composer.read_line(edit self, line: Str, serial: Int) {
-  if @last_line.strip_prefix("info string result: ") is some(name) {
-    expect @is_solving() and (@has_stopped or @verdicts.size == 3)
-    expect (name, line) == (@ending().0, "bestmove {@ending().1}")
-    @owed.pop_front()
-    @answer_count += 1
-  } else if line.starts_with("info string result: ") {
-    // It's checked along with its bestmove.
-  } else if line.strip_prefix("info string ") is some(verdict)
-      and verdict.words().first() is some("key" | "no" | "undecided") {
-    @read_verdict(verdict)
-    @join_queue(serial)
-  } else if line.strip_prefix("info string retrying ") is some(notice) {
-    @read_retry(notice)
-    @join_queue(serial)
-  } else if line == "bestmove 0000" {
-    expect @last_line.starts_with("info string error: ")
-    expect @owed.pop_front() is not none
-  } else if line.strip_prefix("bestmove ") is some(search) {
-    expect @owed.pop_front() is some(some(asked)) and asked == search.trim_suffix(" stopped")
-    expect @has_stopped or not search.ends_with(" stopped")
-    expect @remark is some(position) and search.starts_with("{position} go")
-    @answer_count += 1
-  } else if line.strip_prefix("info string read ") is some(position) {
-    expect @owed.first() is some(some(asked)) and asked.starts_with("{position} go")
-    expect not @is_solving()
-    @remark = position
-  } else if line.strip_prefix("info string engine: ") is some(words) {
-    expect @is_solving() and @verdicts.is_empty() and @remark is none
-    position = words.strip_prefix("read ") else panic("a search has no other remark")
-    expect @owed.first() is some(some(asked)) and asked.starts_with("{position} go")
-    @remark = position
-  } else if line.strip_prefix("info ") is some(search) and not search.starts_with("string error") {
-    expect @owed.first() is some(some(asked)) and asked == search
-  } else if line.ends_with("waiting for the bridge to reconnect") {
-    @warning_count += 1
-  } else if line is "uciok" | "readyok" {
-    expect @awaited.take() == line
+  match line.cut(' ') {
+    _ if @last_line.starts_with("info string result: ") => @read_ending(line)
+    ("bestmove", some("0000")) => @read_failure()
+    ("bestmove", some(search)) => @read_answer(search)
+    ("info", some(rest)) if rest.strip_prefix("string ") is some(words) =>
+      @read_string(words, serial)
+    ("info", some(search)) => expect @asked() == search
+    ("uciok" | "readyok", none) => expect @awaited.take() == line
+    else => expect line.starts_with("id ")
   }
 
   if line.starts_with("bestmove") { (@remark, @verdicts, @is_retrying) = (none, [], false) }
