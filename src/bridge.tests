@@ -126,6 +126,14 @@ fn Composer.asked(self) -> Text? { try @owed.first() }
 
 fn Composer.is_solving(self) -> Bool { @asked() is some(asked) and asked.ends_with(" solve") }
 
+// The go that the engine should be sent for it next, which no other composer's is like.
+fn Composer.next_go(self) -> Text? {
+  asked = try @asked()
+  limits = try asked.cut_text(" go ").1
+  numbers = limits.strip_suffix(" solve") else return "go {limits}"
+  "go {numbers} searchmoves {legal_moves[@verdicts.size]}"
+}
+
 const turn_over = "the search was cut short, since others are waiting"
 
 fn Composer.read_retry(edit self, notice: Str) {
@@ -303,8 +311,6 @@ type Referee {
   started_at: MonotonicTime? = none,
   stopped_at: MonotonicTime? = none,
   first_stop_at: MonotonicTime? = none,
-  serial: Int = 0,
-  quick_serial: Int = 0,
 }
 
 fn Referee.see_order(edit self, line: Str, now: MonotonicTime) {
@@ -312,15 +318,7 @@ fn Referee.see_order(edit self, line: Str, now: MonotonicTime) {
   if @started_at is not none {
     expect line == "stop" and @stopped_at is none
     @stopped_at = now
-  } else if line.strip_prefix("go nodes ") is some(digits) {
-    serial = digits.to_int() else panic("a composer wrote this number")
-    expect serial > @serial  // No search passes another of its kind.
-    (@started_at, @serial) = (now, serial)
-  } else if line.strip_prefix("go movetime 1000 nodes ") is some(digits) {
-    serial = digits.to_int() else panic("a composer wrote this number")
-    expect serial > @quick_serial
-    (@started_at, @quick_serial) = (now, serial)
-  } else if line.starts_with("go mate ") {
+  } else if line.starts_with("go ") {
     @started_at = now
   }
 }
@@ -364,8 +362,9 @@ type World {
   engine: ScriptedEngine = ScriptedEngine {},
   referee: Referee = Referee {},
   composers: List<Composer> = [],
-  lost_at: MonotonicTime? = none,      // when a connection last ended after its handshake
-  try_counts: Map<Text, Int> = Map(),  // by the go that the engine is sent
+  lost_at: MonotonicTime? = none,     // when a connection last ended after its handshake
+  due_go: Text? = none,               // of the last handover, until it's sent
+  go_counts: Map<Text, Int> = Map(),  // how often the engine has been sent each
   serial: Int = 0,
 }
 
@@ -404,7 +403,7 @@ fn World.break_connection(edit self, why: Failure) {
     == expected
 
   @engine = @engine.reconnect(@restart)
-  @referee = Referee { serial: @referee.serial, quick_serial: @referee.quick_serial }
+  @referee = Referee {}
 }
 
 fn World.act(edit self, act: Act) {
@@ -473,11 +472,13 @@ fn World.deliver(edit self) {
   }
 }
 
-// The engine has just been given to this client, who has to be first in line.
+// The engine has just been given to this client, who has to be first in line. This is the one check
+// of the queue's order.
 fn World.see_handover(edit self, id: ClientId) {
   waiting = @composers.filter(composer => not composer.owed.is_empty())
   next = waiting.min_by(composer => composer.place()) else panic("someone asked for it")
   expect next.id == id
+  @due_go = next.next_go()
 
   passed = waiting.filter(other => not other.is_quick).min_by(other => other.queued_at)?.id
   if next.is_quick and edit @composers.first_where(other => other.id == passed) is some(composer) {
@@ -487,14 +488,21 @@ fn World.see_handover(edit self, id: ClientId) {
   }
 }
 
-// No move is tried more than twice. A second try is marked, so that it has a score of its own.
-fn World.pass_to_engine(edit self, line: Str) {
-  if tried_move(line) is none { return @engine.input.push_back(line) }
-  edit count = @try_counts.get_or_insert(line, 0)
+// A go has to be that of the last handover, so the engine gets searches in the order checked above.
+// Its client has to be waiting for it still. Only a try is ever sent again, and only once.
+fn World.see_go(edit self, id: ClientId, line: Str) {
+  expect @due_go.take() == line
+  expect @composers.any(composer => composer.id == id and composer.next_go() == line)
+  edit count = @go_counts.get_or_insert(line, 0)
   count += 1
-  expect count <= 2
+  expect count <= if tried_move(line) is none { 1 } else { 2 }
+}
+
+// A second try is marked, so that it has a score of its own.
+fn World.pass_to_engine(edit self, line: Str) {
+  is_second = @go_counts.get(line) == 2
   @engine.input.push_back(
-    if count == 1 { line } else { line.replace(" searchmoves", " again searchmoves") }
+    if is_second { line.replace(" searchmoves", " again searchmoves") } else { line }
   )
 }
 
@@ -505,18 +513,8 @@ fn World.advance(edit self) {
   if @bridge.engine.holder() is some(ticket) and holder != ticket { @see_handover(ticket.client) }
   for order in step.orders {
     @referee.see_order(order.line(), @now)
+    if order is :go(search) { @see_go(search.ticket.client, order.line()) }
     @pass_to_engine(order.line())
-
-    // Of each kind, whoever has waited longest goes next. A solve waits anew after each verdict.
-    if order is :go(search) {
-      waiting = @composers.filter(composer => not composer.owed.is_empty())
-      expect waiting.any(
-        next => next.id == search.ticket.client
-          and waiting.all(
-            other => other.is_quick != next.is_quick or next.queued_at <= other.queued_at
-          )
-      )
-    }
   }
 
   waiting_count = @composers.count(composer => not composer.owed.is_empty())
