@@ -461,6 +461,10 @@ fn World.act(edit self, act: Act) {
   @deliver()
 }
 
+fn World.play(edit self, acts: [Act]) {
+  for act in acts { @act(act) }
+}
+
 fn World.deliver(edit self) {
   for edit composer in @composers {
     for line in @bridge.take_output(composer.id).lines() { composer.read_line(line, @serial) }
@@ -535,53 +539,54 @@ fn World.catch_up(edit self) {
 // The engine behaves for longer than the stop timeout, and then for long enough to finish a solve
 // for each client and one more search.
 fn World.finish_searches(edit self) {
-  for act in [Act.catch_up, :engine_finishes(false), :catch_up, :seconds_pass(3)] { @act(act) }
-  for _ in 0..10 {
-    @act(:catch_up)
-    @act(:engine_finishes(false))
-  }
-
+  @play([:catch_up, :engine_finishes(false), :catch_up, :seconds_pass(3)])
+  for _ in 0..10 { @play([:catch_up, :engine_finishes(false)]) }
   @act(:catch_up)
 }
 
-test "whatever happens, no client is misled or left waiting" (restart: Restart, acts: List<Act>) {
+// Plays the acts, and expects that nobody is left waiting once the engine behaves. Short runs would
+// seldom get as far as a search without an `opening`.
+fn World.after(restart: Restart, opening: [Act], acts: [Act]) -> World {
   var world = World.new(restart)
-
-  // Short runs would seldom get as far as a search.
-  for act in [Act.search(0), :search(1), :catch_up] { world.act(act) }
-  for act in acts { world.act(act) }
+  world.play(opening)
+  world.play(acts)
   world.finish_searches()
   expect world.composers.all(composer => composer.owed.is_empty() and composer.awaited is none)
+  world
+}
 
-  // After all that, each client still gets a real answer.
-  before = world.composers.map(composer => composer.answer_count)
-  for who in 0..3 { world.act(:search(who)) }
-  world.finish_searches()
-  expect world.composers.map(composer => composer.answer_count - 1) == before
+// Each client asks once more, and gets a real answer or result.
+fn World.expect_all_served(edit self, ask: fn(Who) -> Act) {
+  before = @composers.map(composer => composer.answer_count)
+  for who in 0..3 { @act(ask(who)) }
+  @finish_searches()
+  expect @composers.map(composer => composer.answer_count - 1) == before
+}
+
+// A quick search takes the engine, and the first client's plain one is queued behind it.
+const look_then_search: List<Act> = [:look(1), :search(0), :catch_up]
+
+// Two clients keep a quick search queued, and each that runs outlasts its turn.
+const crowd_with_looks: List<Act> = [
+  :minutes_pass,
+  :look(1),
+  :look(2),
+  :catch_up,
+  :engine_finishes(false),
+  :catch_up,
+]
+
+test "whatever happens, no client is misled or left waiting" (restart: Restart, acts: List<Act>) {
+  var world = World.after(restart, [:search(0), :search(1), :catch_up], acts)
+  world.expect_all_served(who => :search(who))
 }
 
 test "whatever happens, a solve's verdicts and result are its own" (
   restart: Restart,
   acts: List<Act>,
 ) {
-  var world = World.new(restart)
-  for act in [Act.solve(0), :solve(1), :catch_up] { world.act(act) }
-  for act in acts { world.act(act) }
-  world.finish_searches()
-  expect world.composers.all(composer => composer.owed.is_empty() and composer.awaited is none)
-
-  // After all that, each client still gets a result.
-  before = world.composers.map(composer => composer.answer_count)
-  for who in 0..3 { world.act(:solve(who)) }
-  world.finish_searches()
-  expect world.composers.map(composer => composer.answer_count - 1) == before
-}
-
-// Two clients keep a quick search queued, and each that runs outlasts its turn.
-fn World.crowd_with_looks(edit self) {
-  for act in [Act.minutes_pass, :look(1), :look(2), :catch_up, :engine_finishes(false), :catch_up] {
-    @act(act)
-  }
+  var world = World.after(restart, [:solve(0), :solve(1), :catch_up], acts)
+  world.expect_all_served(who => :solve(who))
 }
 
 test "whatever happens, quick searches don't keep another from the engine" (
@@ -589,19 +594,15 @@ test "whatever happens, quick searches don't keep another from the engine" (
   rounds: Few,
   acts: List<Act>,
 ) {
-  var world = World.new(restart)
-
   // The acts begin with a search that's at some stage of being passed.
-  for act in [Act.look(1), :search(0), :catch_up] { world.act(act) }
-  for _ in 1..rounds { world.crowd_with_looks() }
-  for act in acts { world.act(act) }
-  world.finish_searches()
-  expect world.composers.all(composer => composer.owed.is_empty() and composer.awaited is none)
+  var opening = look_then_search
+  for _ in 1..rounds { opening.extend(crowd_with_looks) }
+  var world = World.after(restart, opening, acts)
 
   // After all that, a search is passed once, is overdue the next time, and then gets its answer.
   before = world.composers[0].answer_count
-  for act in [Act.look(1), :search(0), :catch_up] { world.act(act) }
-  for _ in 0..3 { world.crowd_with_looks() }
-  for act in [Act.engine_finishes(false), :catch_up] { world.act(act) }
+  world.play(look_then_search)
+  for _ in 0..3 { world.play(crowd_with_looks) }
+  world.play([:engine_finishes(false), :catch_up])
   expect world.composers[0].answer_count == before + 1
 }
