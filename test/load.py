@@ -3,90 +3,50 @@
 largest lines and solves, floods from either side, an engine that ignores a stop, a client that
 closes its sending side, and a shutdown."""
 import contextlib
-import os
 import socket
-import socketserver
-import subprocess
 import threading
 import time
 from concurrent.futures import ThreadPoolExecutor
 
-PORT = int(os.environ["PORT"])
+from harness import FELL_BEHIND, Client, Engine, expect, failure, running_bridge
+
 LONGEST_COMMAND = 16 << 10
 LONGEST_REPLY = 64 << 10
 OUT_AND_BACK = " g1f3 g8f6 f3g1 f6g8"
-ABANDONED = ["info string error: the search was abandoned", "bestmove 0000"]
 
 
-class ScriptedEngine(socketserver.StreamRequestHandler):
+class ScriptedEngine(Engine):
     """Its "move" is the last word of the position. `go nodes N` makes it send N info lines,
     `go depth N` one of N bytes, `go infinite` waits for a stop, and `go movetime N` never ends.
     For `go mate N depth D`, each searchmove mates in N, with a pv of D moves."""
 
-    disable_nagle_algorithm = True
     moves = []  # of the positions that it has been given, in order
+    move = None
+    is_stoppable = False
 
-    def handle(self):
-        with contextlib.suppress(ConnectionError):
-            self.play()
-
-    def say(self, text):
-        self.wfile.write(text.encode())
-
-    def play(self):
-        move, is_stoppable = None, False
-        for line in self.rfile:
-            words = line.decode().split()
-            if words == ["uci"]:
-                self.say("id name Scripted\nid author Nobody\nuciok\n")
-            elif words == ["isready"]:
-                self.say("readyok\n")
-            elif words[0] == "position":
-                move = words[-1]
-                self.moves.append(move)
-            elif words == ["go", "infinite"]:
-                is_stoppable = True
-                self.say("info depth 1\n")
-            elif words == ["stop"] and is_stoppable:
-                is_stoppable = False
-                self.say(f"info pv {move}\nbestmove {move}\n")
-            elif words[:2] == ["go", "nodes"]:
-                self.say(f"info pv {move}\n" * int(words[2]) + f"bestmove {move}\n")
-            elif words[:2] == ["go", "depth"]:
-                self.say("info string ".ljust(int(words[2]), "x") + f"\nbestmove {move}\n")
-            elif words[:2] == ["go", "mate"]:
-                pv = f" {words[-1]}" * int(words[4])
-                self.say(f"info score mate {words[2]} pv{pv}\nbestmove {words[-1]}\n")
-            elif words[:2] == ["go", "movetime"]:
-                self.say("info depth 1\n")
+    def obey(self, words):
+        bestmove = f"bestmove {self.move}\n"
+        if words[0] == "position":
+            self.move = words[-1]
+            self.moves.append(self.move)
+        elif words == ["go", "infinite"]:
+            self.is_stoppable = True
+            self.say("info depth 1\n")
+        elif words == ["stop"] and self.is_stoppable:
+            self.is_stoppable = False
+            self.say(f"info pv {self.move}\n{bestmove}")
+        elif words[:2] == ["go", "nodes"]:
+            self.say(f"info pv {self.move}\n" * int(words[2]) + bestmove)
+        elif words[:2] == ["go", "depth"]:
+            self.say("info string ".ljust(int(words[2]), "x") + f"\n{bestmove}")
+        elif words[:2] == ["go", "mate"]:
+            pv = f" {words[-1]}" * int(words[4])
+            self.say(f"info score mate {words[2]} pv{pv}\nbestmove {words[-1]}\n")
+        elif words[:2] == ["go", "movetime"]:
+            self.say("info depth 1\n")
 
 
-class Client(contextlib.AbstractContextManager):
-    def __init__(self):
-        self.socket = socket.create_connection(("127.0.0.1", PORT), timeout=30)
-        self.socket.setsockopt(socket.IPPROTO_TCP, socket.TCP_NODELAY, 1)
-        self.input = self.socket.makefile()
-
-    def __exit__(self, *_):
-        self.input.close()
-        self.socket.close()
-
-    def ask(self, text, until="bestmove"):
-        """Sends `text`, and returns the lines up to the first that begins with `until`."""
-        self.socket.sendall(text.encode())
-        lines = []
-        for line in self.input:
-            lines.append(line.rstrip("\n"))
-            if line.startswith(until):
-                break
-        return lines
-
-
-def expect(actual, expected):
-    assert actual == expected, f"expected {str(expected)[:300]}, and got {str(actual)[:300]}"
-
-
-def solve(client, move, info_count=1, start="startpos moves"):
+def search(client, move, info_count=1, start="startpos moves"):
     told = client.ask(f"position {start} {move}\ngo nodes {info_count}\n")
     expect(told, [f"info pv {move}"] * info_count + [f"bestmove {move}"])
 
@@ -101,9 +61,9 @@ def many_clients():
         with Client() as client:
             for turn in range(10):
                 client.ask("position startpos moves h2h3\ngo infinite\n", "info depth")
-                expect(client.ask("ucinewgame\n"), ABANDONED)
+                expect(client.ask("ucinewgame\n"), failure("the search was abandoned"))
                 # The move number makes each of these searches' answers different.
-                solve(client, number * 10 + turn, start="fen 4k3/8/8/8/8/8/8/4K3 w - - 0")
+                search(client, number * 10 + turn, start="fen 4k3/8/8/8/8/8/8/4K3 w - - 0")
 
     with ThreadPoolExecutor(200) as pool:
         list(pool.map(change_mind, range(200)))
@@ -117,7 +77,7 @@ def largest_lines():
         expect(told, ["info string ".ljust(LONGEST_REPLY, "x"), "bestmove e2e4"])
 
         told = client.ask(f"go depth {LONGEST_REPLY + 1}\n")
-        expect(told, ["info string error: the engine sent a line that's too long", "bestmove 0000"])
+        expect(told, failure("the engine sent a line that's too long"))
         expect(client.ask(f"{position} \n"), ["info string error: the line is too long"])
 
 
@@ -128,7 +88,7 @@ def most_moves():
         tries = "go nodes 1 searchmoves" + " g1f3" * 3271
         expect(client.ask(f"{passes}\n{tries} e2e4\n"), ["info pv 1", "bestmove 1"])
         told = client.ask(f"{tries} e2e5\n")
-        expect(told, ["info string error: illegal move e2e5", "bestmove 0000"])
+        expect(told, failure("illegal move e2e5"))
 
 
 def expect_cooked(told, move_count, goal, pv_size):
@@ -175,19 +135,18 @@ def many_quick_searches():
         ScriptedEngine.moves.clear()
         first.ask("stop\n")
         for number, client in enumerate(clients, 1):
-            expect(client.ask(""), [f"info pv {number}", f"bestmove {number}"])
+            expect(client.read(), [f"info pv {number}", f"bestmove {number}"])
         expect(list(map(int, ScriptedEngine.moves)), [*range(2, 201, 2), *range(1, 201, 2)])
 
 
 def flooding_engine():
     with Client() as client, Client() as deaf:
-        solve(client, "e2e4", info_count=50_000)
+        search(client, "e2e4", info_count=50_000)
 
         # This one doesn't read its 26 MB, and the other is served all the same.
         deaf.ask("position startpos moves h2h3\ngo nodes 2000000\n", "info")
-        solve(client, "d2d4")
-        why = "the search was cut short, since its lines aren't being read"
-        expect(deaf.ask("")[-2:], [f"info string error: {why}", "bestmove 0000"])
+        search(client, "d2d4")
+        expect(deaf.read()[-2:], failure(FELL_BEHIND))
 
 
 def flooding_client():
@@ -202,7 +161,7 @@ def flooding_client():
         floods = [pool.submit(flood) for _ in range(4)]
         try:
             for _ in range(50):
-                solve(client, "e2e4")
+                search(client, "e2e4")
         finally:
             is_done.set()
         for each in floods:
@@ -212,36 +171,29 @@ def flooding_client():
 def ignored_stop():
     with Client() as client:
         client.ask("position startpos moves h2h3\ngo movetime 1\n", "info depth")
-        why = "the engine didn't finish a stopped search"
-        expect(client.ask("stop\n"), [f"info string error: {why}", "bestmove 0000"])
-        solve(client, "e2e4")
+        expect(client.ask("stop\n"), failure("the engine didn't finish a stopped search"))
+        search(client, "e2e4")
 
 
 def half_closed():
     with Client() as gone, Client() as client:
         gone.ask("position startpos moves h2h3\ngo infinite\n", "info depth")
         gone.socket.shutdown(socket.SHUT_WR)
-        solve(client, "e2e4")
+        search(client, "e2e4")
         why = "the search was abandoned, since this connection is closing"
-        expect(gone.input.read(), f"info string error: {why}\nbestmove 0000\n")
+        expect(gone.read(until=None), failure(why))
 
 
 def shut_down(bridge):
     with Client() as client:
         client.ask("position startpos\ngo infinite\n", "info depth")
         bridge.terminate()
-        expect(client.ask(""), ["info string error: the bridge is shutting down", "bestmove 0000"])
+        expect(client.read(), failure("the bridge is shutting down"))
     expect(bridge.wait(10), 0)
 
 
 def main():
-    engine = socketserver.ThreadingTCPServer(("127.0.0.1", 0), ScriptedEngine)
-    engine.daemon_threads = True
-    threading.Thread(target=engine.serve_forever, daemon=True).start()
-    addresses = ["--listen", f"127.0.0.1:{PORT}", "--engine", "%s:%d" % engine.server_address]
-    bridge = subprocess.Popen([os.environ["PROGRAM"], *addresses], stdout=subprocess.PIPE)
-    try:
-        assert bridge.stdout.readline().startswith(b"listening")
+    with running_bridge(ScriptedEngine) as bridge:
         for check in [
             handshake, many_clients, largest_lines, most_moves, largest_solves, many_solves,
             many_quick_searches, flooding_engine, flooding_client, ignored_stop, half_closed,
@@ -250,8 +202,6 @@ def main():
             check()
             print(f"{check.__name__}: {time.monotonic() - started:.1f} s", flush=True)
         shut_down(bridge)
-    finally:
-        bridge.kill()
 
 
 main()
