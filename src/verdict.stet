@@ -14,11 +14,10 @@ pub type Report =
 pub fn read_report(line: Str) -> Report? {
   words = try best_line_words(line)
   score = read_score(try words_after(words, "score"))
-  if words.has("lowerbound") {
-    return if score is :mate(length) and length >= 1 { :lower_bound(length) } else { none }
+  if words.any(word => word is "lowerbound" | "upperbound") {
+    :mate(length) = score else return none
+    return if length >= 1 and words.has("lowerbound") { :lower_bound(length) } else { none }
   }
-
-  if words.has("upperbound") { return none }
 
   pv = words_after(words, "pv") else []
   pv_size = pv.find_where(word => not is_move_or_pass(word)) else pv.size
