@@ -27,6 +27,7 @@ pub type Client {
 
   // Each go has had exactly one bestmove, apart from the one that's being waited for.
   claim bestmove_count(@outbox.history) == @go_count - if @job is :idle { 0 } else { 1 }
+  claim (@job is :idle) == (@job.search() is none)
 
   // That's always the latest go, and no other position has been set since.
   claim if @job.search() is some(search) {

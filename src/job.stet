@@ -1,5 +1,6 @@
-// A client's latest `go`, from when it's judged until it has had its `bestmove`. Each change tells
-// the client of it, so each takes the client's outbox. The claims on them are in client.stet.
+// A client's latest `go`, from when it's judged until it has had its `bestmove`. Each change may
+// have news for the client, so each takes its outbox. The claims that tie a job to the client's
+// commands are in client.stet.
 import ./failure { Failure }
 import ./limits { Limits }
 import ./outbox { Outbox }
@@ -152,6 +153,9 @@ fn Job.end_try(edit self, verdict: Verdict?, edit outbox: Outbox) {
 // A solve with no move left to try ends with its result.
 fn Job.end_if_solved(edit self, edit outbox: Outbox) {
   proved require @is_due_in(outbox)
+  claim if old self is :solving(ended) and self is :idle {
+    outbox.history == old outbox.history + [:outcome(ended)]
+  }
 
   if @ticket() is none and replace(edit self, :idle) is :solving(solve) {
     outbox.add(:outcome(solve))
