@@ -1,25 +1,74 @@
 # Problem Solving Engine Bridge
 
-A TCP proxy that lets chess problem composers share one UCI engine, without a late answer being
-credited to the next position. To each client, it looks like an engine of its own.
+This program lets composers of chess problems share one chess engine, and check with it that a
+problem is *sound*: that just one first move, the *key*, mates in the stated number of moves, and
+that none mates sooner. A second key is called a *cook*.
 
-## Running it
+It's a TCP proxy for UCI, the text protocol that engines speak, and to each client it looks like an
+engine of its own. An engine's lines don't say which search they're from, so a late answer could be
+credited to the next position. The bridge is there to prevent that.
 
-Put your engine on a TCP port, with a new process for each connection, as inetd or
-`socat TCP-LISTEN:9000,bind=127.0.0.1,fork,reuseaddr EXEC:stockfish` does. Then:
+## Is my problem sound?
 
-    stet build
-    tmp/main --listen 127.0.0.1:9001 --engine 127.0.0.1:9000
+This example checks Morphy's mate in two. It uses a scripted engine that knows just that problem, so
+you only need Stet and Python 3. Run it from the project's top folder:
 
-Connect to port 9001, and keep the connection open until the `bestmove` comes. Here `>` marks what
-you send, and the other lines depend on your engine:
+```sh
+stet build
+python3 demo/engine.py 9000 & engine=$!
+tmp/main --listen 127.0.0.1:9001 --engine 127.0.0.1:9000 & bridge=$!
+python3 demo/ask.py 9001 'position fen kbK5/pp6/1P6/8/8/8/8/R7 w - -' 'go solve mate 2'
+kill $bridge $engine
+```
 
-    > position fen kbK5/pp6/1P6/8/8/8/8/R7 w - -
-    > go mate 2
-    info depth 3 score mate 2 pv a1a6 b7a6 b6b7
-    bestmove a1a6
+The bridge has the engine search each legal move by itself, which is called a *try*. You get a
+verdict on each move, and then the result of the whole *solve*. After the build, the example prints:
 
-There's no sign-in, so listen only where you trust everyone who can connect.
+```text
+listening on 127.0.0.1:9001
+info string no mate a1a2
+info string no mate a1a3
+info string no mate a1a4
+info string no mate a1a5
+info string key a1a6 mate 2 pv a1a6 b7a6 b6b7
+info string no mate a1a7
+info string no mate a1b1
+info string no mate a1c1
+info string no mate a1d1
+info string no mate a1e1
+info string no mate a1f1
+info string no mate a1g1
+info string no mate a1h1
+info string no mate b6a7
+info string no mate c8d7
+info string no mate c8d8
+info string result: sound
+bestmove a1a6
+```
+
+The result is the first of these that holds, for a `mate N`:
+
+| Result | When | `bestmove` |
+|-|-|-|
+| `cooked` | two or more keys | the shortest key, alphabetically first on a tie |
+| `incomplete` | any legal move is undecided or untried | `0000` |
+| `no solution` | no key | `(none)` |
+| `short` | the key mates in fewer than N | the key |
+| `sound` | otherwise | the key |
+
+**A verdict is only as good as the engine's search.** One that's too shallow can miss a key or a
+cook. And an engine that never ends a `go mate` which finds no mate needs a further limit, as in
+`go solve mate 2 depth 20`, or each such try runs until it's cut short.
+
+### With a real engine
+
+To check your own problems, put a UCI engine on a TCP port in place of the script, with a new process
+for each connection. With socat and Stockfish, for example:
+
+    socat TCP-LISTEN:9000,bind=127.0.0.1,fork,reuseaddr EXEC:stockfish
+
+Any program that sends lines over TCP can be a client, if it keeps its connection open until the
+`bestmove` comes. There's no sign-in, so listen only where you trust everyone who can connect.
 
 | Option | Default | How long |
 |-|-|-|
@@ -55,54 +104,16 @@ answer that had already left the bridge can't be called back, so if you do inter
 bestmoves. Or send `isready` after the new position: nothing about the old search follows that
 `readyok`.
 
-If a stopped search never ends, the bridge reconnects, and tells both that search's client and the
-queued ones. The stopped search fails, as does any that has the engine when its connection is lost.
-
-**Queued searches outlast a brief outage.** After the loss of a connection that had finished its
-handshake, they keep their places, with one warning. So do those that are queued meanwhile, with none.
-They all fail at the first attempt to connect that fails `--reply-timeout` or more after that loss.
-From then on, or if the bridge has never reached its engine, a `go` fails if the next attempt does.
-
 **Left out:** `setoption` and the engine's `option` lines (so MultiPV too: look for cooks with
 `go solve`), pondering, `debug`, `register`, copy protection, Chess960, fairy pieces, and commands
 that only some engines have.
 
-## A quick look
-
-To go ahead in the queue, ask for a second or less, as in `go movetime 1000` or
-`go mate 2 movetime 500`. A `go` is *quick* if it has a `movetime`, none of its `movetime`s is over
-1000, and it has neither `infinite` nor `solve`. So a solve's tries are never quick.
-
-A quick search joins the queue behind the other quick ones, and ahead of the rest. It still waits for
-the search or try that has the engine, for up to that one's `--turn`. It's stopped, abandoned and
-answered as any other is.
-
-Quick searches can't shut the others out. Once they've been taking the engine for a whole `--turn` in
-place of the first of the others, that one is *overdue*, and new quick ones join behind it. Time that
-it spent behind searches that aren't quick doesn't count.
-
-## Is my problem sound?
+## A solve in detail
 
 `go solve` tries each legal move, or just those in `searchmoves`, in alphabetical order. It needs
-`mate N` exactly once, and may also have `depth`, `nodes` and `movetime`. Each *try* is an ordinary
+`mate N` exactly once, and may also have `depth`, `nodes` and `movetime`. Each try is an ordinary
 search of one move, with those limits. In place of the engine's lines, you get one verdict on each
-move as its try ends, and then the result:
-
-    > position fen kbK5/pp6/1P6/8/8/8/8/R7 w - -
-    > go solve mate 2 depth 20
-    info string no mate a1a2
-    …
-    info string key a1a6 mate 2 pv a1a6 b7a6 b6b7
-    …
-    info string result: sound
-    bestmove a1a6
-
-An engine's line that begins `info string` is a *remark*. Those from the first move's tries are passed
-on at once, as in `info string engine: invalid position`. Engines repeat themselves, so later moves' aren't.
-
-**A verdict is only as good as the engine's search.** One that's too shallow can miss a key or a
-cook. And an engine that never ends a `go mate` which finds no mate needs a further limit, such as
-`depth 20`, or each such try runs until it's cut short.
+move as its try ends. A position with no legal move gets `no solution` at once, without the engine.
 
 A try is judged by its last `info` line that has a `score`. Words from `string` onward don't count,
 nor do lines with `lowerbound`, `upperbound`, or a `multipv` other than 1. But a later
@@ -116,17 +127,9 @@ have no other `multipv`.
 | `no mate a1a5` | It's any other `cp` or `mate` score. The `pv` follows here too. |
 | `undecided a1a5: ` and why | There's no such line, its score can't be read or is outdated, or the `bestmove` is another move. Or `--max-search` cut the try short, or `--turn` cut both of the move's tries short. |
 
-The result is the first of these that holds:
-
-| Result | When | `bestmove` |
-|-|-|-|
-| `cooked` | two or more keys | the shortest key, alphabetically first on a tie |
-| `incomplete` | any legal move is undecided or untried | `0000` |
-| `no solution` | no key | `(none)` |
-| `short` | the key mates in fewer than N | the key |
-| `sound` | otherwise | the key |
-
-A position with no legal move gets `no solution` at once, without the engine.
+An engine's line that begins `info string` is a *remark*. Those from the first move's tries are
+passed on at once, as in `info string engine: invalid position`. Engines repeat themselves, so later
+moves' aren't.
 
 Each try takes its own turn, and then the solve joins the back of the queue. It goes on after an
 undecided try, and after a reconnect that it was queued for. `stop` ends it at once with the result
@@ -165,6 +168,30 @@ with the counters `0 1`, and then any later moves.
 
 Each of `searchmoves` has to be legal in your position, and a pass never is. Otherwise that `go`
 fails with the same `illegal move` error, and your position stays set.
+
+## A quick look
+
+To go ahead in the queue, ask for a second or less, as in `go movetime 1000` or
+`go mate 2 movetime 500`. A `go` is *quick* if it has a `movetime`, none of its `movetime`s is over
+1000, and it has neither `infinite` nor `solve`. So a solve's tries are never quick.
+
+A quick search joins the queue behind the other quick ones, and ahead of the rest. It still waits for
+the search or try that has the engine, for up to that one's `--turn`. It's stopped, abandoned and
+answered as any other is.
+
+Quick searches can't shut the others out. Once they've been taking the engine for a whole `--turn` in
+place of the first of the others, that one is *overdue*, and new quick ones join behind it. Time that
+it spent behind searches that aren't quick doesn't count.
+
+## When the engine is lost
+
+If a stopped search never ends, the bridge reconnects, and tells both that search's client and the
+queued ones. The stopped search fails, as does any that has the engine when its connection is lost.
+
+**Queued searches outlast a brief outage.** After the loss of a connection that had finished its
+handshake, they keep their places, with one warning. So do those that are queued meanwhile, with none.
+They all fail at the first attempt to connect that fails `--reply-timeout` or more after that loss.
+From then on, or if the bridge has never reached its engine, a `go` fails if the next attempt does.
 
 ## Limits
 
