@@ -47,8 +47,7 @@ README.md.
 
 ### Solves
 - A solve may repeat `solve`, or any of its limits but `mate`.
-- A solve passes on the engine's remarks from both tries of its first move, but not those that come
-  after a try has been cut short.
+- A solve doesn't pass on the remarks that come after a try has been cut short.
 - A try's score is unreadable unless the line's first `score` is followed by `cp` or `mate` and a
   whole number that fits in 64 bits. An earlier line's score doesn't stand in for it.
 - A verdict's `pv` ends at the first word that's neither a move nor `0000`. Its moves aren't checked

@@ -70,12 +70,57 @@ for each connection. With socat and Stockfish, for example:
 Any program that sends lines over TCP can be a client, if it keeps its connection open until the
 `bestmove` comes. There's no sign-in, so listen only where you trust everyone who can connect.
 
-| Option | Default | How long |
+| Option | Default | What it sets |
 |-|-|-|
-| `--reply-timeout` | 10s | the engine has to accept a connection, to shake hands, to get ready for a search, or to read more of what it's sent. Queued searches also outlast an outage for this long |
-| `--stop-timeout` | 5s | it has to finish a stopped search, before the bridge reconnects, and again afterward |
-| `--turn` | 1m | a search may run if another is waiting, and quick searches may keep passing another |
-| `--max-search` | 1h | any search may run |
+| `--reply-timeout` | 10s | The engine has this long to accept a connection, to shake hands, to get ready for a search, or to read more of what it's sent. Queued searches also outlast an outage for this long. |
+| `--stop-timeout` | 5s | The engine has this long to finish a stopped search before the bridge reconnects, and as long again afterward. |
+| `--turn` | 1m | A search may run this long if another is waiting. Quick searches may keep passing another for as long. |
+| `--max-search` | 1h | No search may run longer than this. |
+
+## What's proved, and what's only tested
+
+The numbers are those of the rules in NOTES.md, and `stet prove --list-claims` prints the exact
+claims. Read these warnings first.
+
+- **The bridge has never been tested with a real engine,** only with scripted ones.
+- **No proof covers the engine.** One that breaks the assumptions in "How it tells searches apart"
+  can give you another position's answer.
+- **Reading and writing text is only tested.** Apart from the name of a client's command, the proofs
+  begin once a line has been parsed, and end at what's queued for a client or ordered of the engine.
+- **That you're never told `sound` after the engine has shown a cook is only tested** (10). Reading
+  scores and bounds isn't proved, and nor is that a solve judges by your N and its own scores and
+  verdicts.
+- **That the bridge's legal moves are those of chess is only tested,** against a separate model and
+  published counts of moves. "Legal" below means by the rules in src/board.stet.
+- **That you get an answer at all is only tested** (6). The proofs would allow a bridge that cut every
+  search short, never gave you a turn, or ran out of memory.
+
+These are proved, taking the standard library's claims as given:
+
+- The engine has one search at a time on a connection. A line is only queued for the client that's
+  waiting for that very search, and never once it has abandoned it (1).
+- While you're connected, each of your searches goes to the engine with the position that was set when
+  its `go` came, and with that `go`'s limits. A try has the numbered limits, and one move (2).
+- Each `go` has had exactly one `bestmove` queued, in order, unless it's the latest and is still being
+  waited for (3).
+- Once the engine has been told to stop a search, its move only goes to a client that sent `stop`.
+  When the engine is lost, each search either stays in the queue or fails with an error (4).
+- If the bridge finds a stopped search unfinished after the stop timeout, it sends nothing more on
+  that connection and takes nothing from it, whatever the engine has said meanwhile (5).
+- The engine is only given legal positions and moves, and no pass (7). They lead to the same board as
+  your own moves and passes do (2). A `position` that can be read is only refused if it's illegal (8).
+- A solve only takes lines from its current try. No score outlasts its try, and no move has a third
+  try (9).
+- A result is only `sound`, `short` or `no solution` if every legal move was tried and decided (10).
+  Given N, a try's score, its bound and its `bestmove`, the verdict is the right one. Given N and the
+  verdicts, so is the result, apart from which key wins a tie.
+- A `go` that's accepted is queued with the quick searches just if "A quick look" says that it's one.
+- No index or conversion in the bridge's own code can fail. A few stated assumptions, such as that a
+  queued client has a search, are checked as it runs, and it panics if one is false.
+
+Take all else as only tested. That includes the order of the queue (11), that a solve goes on to its
+last move, the reason that an error gives, the options and the clock, the limits on slow clients and
+long lines, and shutting down.
 
 ## What a client can send
 
@@ -84,13 +129,13 @@ Any program that sends lines over TCP can be a client, if it keeps its connectio
 | `uci` | You get the engine's `id` lines and `uciok`. |
 | `isready` | You get `readyok` as soon as the bridge has an engine, even during a search. If it can't get one, an error comes first. |
 | `position` | `startpos` or `fen …`, and perhaps `moves …`. Only your searches use it. It has to be legal, as below. |
-| `go` | Your search joins the queue, which is first come, first served, apart from quick searches, as below. It takes `mate`, `depth`, `nodes`, `movetime`, `infinite`, `searchmoves`, `wtime`, `btime`, `winc`, `binc` and `movestogo`. With `solve`, it checks a whole problem, as below. |
+| `go` | Your search joins the queue, which is first come, first served, apart from quick searches, as below. You get the engine's `info` lines, and then its `bestmove`. It takes `mate`, `depth`, `nodes`, `movetime`, `infinite`, `searchmoves`, `wtime`, `btime`, `winc`, `binc` and `movestogo`. With `solve`, it checks a whole problem, as below. |
 | `stop` | You get the search's last lines and its `bestmove`. If it hasn't begun, it fails. A solve ends at once, with its result so far. |
 | `ucinewgame` | It abandons your search. Every search is a new game to the engine anyway. |
 | `quit` | It closes your connection, and the engine stays up. |
 
-`uci`, `isready`, `ucinewgame`, `stop` or `quit` with any further word is an unknown command. That
-gets an error and clears your position, and does nothing else.
+An unknown command gets an error and clears your position, and does nothing else. `uci`, `isready`,
+`ucinewgame`, `stop` or `quit` with any further word counts as one.
 
 **Each `go` gets exactly one `bestmove`.** If the search fails, that's the null move, after a reason:
 
@@ -186,7 +231,8 @@ it spent behind searches that aren't quick doesn't count.
 ## When the engine is lost
 
 If a stopped search never ends, the bridge reconnects, and tells both that search's client and the
-queued ones. The stopped search fails, as does any that has the engine when its connection is lost.
+queued ones. The stopped search fails, as does any that has the engine when its connection is lost,
+and it isn't run again.
 
 **Queued searches outlast a brief outage.** After the loss of a connection that had finished its
 handshake, they keep their places, with one warning. So do those that are queued meanwhile, with none.
@@ -223,138 +269,31 @@ drops all that arrives up to the `readyok`. The next position goes out together 
 `info string` about that position reaches its client. In a solve, that's just for the first move.
 
 That takes three things on trust. **If the engine breaks one, a client can get another position's
-answer,** and no proof below rules that out.
+answer,** and no proof rules that out.
 - It searches the position that it was just given. With a strange one, it may not.
 - It says no more about a search once it has sent that search's `bestmove` and a later `readyok`.
 - If it's still on a search from an earlier connection, it shows that, or stops, before the first
   `go` on the new one. It has `--stop-timeout` for that if this run of the bridge left it searching,
   and otherwise only as long as the handshake takes. A new process for each connection is safe.
 
-## What's proved, and what's only tested
+## Where the code is
 
-The numbers are those of the rules in NOTES.md. The proofs are about commands and engine lines once
-they've been parsed, and about what's queued for a client or ordered of the engine. They take the
-standard library's claims as given. "Legal" means by the rules in src/board.stet. **That those are
-the rules of chess is only tested,** against a separate model and against published counts of moves.
-`stet prove --list-claims` prints the claims.
+Start with src/bridge.stet, which has the state that all connections share and never waits.
 
-**Whose line it is (1).**
-- On one connection, the engine gets no order but `stop` between a `go` and the next `bestmove`.
-- An engine's line is credited to the search whose `go` is unanswered, or to none if there's no such
-  search. A client only gets the line if it's waiting for that very search.
-- No two clients ever have one id, even after one has left. A connection only gives commands and
-  takes lines under the id that it joined with.
-- Once a client sends `position`, `go` or `ucinewgame`, no more lines of its old search are queued
-  for it.
+| In src/ | What's there |
+|-|-|
+| main.stet | The options, and starting up |
+| talk.stet, link.stet | A client's socket, and the engine's |
+| bridge.stet, search_queue.stet | Who gets the engine, who gets each line, and who outlasts an outage |
+| client.stet, job.stet, outbox.stet | A client's commands, its latest `go`, and what it has yet to be sent |
+| engine.stet | What to send the engine next, and which search each of its lines belongs to |
+| search.stet, failure.stet | A search, its name, and the reasons that it can fail |
+| solve.stet, verdict.stet, outcome.stet | A solve's tries, the verdict on each move, and the result |
+| command.stet, limits.stet, reply.stet | Reading a client's lines, and the engine's |
+| position.stet, notation.stet, board.stet | Positions, their text, and the rules of chess |
+| wire.stet, transcript.stet | What the engine and a client have said, as the claims see it |
 
-**Which position it's for (2).**
-- While a client is connected, each of its searches goes to the engine with the limits of its own
-  `go`, and the position that was set when that `go` came. A try has that `go`'s numbered limits, and
-  one of the moves that it asks for.
-- After a refused position or an unknown command, a client has no position until it sets another.
-- Each search begins with an `isready` that the engine answers, then its position, and then its `go`,
-  with no other order between. If the engine has shown any sign of a search from an earlier
-  connection, a `bestmove` came before that `isready` was sent.
-- A line of several words is never taken for `uci`, `isready`, `ucinewgame`, `stop` or `quit`.
-
-**One `bestmove` for each `go` (3).**
-- Each line from a client is obeyed before the next is read. That it's obeyed just once is only tested.
-- A line whose first word is `go` counts as a `go`, even if the rest can't be read.
-- Each `go` has had one `bestmove` queued, apart from the latest if it's still being waited for. The
-  search lines that are queued after a client's nth `bestmove` are all from its own `go` number n + 1.
-- A readable `go` with a position set and no illegal move is accepted, and its search is in the queue
-  or has the engine until it ends. That goes for each try of a solve too.
-- Before a connection ends, the client's last `go` has had its `bestmove` queued, unless the socket
-  broke. That those last lines arrive is only tested.
-
-**Failures (4).**
-- Once the engine has been told to stop a search, its move only goes to a client that sent `stop`.
-- When a connection to the engine ends or can't be made, each search that isn't queued fails, and its
-  client is told. A queued one is kept with a warning if that connection had got through its
-  handshake. Otherwise it's kept with none if the last such loss was less than `--reply-timeout` ago,
-  and else it fails too. Telling whether there was a handshake, reading the clock and the option, and
-  the reason that's given, are only tested.
-
-**A stopped search that never ends (5).**
-- The bridge sets its timer for `--stop-timeout` after it ordered the `stop`, and nothing that the
-  engine says moves that, apart from a `bestmove`. It gives up on the connection when it next looks
-  at or after that time, and no sooner.
-- It then sends nothing more on that connection and takes nothing from it, and tells the clients
-  before it connects again. That the socket is closed and a new one opened is only tested.
-
-**Getting a turn (6).**
-- The timer for a running search is set for `--max-search` after its `go`, or for `--turn` if that's
-  less and anyone is queued. The search is stopped when the bridge next looks at or after that time.
-  Telling whether anyone is queued is only tested.
-- The bridge only waits with no timer if the engine is idle and nobody is first in the queue.
-- Each write to the engine has `--reply-timeout` as its time limit. That the bridge then reconnects is
-  only tested.
-- Once the queue is timing a search that quick ones have passed, no other client can restart that
-  time. The search becomes overdue just when another passes it a whole turn or more later. That each
-  such search does get timed, by the right clock and `--turn`, is only tested.
-- **That your turn does come is only tested.** It also needs the queue to keep its order, and the
-  bridge to be woken by its timer and by its clients.
-- That a search runs to its answer when nothing is wrong is only tested too. The proofs would allow a
-  bridge that cut every search short, or dropped its `info` lines.
-
-**Legal positions (2, 7 and 8).**
-- Each position that the engine is given is legal and has no pass, and each of its moves is legal in
-  its turn. Each of a search's `searchmoves` is legal in that search's position, and isn't a pass.
-- No legal move or pass leads to a position that has one of the five flaws.
-- Once a `position` has been read, it's only refused for its first flaw or its first illegal move.
-- The board and moves that the engine is given lead to the same board as the client's moves and
-  passes do. With no pass, they're just what the client gave. Reading a FEN into a board, and writing
-  the one after a pass, are only tested.
-
-**Whose verdict it is (9 and 10).**
-- A solve's moves are just the legal ones, or those of its `searchmoves`, once each and in
-  alphabetical order. Each try asks the engine for its own move alone.
-- A solve only takes lines from its current try, and no score or bound outlasts its try. A move's
-  second try is never taken for its first, and there's no third.
-- A move is decided just if its latest try has a readable score that no bound has outdated, and a
-  `bestmove` of that move. It's then a key just if that score is a mate in 1 to N.
-- A try keeps the shortest mate that a lower bound has shown since its last exact score. If that's
-  within N, the move is undecided, or is a key that mates at least as soon.
-- Which `info` lines give a score or a bound, and reading those and the `pv`, are only tested. **So
-  the second half of rule 10 as a whole is only tested.**
-- A move's first try gets `retrying` and no verdict if it's cut short for others. Any other try that's
-  cut short is undecided, whatever the engine has said. Either way, a client that's too far behind
-  loses the solve instead. Telling which limit cut a try short is only tested.
-- A solve queues each remark from its first move's tries for its client, and no other `info` line,
-  unless that client is too far behind. Telling which lines are remarks is only tested.
-- The verdict that a solve records is the one that's queued for its client, unless that client is too
-  far behind and loses the solve.
-
-**The result (10).**
-- A result is only `sound`, `short` or `no solution` if every legal move was tried and decided.
-- Each result is given just when its table says, and a key that goes with it is a shortest one. Which
-  of those wins a tie is only tested.
-- `stop` ends a solve at once, with the result of the verdicts so far.
-- The rules for a verdict and for a result are each proved by themselves. **That a solve gives them
-  your N, its try's score and its own verdicts is only tested.**
-- That a solve goes on to its last move, and that each try joins the back of the queue, are only
-  tested.
-
-**Going ahead (11).** The queue has a front part, for quick and overdue searches, and a back part.
-- A `go` counts as quick just as "A quick look" says. If it's accepted, it joins the front part just
-  if it's quick, whatever it abandons.
-- The queue hands out the first search of its front part, or else the first of its back part.
-- Rule 11 itself, that each part keeps its order, through a reconnect too, is only tested.
-
-**Slow clients (6).** What's queued for a client is held in at most one piece for each 4 KiB, and
-one more, however short its lines are. **That the bridge stays within its memory is only tested.**
-
-No index or conversion in the bridge's own code can fail. It can still panic at a few stated
-assumptions, such as that a queued client has a search, which are **checked as it runs**.
-
-**Only tested,** besides those, with scripted engines and never a real one: the rest of parsing,
-including which lines show a leftover search; waiting for one after a reconnect; writing positions,
-limits, replies, verdicts and results as text, and passing that to the sockets; `uci` and `isready`;
-the options; the lengths of the other time limits; the limits on slow clients and long lines; and
-shutting down. src/scenes/ runs the whole program on a simulated network. src/bridge.tests tries
-generated orders of events, with clients that send every kind of command but `quit`, and engines that
-are fresh on each connection or outlive it. src/search_queue.tests holds the queue against a plain
-list. src/client.tests holds drawn positions, moves and passes against the model of chess, and
-src/solve.tests holds verdicts and results against drawn scores and bounds. test/load.py runs the
-built program with 200 clients, the longest lines, the largest solves and floods. test/memory.py runs
-it under a memory limit, with clients that have stopped reading.
+`stet prove` checks the claims, and `stet test --scripts` runs the tests. A module's own tests are in
+the .tests file beside it, and src/bridge.tests tries generated orders of events. src/main.tests and
+src/scenes/ run the whole program on a simulated network. The scripts in test/ run the built program
+under load, under a memory limit, and on the example above.
