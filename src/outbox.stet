@@ -45,8 +45,14 @@ pub spec fn subject(message: Message) -> Ticket? {
   }
 }
 
+// Whether a message has a bestmove, and so is the last about its go.
+pub spec fn is_last(message: Message) -> Bool {
+  message is :bestmove(_, _) | :failure(_, _) | :outcome(_)
+}
+
 pub spec fn bestmove_count(history: [Message]) -> Int {
-  history.count(message => message is :bestmove(_, _) | :failure(_, _) | :outcome(_))
+  opaque
+  history.count(message => is_last(message))
 }
 
 // Each Text takes some memory besides its bytes, which is many times as much for a very short line.
@@ -86,6 +92,10 @@ pub fn Outbox.add(edit self, message: Message) {
 
   claim @size == old @size + message.text().size
   claim @history == old @history + [message] and @owner == old @owner
+
+  // This follows from the line above, but callers' proofs are much quicker with it.
+  claim bestmove_count(@history)
+    == bestmove_count(old @history) + if is_last(message) { 1 } else { 0 }
 
   text = message.text()
   @size = Size.of(@size + text.size) else panic("an outbox fits in memory")
