@@ -24,7 +24,7 @@ test "a score that can't be read still counts as the last, and decides nothing" 
   expect verdict_for(line) == undecided
 }
 
-test "a line doesn't count unless it gives the best line an exact score, or a mate as a lower bound" {
+test "a line only counts if it gives the best line an exact score, or a mate as a lower bound" {
   line = each(
     "info depth 3 pv a1a6",
     "info string score mate 1",

@@ -78,7 +78,7 @@ class Client(contextlib.AbstractContextManager):
 
     def read(self, until="bestmove"):
         """Returns the lines up to the first that begins with `until`, or else up to the end of the
-        connection. It takes all the whole lines that have arrived at once, to keep up with a flood."""
+        connection. It takes many lines at a time, to keep up with a flood."""
         lines = []
         while True:
             start = -1 if until is None else (b"\n" + self.unread).find(f"\n{until}".encode())
